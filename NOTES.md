@@ -1,0 +1,20 @@
+# Notes
+
+## Open questions about the spec
+- **Is a function ruled out if only some of its calls do input or output?** The spec speaks of a
+  call, so only those calls are left out. Its other calls can still be repeats.
+- **What is a near miss?** The spec doesn't say. Here it's a call that would have been a repeat but
+  for one input: one argument, one variable, or its callers' scratch memory.
+- **How small is small?** Live summaries fold away, but spotting a repeat needs the earlier call's
+  summary. Those are kept within a budget that the user can set. Past it, repeats may be missed, and
+  the report says so.
+
+## Rules that must always hold
+1. Two calls are repeats only if every argument and every outside byte that they read matches.
+2. What a call didn't really read never hides a repeat: an unused argument, its own scratch memory,
+   a byte that it wrote first, or the byte next to one that it read.
+3. A call that does input or output, itself or through a callee, is never recommended.
+4. No step is saved twice. The overall total is what a run that remembered results would skip.
+5. An input is blamed for a near miss only if it alone differed from an earlier call.
+6. Watching a longer run doesn't take ever more memory.
+7. A wrong program gets a message with its line, and never crashes the command.
