@@ -3,13 +3,16 @@ import cli
 import io
 import system
 import ./assembler
+import ./call_log { CallLog }
 import ./machine { Fault, Machine, Unwatched, Watcher }
 import ./program { Program }
+import ./summary { Recorder }
 import ./tokens { SourceError }
 
 // Finds functions that are called again with the same effective inputs.
 type Command =
-  | run(Job)  // run a program unwatched, and print its output
+  | calls(function: Text, Job)  // print the summary of each call to one function
+  | run(Job)                    // run a program unwatched, and print its output
 
 data Job {
   program: cli.File,
@@ -27,9 +30,16 @@ const steps_per_slice = 1 << 16
 
 fn main() -> u8 {
   command = cli.read<Command>("spotter") catch e { return cli.report(e) }
-  :run(job) = command
-  fault = run(job) catch e {
+  job = match command {
+    :calls(_, job) | :run(job) => job
+  }
+
+  fault = match command {
+    :calls(function, _) => print_calls(job, function)
+    :run(_) => run(job)
+  } catch e {
     return match e {
+      UnknownFunction(error) => io.report(2, "spotter: there's no function {error.name}")
       SourceError(error) => report_at(2, job, error.line, error.message)
       io.Error(error) => io.report(2, "spotter: {error}")
     }
@@ -40,6 +50,21 @@ fn main() -> u8 {
 
 fn report_at(exit_code: u8, job: Job, line: Int, message: Str) -> u8 {
   io.report(exit_code, "spotter: {system.unquoted_line("{job.program.text()}:{line}: {message}")}")
+}
+
+data UnknownFunction { name: Text }
+
+fn print_calls(job: Job, name: Str) -> Fault? {
+  program = load(job)
+  function = program.functions.find_where(each => each.name == name)
+    else fail UnknownFunction { name }
+
+  var recorder = Recorder.new(CallLog { program, function })
+  ending = execute(job, program, edit recorder, (_, edit watcher) => {
+    io.write_stdout(replace(edit watcher.listener.text, ""))
+  })
+
+  ending.fault
 }
 
 fn run(job: Job) -> Fault? {

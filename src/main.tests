@@ -47,3 +47,12 @@ test "each kind of failure has its message and exit code" with scenarios {
     expect run_command("run echo.asm --max-steps 0").exit_code == 2
   })
 }
+
+test "calls prints a summary of each call" with scenarios {
+  with_files(() => {
+    expect run_command("calls main echo.asm -i in")
+      == CommandResult { stdout: "main() did I/O; returned 0; 23 steps\n" }
+    expect run_command("calls other echo.asm")
+      == CommandResult { exit_code: 2, stderr: "spotter: there's no function other\n" }
+  })
+}

@@ -79,3 +79,17 @@ pub data Program {
   variables: List<Variable> = [],  // They're in order of address, with no gaps.
   memory: List<u32> = [],          // This is what the variables hold at the start.
 }
+
+// Returns none for a word of scratch memory.
+pub fn Program.variable_at(self, word: Int) -> Int? {
+  if word >= @memory.size { return none }
+  @variables.partition_point(variable => variable.first_word <= word) - 1
+}
+
+// Names an address as the program's author would, as in `points+8`.
+pub fn Program.address_name(self, address: Int) -> Text {
+  index = @variable_at(address / 4) else return "scratch+{address - 4 * @memory.size}"
+  variable = @variables[index]
+  offset = address - 4 * variable.first_word
+  if offset == 0 { variable.name } else { "{variable.name}+{offset}" }
+}

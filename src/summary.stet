@@ -1,0 +1,121 @@
+// Summarizes each call by the arguments and outside memory that it read, and the results that it
+// wrote. A call's record folds into its caller's as it returns, so what's held depends on the words
+// that the calls under way have touched, and not on how long they have run.
+import ./layers { Layers }
+import ./machine { ByteSet, FinishedCall, Watcher, whole_word }
+
+pub type Kind = argument | read | wrote | returned
+
+// `place` is an argument's position or a word of memory. Bytes that aren't in `bytes` are 0 in
+// `value`, so that facts can be compared whole.
+pub data Fact { kind: Kind, bytes: ByteSet = whole_word, place: u32 = 0, value: u32 }
+
+// The facts are the inputs, then the writes, and last the value that was returned.
+pub data Summary { function: Size, facts: [Fact], input_count: Size, steps: Size, did_io: Bool }
+
+pub fn Summary.inputs(self) -> [Fact] { @facts[..@input_count] }
+pub fn Summary.results(self) -> [Fact] { @facts[@input_count..] }
+
+// What a call has done to one word of outside memory. `read` has only the bytes that it read before
+// it wrote them, so their values are the ones in `before`.
+data Touch { before: u32, read: ByteSet = 0, written: ByteSet = 0 }
+
+fn Touch.then(self, later: Touch) -> Touch {
+  Touch {
+    before: @before,
+    read: @read | (later.read & ~@written),
+    written: @written | later.written,
+  }
+}
+
+// Clears the bytes of a word that aren't in the set.
+pub fn keep_bytes(word: u32, bytes: ByteSet) -> u32 {
+  // The first product moves bit i of the set to bit 8 * i, and the second fills that byte.
+  word & (((u32(bytes & whole_word) * 0x0020_4081) & 0x0101_0101) * 0xff)
+}
+
+pub trait Listener: Owned {
+  started(edit self, function: Size)
+  finished(edit self, summary: Summary)
+}
+
+data Call { first_scratch_word: Size, io_count_at_start: Size }
+
+pub type Recorder<L> {
+  pub listener: L,
+  touches: Layers<Touch> = Layers.new(Touch { before: 0 }),
+  current: Call = Call { first_scratch_word: 0, io_count_at_start: 0 },
+  callers: List<Call> = [],
+  io_count: Size = 0,
+  facts: List<Fact> = [],  // Each summary is built here, to save allocating.
+}
+
+pub fn Recorder.new<L: Listener>(take listener: L) -> Recorder<L> { Recorder { listener } }
+
+pub Recorder<L: Listener> is Watcher {
+  fn enter(edit self, function: Size, first_scratch_word: Size) {
+    @callers.push(@current)
+    @current = Call { first_scratch_word, io_count_at_start: @io_count }
+    @touches.open()
+    @listener.started(function)
+  }
+
+  fn load(edit self, word: Size, bytes: ByteSet, before: u32) {
+    @touch(word, Touch { before, read: bytes })
+  }
+
+  fn store(edit self, word: Size, bytes: ByteSet, before: u32) {
+    @touch(word, Touch { before, written: bytes })
+  }
+
+  fn input_or_output(edit self) { @io_count += 1 }
+
+  fn leave(edit self, call: FinishedCall, memory: [u32]) {
+    @facts.clear()
+    @list_inputs(call)
+    input_count = @facts.size
+    @list_results(call, memory)
+    @listener.finished(Summary {
+      function: call.function,
+      facts: @facts,
+      input_count,
+      steps: call.steps,
+      did_io: @io_count != @current.io_count_at_start,
+    })
+
+    // The caller's scratch memory was outside the callee, but it isn't outside the caller.
+    @current = @callers.pop() else panic("a call is entered before it's left")
+    @touches.fold(@current.first_scratch_word, (earlier, later) => earlier.then(later))
+  }
+}
+
+inline fn Recorder.touch(edit self, word: Size, access: Touch) {
+  if word >= @current.first_scratch_word { return }
+  edit touch = @touches.get_or_insert(word, Touch { before: access.before })
+  touch = touch.then(access)
+}
+
+fn Recorder.list_inputs(edit self, call: FinishedCall) {
+  for position, argument in call.arguments {
+    if (call.arguments_read >> position) & 1 == 0 { continue }
+    @facts.push(Fact { kind: :argument, place: u32(position), value: u32.wrap(argument) })
+  }
+
+  for entry in @touches.top() {
+    bytes = entry.value.read
+    if bytes == 0 { continue }
+    value = keep_bytes(entry.value.before, bytes)
+    @facts.push(Fact { kind: :read, bytes, place: entry.key, value })
+  }
+}
+
+fn Recorder.list_results(edit self, call: FinishedCall, memory: [u32]) {
+  for entry in @touches.top() {
+    bytes = entry.value.written
+    if bytes == 0 { continue }
+    value = keep_bytes(memory[entry.key], bytes)
+    @facts.push(Fact { kind: :wrote, bytes, place: entry.key, value })
+  }
+
+  @facts.push(Fact { kind: :returned, value: u32.wrap(call.returned) })
+}

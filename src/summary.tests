@@ -1,0 +1,51 @@
+import ./assembler { assemble }
+import ./call_log { CallLog }
+import ./machine { Machine }
+
+// Runs a program whose lines have semicolons between them, and describes the calls of its first
+// function.
+fn calls(source: Str) -> Text {
+  program = assemble(source.replace("; ", "\n"))
+  var recorder = Recorder.new(CallLog { program, function: 0 })
+  var machine = Machine.start(program, [], edit recorder)
+  machine.run(edit recorder, until: 1000)
+  if machine.fault is some(fault) { fail fault }
+  recorder.listener.text.trim()
+}
+
+fn call_of(body: Str, callee: Str = "return") -> Text {
+  calls(
+    "var v = 0x04030201, 9; fn f(a, b); {body}; end; fn g(p); {callee}; end; fn main(); f(5, 6); end"
+  )
+}
+
+test "an unused argument isn't an input" {
+  expect call_of("return b") == "f(_, b=6) returned 6; 1 step"
+}
+
+test "only the bytes that were read are inputs" {
+  expect call_of("x = byte[v + 2]; x = word[v + 4]")
+    == "f(_, _) read byte[v+2]=3 word[v+4]=9; returned 0; 3 steps"
+}
+
+test "a byte that was written first isn't an input, and one that was read first is" {
+  expect call_of("byte[v] = 7; x = word[v]; word[v] = -1")
+    == "f(_, _) read byte[v+1]=2 byte[v+2]=3 byte[v+3]=4; wrote word[v]=-1; returned 0; 4 steps"
+}
+
+test "a callee's reads and writes fold into its caller" {
+  expect call_of("word[v] = 1; g(v)", callee: "x = word[p]; y = word[p + 4]; word[p + 4] = x")
+    == "f(_, _) read word[v+4]=9; wrote word[v]=1 word[v+4]=1; returned 0; 7 steps"
+}
+
+test "scratch memory is outside a callee, but not outside its owner" {
+  expect call_of("scratch s[4]; g(s); x = word[s]; return x", callee: "x = word[p]; word[p] = 8")
+    == "f(_, _) returned 8; 6 steps"
+  expect calls("fn g(p); x = word[p]; word[p] = 8; end; fn main(); scratch s[8]; g(4); end")
+    == "g(p=4) read word[scratch+4]=0; wrote word[scratch+4]=8; returned 0; 3 steps"
+}
+
+test "a callee's input or output counts as its caller's" {
+  expect call_of("g(0)", callee: each("output 1", "x = input"))
+    == "f(_, _) did I/O; returned 0; 4 steps"
+}
