@@ -1,0 +1,41 @@
+type Small = u32 where it <= 1
+data Call { argument: Small?, byte: Small?, returned: Small, steps: Small, did_io: Bool }
+
+fn Call.facts(self) -> List<Fact> {
+  var facts = List<Fact>()
+  if @argument is some(value) { facts.push(Fact { kind: :argument, value }) }
+  if @byte is some(value) { facts.push(Fact { kind: :read, bytes: 1, value }) }
+  facts + [Fact { kind: :returned, value: @returned }]
+}
+
+fn History.record_call(edit self, call: Call, collides: Bool) -> Verdict {
+  facts = call.facts()
+  input_count = facts.size - 1
+  summary = Summary { function: 0, facts, input_count, steps: call.steps, did_io: call.did_io }
+  @record(summary, if collides { 0 } else { fingerprints.of_facts(summary.inputs()) })
+}
+
+test "a call is judged by the latest one with its inputs" (calls: List<Call>) {
+  var history = History {}
+  for at, call in calls {
+    latest = calls[..at].last_where(earlier => {
+      not earlier.did_io and (earlier.argument, earlier.byte) == (call.argument, call.byte)
+    })
+
+    expected: Verdict = match latest {
+      _ if call.did_io => :did_io
+      none => :first
+      some(earlier) => if earlier == call { :repeat } else { :unsteady }
+    }
+
+    expect history.record_call(call, collides: false) == expected
+  }
+}
+
+test "even if every fingerprint collides, only an equal call is a repeat" (calls: List<Call>) {
+  var history = History {}
+  for at, call in calls {
+    is_repeat = history.record_call(call, collides: true) is :repeat
+    expect is_repeat == (calls[..at].last_where(earlier => not earlier.did_io) == call)
+  }
+}
