@@ -13,6 +13,8 @@ pub type Verdict =
 // `facts` has the summaries end to end. Each ends with its one fact of the kind `returned`.
 pub type History { facts: List<Fact> = [], by_inputs: Table = Table.new() }
 
+pub fn History.new() -> History { History {} }
+
 // The fingerprint is that of the summary's inputs. It only says where to look, so a collision can
 // hide a repeat but can't invent one.
 pub fn History.record(edit self, summary: Summary, fingerprint: Fingerprint) -> Verdict {

@@ -1,0 +1,31 @@
+// Judges each call as it returns, and collects what the report needs.
+import ./fingerprints
+import ./history { History }
+import ./program { Program }
+import ./savings { Savings, Tally }
+import ./summary { Listener, Summary }
+
+pub type Spotter { histories: List<History>, savings: Savings }
+
+pub data Findings { tallies: List<Tally> }
+
+pub fn Spotter.new(program: Program) -> Spotter {
+  count = program.functions.size
+  Spotter { histories: List.filled(count, History.new()), savings: Savings.new(count) }
+}
+
+pub Spotter is Listener {
+  fn started(edit self, function: Size) { @savings.start(function) }
+
+  fn finished(edit self, summary: Summary) {
+    fingerprint = fingerprints.of_facts(summary.inputs())
+    verdict = @histories[summary.function].record(summary, fingerprint)
+    @savings.finish(summary, verdict)
+  }
+}
+
+pub fn Spotter.into_findings(take self) -> Findings {
+  Findings { tallies: @savings.into_tallies() }
+}
+
+pub fn Findings.total_steps_saved(self) -> Int { @tallies.sum(tally => tally.steps_in_total) }

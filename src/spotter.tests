@@ -1,0 +1,87 @@
+import ./assembler { assemble }
+import ./machine { Machine }
+import ./summary { Recorder }
+
+// The program's lines have semicolons between them.
+fn spot(source: Str, until: Size = 100_000) -> Findings {
+  program = assemble(source.replace("; ", "\n"))
+  var recorder = Recorder.new(Spotter.new(program))
+  var machine = Machine.start(program, [], edit recorder)
+  machine.run(edit recorder, until: until)
+  if machine.fault is some(fault) { fail fault }
+  recorder.listener.into_findings()
+}
+
+fn repeats_across(change: Str) -> Int {
+  reader = "fn f(a, unused); x = byte[v + 1]; x = x * 0; x = x * a; end"
+  spot("var v[4]; {reader}; fn main(); a = 1; f(a, b); {change}; f(a, b); end").tallies[0].repeats
+}
+
+// f's result is always 0, so only its inputs can tell the calls apart.
+test repeats_across {
+  "b = 0"                            => 1
+  "b = 5"                            => 1
+  "b = 0; a = 2"                     => 0
+  "b = 0; byte[v + 1] = 1"           => 0
+  "b = 0; byte[v] = 1"               => 1
+  "b = 0; word[v] = -1; word[v] = 0" => 1
+}
+
+test "a call that does I/O is never a repeat, and nor are its callers" {
+  findings = spot(
+    "fn quiet(); end; fn loud(); quiet(); {each("output 1", "x = input")}; end; "
+      + "fn outer(); loud(); end; fn main(); outer(); outer(); end"
+  )
+
+  expect findings.tallies.map(tally => tally.repeats) == [1, 0, 0, 0]
+  expect findings.tallies[1..].all(tally => tally.advice() is :does_io)
+  expect findings.total_steps_saved() == 1
+}
+
+const nested =
+  "fn inner(); x = 1; end; fn outer(); inner(); inner(); end; " + "fn main(); outer(); outer(); end"
+
+test "savings inside a repeat aren't counted again in the total" {
+  findings = spot(nested)
+  expect findings.tallies.map(tally => tally.alone.skipped_steps) == [6, 7, 0]
+  expect findings.tallies.map(tally => tally.steps_in_total) == [2, 7, 0]
+}
+
+test "repeats inside a call that never returned are counted" {
+  expect spot(nested, until: 15).tallies.map(tally => tally.steps_in_total) == [6, 0, 0]
+}
+
+test "a recursive function's own estimate counts no step twice" {
+  tally = spot(
+    "fn fib(n); if n < 2 goto small; a = n - 1; a = fib(a); b = n - 2; b = fib(b); a = a + b; "
+      + "return a; small:; return n; end; fn main(); fib(10); end"
+  ).tallies[0]
+
+  // It takes 88 * 7 + 89 * 2 steps. Remembered, it would take 9 * 7 + 2 * 2, in 19 calls.
+  expect (tally.calls, tally.repeats) == (177, 166)
+  expect tally.alone.skipped_steps == 794 - 67 and tally.alone.lookup_steps == 19 * 4
+  expect tally.cache_bytes == 11 * 8 and tally.advice() is :remember
+}
+
+test "a function that's quicker than a lookup isn't recommended" {
+  expect spot("fn f(a); return a; end; fn main(); f(1); f(1); end").tallies[0].advice()
+    is :too_cheap
+}
+
+fn called_from_two_depths(result: Str) -> Tally {
+  spot(
+    "fn f(); scratch s[4]; word[s] = 1; x = {result}; return x; end; "
+      + "fn deeper(); scratch pad[8]; f(); end; fn main(); f(); deeper(); end"
+  ).tallies[0]
+}
+
+test "where a call's scratch memory lies matters only if that leaks into its results" {
+  expect called_from_two_depths("word[s]").repeats == 1
+  leaky = called_from_two_depths("s")
+  expect leaky.repeats == 0 and leaky.advice() is :unsteady
+}
+
+test "a call isn't the repeat of one inside it" {
+  findings = spot("fn f(); scratch s[4]; if s > 0 goto done; f(); done:; end; fn main(); f(); end")
+  expect findings.total_steps_saved() == 0
+}
