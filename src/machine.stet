@@ -85,6 +85,8 @@ pub fn Machine.start(program: Program, input: [u8], edit watcher: any Watcher) -
   machine
 }
 
+pub fn Machine.has_returned(self) -> Bool { @frames.is_empty() and @fault is none }
+
 pub fn Machine.has_stopped(self) -> Bool { @frames.is_empty() or @fault is not none }
 
 // Runs until main returns, the program faults or `steps` reaches `until`. It can be called again.

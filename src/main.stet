@@ -6,24 +6,32 @@ import ./assembler
 import ./call_log { CallLog }
 import ./machine { Fault, Machine, Unwatched, Watcher }
 import ./program { Program }
+import ./report { Report }
+import ./spotter { Spotter }
 import ./summary { Recorder }
 import ./tokens { SourceError }
 
 // Finds functions that are called again with the same effective inputs.
 type Command =
+  | report(Job, Analysis)       // rank a program's functions by repeated work
   | calls(function: Text, Job)  // print the summary of each call to one function
   | run(Job)                    // run a program unwatched, and print its output
 
 data Job {
   program: cli.File,
   input: cli.FileOrDash?,  // what the program reads, or - for standard input
-  max_steps: StepLimit?,   // stop the program after N steps
+  max_steps: Positive?,    // stop the program after N steps
 }
 
-type StepLimit = Size where it >= 1
+data Analysis {
+  top: Positive = 20,  // how many rows to show in each table
+}
+
+type Positive = Size where it >= 1
 
 Command is cli.Cli
 Job is cli.Cli { program as "PROGRAM", input as "-i --input FILE" }
+Analysis is cli.Cli
 
 // Output is passed on after this many steps, so that it doesn't pile up.
 const steps_per_slice = 1 << 16
@@ -31,10 +39,11 @@ const steps_per_slice = 1 << 16
 fn main() -> u8 {
   command = cli.read<Command>("spotter") catch e { return cli.report(e) }
   job = match command {
-    :calls(_, job) | :run(job) => job
+    :report(job, _) | :calls(_, job) | :run(job) => job
   }
 
   fault = match command {
+    :report(_, analysis) => print_report(job, analysis)
     :calls(function, _) => print_calls(job, function)
     :run(_) => run(job)
   } catch e {
@@ -50,6 +59,22 @@ fn main() -> u8 {
 
 fn report_at(exit_code: u8, job: Job, line: Int, message: Str) -> u8 {
   io.report(exit_code, "spotter: {system.unquoted_line("{job.program.text()}:{line}: {message}")}")
+}
+
+fn print_report(job: Job, analysis: Analysis) -> Fault? {
+  program = load(job)
+  var recorder = Recorder.new(Spotter.new(program))
+  ending = execute(job, program, edit recorder, (_, edit _) => {})
+  report = Report {
+    program,
+    findings: recorder.listener.into_findings(),
+    steps: ending.steps,
+    is_complete: ending.is_complete,
+    top: analysis.top,
+  }
+
+  io.write_stdout(report.text())
+  ending.fault
 }
 
 data UnknownFunction { name: Text }
@@ -74,7 +99,7 @@ fn run(job: Job) -> Fault? {
 
 fn load(job: Job) -> Program { assembler.assemble(io.read_text(job.program.path())) }
 
-data Ending { steps: Size, fault: Fault? }
+data Ending { steps: Size, is_complete: Bool, fault: Fault? }
 
 // Runs the program, and calls `after_slice` now and then with what it has written since.
 fn execute<W: Watcher>(
@@ -92,5 +117,5 @@ fn execute<W: Watcher>(
     machine.output.clear()
   }
 
-  Ending { steps: machine.steps, fault: machine.fault }
+  Ending { steps: machine.steps, is_complete: machine.has_returned(), fault: machine.fault }
 }

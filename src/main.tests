@@ -12,11 +12,37 @@ const echo = """
   end
   """
 
+// It squares each byte of its input slowly, and complains about an exclamation mark.
+const squares = """
+  fn main()
+  next:
+    c = input
+    if c < 0 goto done
+    square(c)
+    goto next
+  done:
+  end
+  fn square(n)
+    if n != 33 goto add
+    output n
+  add:
+    sum = plus(sum, n)
+    i = i + 1
+    if i < n goto add
+    return sum
+  end
+  fn plus(a, b)
+    sum = a + b
+    return sum
+  end
+  """
+
 fn with_files(scene: fn()) {
   files = [
     ("echo.asm", echo),
     ("typo.asm", "fn main()\n  output x\nend"),
     ("fault.asm", "fn main()\n  output 33\n  x = 1 / 0\nend"),
+    ("squares.asm", squares),
     ("in", "hello"),
   ]
 
@@ -54,5 +80,38 @@ test "calls prints a summary of each call" with scenarios {
       == CommandResult { stdout: "main() did I/O; returned 0; 23 steps\n" }
     expect run_command("calls other echo.asm")
       == CommandResult { exit_code: 2, stderr: "spotter: there's no function other\n" }
+  })
+}
+
+test "report ranks the functions" with scenarios {
+  expected = """
+    The run took 1,865 steps and 372 finished calls.
+    Remembering results would skip 1,070 steps (57.4%).
+
+    Functions, by repeated work
+    function  calls  repeats  steps  alone  in total  net saving    cache  advice
+    square        5        2  1,004  53.8%     53.8%         984      8 B  remember, except 2 calls with I/O
+    plus        366      233    466  25.0%      3.5%      -1,730  1.6 KiB  too little to gain
+    main          1        0      0   0.0%      0.0%           -        -  never: does I/O
+
+    """
+
+  with_files(() => {
+    expect run_command("report squares.asm -i -", input: "dd!d!")
+      == CommandResult { stdout: expected }
+  })
+}
+
+test "a report says when it covers only a part" with scenarios {
+  with_files(() => {
+    expect run_command("report squares.asm -i in --top 1").stdout.contains("... and 2 more")
+    expect run_command("report squares.asm -i in --max-steps 10").stdout
+      .starts_with("The run stopped early, after 10 steps and 1 finished call.")
+    expect run_command("report fault.asm") == CommandResult {
+      exit_code: 1,
+      stdout: "The run stopped early, after 1 step and 0 finished calls.\n"
+        + "Remembering results would skip 0 steps (0.0%).\n",
+      stderr: "spotter: fault.asm:3: division by zero\n",
+    }
   })
 }

@@ -77,11 +77,11 @@ pub fn Savings.into_tallies(take self) -> List<Tally> {
 }
 
 pub table Advice | text: Str {
-  remember         | "remember"
-  too_cheap        | "too little to gain"
-  no_repeats       | "no repeats"
-  does_io          | "never: does I/O"
-  unsteady         | "never: depends on a scratch address"
+  remember       | "remember"
+  too_cheap      | "too little to gain"
+  no_repeats     | "no repeats"
+  does_io        | "never: does I/O"
+  unsteady       | "never: depends on a scratch address"
 }
 
 pub fn Tally.advice(self) -> Advice {

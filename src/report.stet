@@ -1,0 +1,85 @@
+// Lays out the findings for a person to read.
+import printf
+import unicode { Align }
+import ./program { Program }
+import ./savings { Tally }
+import ./spotter { Findings }
+
+pub data Report {
+  program: Program,
+  findings: Findings,
+  steps: Size,
+  is_complete: Bool,  // This is false after a fault, or at the limit on steps.
+  top: Size,          // A table shows at most this many rows.
+}
+
+pub fn Report.text(self) -> Text {
+  calls = @findings.tallies.sum(tally => tally.calls)
+  saved = @findings.total_steps_saved()
+  verb = if @is_complete { "took" } else { "stopped early, after" }
+  "The run {verb} {counted(@steps, "step")} and {counted(calls, "finished call")}.\n"
+    + "Remembering results would skip {counted(saved, "step")} ({percent(saved, @steps)}).\n"
+    + @ranking()
+}
+
+fn Report.ranking(self) -> Text {
+  var ranked = List<(Str, Tally)>()
+  for index, tally in @findings.tallies {
+    if tally.calls > 0 { ranked.push((@program.functions[index].name, tally)) }
+  }
+
+  ranked.sort_by(((name, tally)) => (-tally.alone.skipped_steps, name))
+  rows = ranked.map(((name, tally)) => {
+    has_repeats = tally.repeats > 0
+    cells: List<Text> = [
+      name,
+      tally.calls.with_commas(),
+      tally.repeats.with_commas(),
+      tally.alone.skipped_steps.with_commas(),
+      percent(tally.alone.skipped_steps, @steps),
+      percent(tally.steps_in_total, @steps),
+      if has_repeats { tally.alone.net_steps().with_commas() } else { "-" },
+      if has_repeats { printf.format_size(tally.cache_bytes, :binary) } else { "-" },
+      advice_text(tally),
+    ]
+
+    cells
+  })
+
+  @section(
+    "Functions, by repeated work",
+    ["function", "calls", "repeats", "steps", "alone", "in total", "net saving", "cache", "advice"],
+    [:left, :right, :right, :right, :right, :right, :right, :right, :left],
+    rows,
+  )
+}
+
+fn advice_text(tally: Tally) -> Text {
+  advice = tally.advice()
+  if advice is :remember and tally.io_calls > 0 {
+    return "{advice.text}, except {counted(tally.io_calls, "call")} with I/O"
+  }
+
+  advice.text
+}
+
+fn Report.section(self, title: Str, headings: [Str], sides: [Align], rows: [List<Text>]) -> Text {
+  if rows.is_empty() { return "" }
+  var shown: List<List<Text>> = [headings.map(heading => Text(heading))]
+  shown.extend(rows.first_items(@top))
+  var text = "\n{title}\n{unicode.format_table(shown, sides)}"
+  if rows.size > @top {
+    text.add("... and {rows.size - @top} more, which --top can show\n")
+  }
+
+  text
+}
+
+fn counted(count: Int, noun: Str) -> Text {
+  "{count.with_commas()} {noun}{if count == 1 { "" } else { "s" }}"
+}
+
+// A program can fault before its first step, and then `whole` is 0.
+fn percent(part: Int, whole: Int) -> Text {
+  if whole == 0 { "0.0%" } else { "{(100.0 * F64(part) / F64(whole)).to_fixed(1)}%" }
+}
