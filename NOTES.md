@@ -14,7 +14,12 @@
 2. What a call didn't really read never hides a repeat: an unused argument, its own scratch memory,
    a byte that it wrote first, or the byte next to one that it read.
 3. A call that does input or output, itself or through a callee, is never recommended.
-4. No step is saved twice. The overall total is what a run that remembered results would skip.
+4. No step is saved twice. The overall total is the steps that lie inside at least one repeat.
 5. An input is blamed for a near miss only if it alone differed from an earlier call.
 6. Watching a longer run doesn't take ever more memory.
 7. A wrong program gets a message with its line, and never crashes the command.
+
+## Other rules
+- A call can repeat one that was made inside a repeat. A real cache would have skipped that earlier
+  call, so it can save a little less than the estimate. This only arises when a function lends its
+  scratch memory to a callee from more than one depth.

@@ -1,5 +1,6 @@
 import ./assembler { assemble }
 import ./machine { Machine }
+import ./model { function_count, random_sketch, steps_covered }
 import ./summary { Recorder }
 
 // The program's lines have semicolons between them.
@@ -84,4 +85,50 @@ test "where a call's scratch memory lies matters only if that leaks into its res
 test "a call isn't the repeat of one inside it" {
   findings = spot("fn f(); scratch s[4]; if s > 0 goto done; f(); done:; end; fn main(); f(); end")
   expect findings.total_steps_saved() == 0
+}
+
+test "each function's tally agrees with the model" (seed: u64) {
+  sketch = random_sketch(seed)
+  plain = sketch.run(remembered: [])
+  repeats = plain.repeats()
+  outermost = repeats.filter(call => not repeats.any(outer => outer.contains(call)))
+  findings = spot(sketch.source())
+  expect findings.total_steps_saved() == steps_covered(repeats)
+  for function, tally in findings.tallies {
+    calls = plain.finished.filter(call => call.function == function)
+    own_repeats = repeats.filter(call => call.function == function)
+    expect tally.calls == calls.size and tally.repeats == own_repeats.size
+    expect tally.io_calls == calls.count(call => call.did_io) and tally.unsteady_calls == 0
+    expect tally.alone.skipped_steps == steps_covered(own_repeats)
+    expect tally.steps_in_total
+      == steps_covered(outermost.filter(call => call.function == function))
+
+    looked_up = calls.filter(call => not own_repeats.any(outer => outer.contains(call)))
+    expect tally.alone.lookup_steps == 2 * looked_up.sum(call => call.value_count())
+  }
+}
+
+test "a real cache changes no result, and skips the steps that were estimated" (seed: u64) {
+  sketch = random_sketch(seed)
+  findings = spot(sketch.source())
+  plain = sketch.run(remembered: [])
+  is_exact = not plain.has_new_call_inside_a_repeat()
+  var trials = [(List.filled_by(function_count, f => f), findings.total_steps_saved())].list()
+  for f in 0..function_count { trials.push(([f], findings.tallies[f].alone.skipped_steps)) }
+  for (remembered, estimate) in trials {
+    cached = sketch.run(remembered)
+    expect (cached.output, cached.memory) == (plain.output, plain.memory)
+    skipped = plain.steps - cached.steps
+    expect if is_exact { skipped == estimate } else { skipped <= estimate }
+  }
+}
+
+// Both calls of f are alike, but they lend g different addresses. The call from h has the second.
+test "a call can repeat one that was inside a repeat" {
+  findings = spot(
+    "fn g(p); word[p] = 1; end; fn f(); scratch s[4]; g(s); end; "
+      + "fn h(); scratch s[4]; g(s); end; fn deeper(); scratch pad[4]; f(); h(); end; "
+      + "fn main(); f(); deeper(); end"
+  )
+  expect findings.tallies.map(tally => tally.steps_in_total) == [2, 4, 0, 0, 0]
 }

@@ -1,0 +1,295 @@
+// Random programs, and a slow, plain interpreter for them that uses none of the real code. It shows
+// every access to every call that's under way, so it folds nothing. It can also remember results
+// for real and skip calls, which measures the savings that the real code only works out.
+import random
+
+pub type Value = number(Int) | depth | a | x
+pub type Pointer = variables(Int) | p | own_scratch
+pub data Access { pointer: Pointer, offset: Int, width: Int }
+
+// Each is one instruction, apart from `recurse`. Every function is f(depth, a, p).
+pub type Statement =
+  | set(Value)
+  | toggle(Value)
+  | load(Access)
+  | store(Access, Value)
+  | call(Int, Value, Value, Pointer)
+  | recurse(Int, Value, Pointer)
+  | return_if_zero(Value)
+  | output
+
+// The last function is main. Memory starts with three variables of 8 bytes.
+pub data Sketch { functions: List<List<Statement>> }
+
+pub const function_count = 4
+pub const variable_bytes = 24
+
+// Values and addresses come from tiny ranges, so that repeats and near misses are common.
+pub fn random_sketch(seed: u64) -> Sketch {
+  var rng = random.new(seed)
+  functions = List.filled_by(function_count + 1, function => {
+    size = if function == function_count { 40 } else { 1 + rng.below(6) }
+    List.filled_by(size, _ => random_statement(edit rng, function))
+  })
+
+  Sketch { functions }
+}
+
+fn random_statement(edit rng: random.Rng, function: Int) -> Statement {
+  is_main = function == function_count
+  number = Value.number(rng.below(2))
+  value = if is_main { number } else { [number, :a, :x][rng.below(3)] }
+  pointer =
+    [Pointer.variables(8 * rng.below(3)), :own_scratch, :p][rng.below(if is_main { 2 } else { 3 })]
+  width = [1, 4][rng.below(2)]
+  access = Access { pointer, offset: width * rng.below(2), width }
+  if is_main {
+    if rng.chance(0.4) { return :store(access, value) }
+    return :call(rng.below(function_count), :number(rng.below(2)), value, pointer)
+  }
+
+  match rng.below(24) {
+    0 => :output
+    1..=2 => :set(value)
+    3..=5 => :toggle(value)
+    6..=7 => :return_if_zero(value)
+    8..=9 => :recurse(rng.below(function_count), value, pointer)
+    10..=13 if function > 0 => :call(rng.below(function), :depth, value, pointer)
+    14..=16 => :store(access, value)
+    else => :load(access)
+  }
+}
+
+pub fn Sketch.source(self) -> Text {
+  var source = "var v0[8]\nvar v1[8]\nvar v2[8]\n"
+  for function, body in @functions {
+    source.add(
+      if function == function_count { "fn main()\n" } else { "fn f{function}(depth, a, p)\n" }
+    )
+    source.add("scratch own_scratch[8]\n")
+    for statement in body { source.add("{statement.source()}\n") }
+    source.add("done:\nreturn x\nx = 0\nend\n")  // The assignment only declares x.
+  }
+
+  source
+}
+
+fn Statement.source(self) -> Text {
+  match self {
+    :set(value) => "x = {value.source()}"
+    :toggle(value) => "x = x ^ {value.source()}"
+    :load(access) => "x = {access.source()}"
+    :store(access, value) => "{access.source()} = {value.source()}"
+    :call(f, levels, value, pointer) =>
+      "x = f{f}({levels.source()}, {value.source()}, {pointer.source()})"
+    :recurse(f, value, pointer) => {
+      "if depth == 0 goto done\nless = depth - 1\nx = f{f}(less, {value.source()}, {pointer.source()})"
+    }
+    :return_if_zero(value) => "if {value.source()} == 0 goto done"
+    :output => "output x"
+  }
+}
+
+fn Value.source(self) -> Text {
+  if self is :number(n) { "{n}" } else { "{self}" }
+}
+
+fn Pointer.source(self) -> Text {
+  if self is :variables(n) { "{n}" } else { "{self}" }
+}
+
+fn Access.source(self) -> Text {
+  "{if @width == 4 { "word" } else { "byte" }}[{@pointer.source()} + {@offset}]"
+}
+
+// What one call did. Arguments are keyed by position, and bytes by address.
+pub data Record {
+  function: Int,
+  arguments: Map<Int, Int> = Map(),
+  reads: Map<Int, u8> = Map(),
+  writes: Map<Int, u8> = Map(),
+  returned: Int = 0,
+  started_at: Int = 0,
+  steps: Int = 0,
+  did_io: Bool = false,
+}
+
+// `sources` names each call and parameter that this number was passed down through.
+data Passed { number: Int, sources: List<(Int, Int)> = [] }
+data Frame { arguments: List<Passed>, scratch: Int, x: Int = 0, record: Record }
+
+pub data Run {
+  remembered: List<Int>,  // Calls to these functions are skipped when they can be.
+  memory: List<u8> = List.filled(variable_bytes, u8(0)),
+  output: List<u8> = [],
+  steps: Int = 0,
+  finished: List<Record> = [],
+}
+
+type Interpreter { sketch: Sketch, run: Run, frames: List<Frame> = [] }
+
+pub fn Sketch.run(self, remembered: [Int]) -> Run {
+  var interpreter = Interpreter { sketch: self, run: Run { remembered } }
+  _ = interpreter.call(function_count, [])
+  interpreter.run
+}
+
+fn Interpreter.call(edit self, function: Int, arguments: [Passed]) -> Int {
+  if @cached(function, arguments) is some(record) { return @replay(record, arguments) }
+
+  var own = copy arguments
+  for position, edit argument in own { argument.sources.push((@frames.size, position)) }
+  (scratch, started_at) = (@run.memory.size, @run.steps)
+  @frames.push(Frame { arguments: own, scratch, record: Record { function, started_at } })
+  @run.memory.grow_by(8, 0)
+  for statement in copy @sketch.functions[function] {
+    if not @execute(statement) { break }
+  }
+
+  @run.steps += 1
+  @run.memory.truncate(scratch)
+  frame = @frames.remove(@frames.size - 1)
+  @run.finished.push(Record { ..frame.record, returned: frame.x, steps: @run.steps - started_at })
+  frame.x
+}
+
+// Looks, as a real cache would, for an earlier call whose inputs all still hold.
+fn Interpreter.cached(self, function: Int, arguments: [Passed]) -> Record? {
+  if not @run.remembered.has(function) { return none }
+  @run.finished.first_where(record => {
+    record.function == function
+      and not record.did_io
+      and record.arguments.all((position, number) => arguments[position].number == number)
+      and record.reads.all((address, byte) => @run.memory[address] == byte)
+  })
+}
+
+fn Interpreter.replay(edit self, record: Record, arguments: [Passed]) -> Int {
+  for position, _ in record.arguments { _ = @use(arguments[position]) }
+  for address, _ in record.reads { _ = @read(address) }
+  for address, byte in record.writes { @write(address, byte) }
+  record.returned
+}
+
+// Returns whether the function goes on.
+fn Interpreter.execute(edit self, statement: Statement) -> Bool {
+  top = @frames.size - 1
+  var x = @frames[top].x
+  @run.steps += 1
+  match statement {
+    :set(value) => x = @use(@value(value))
+    :toggle(value) => x ^= @use(@value(value))
+    :load(access) => {
+      address = @use(@pointer(access.pointer)) + access.offset
+      x = 0
+      for i in 0..access.width { x += Int(@read(address + i)) << (8 * i) }
+    }
+    :store(access, value) => {
+      address = @use(@pointer(access.pointer)) + access.offset
+      number = @use(@value(value))
+      for i in 0..access.width { @write(address + i, u8.wrap(number >> (8 * i))) }
+    }
+    :call(f, levels, value, pointer) =>
+      x = @call(f, [@value(levels), @value(value), @pointer(pointer)])
+    :recurse(f, value, pointer) => {
+      depth = @use(@value(:depth))
+      if depth == 0 { return false }
+      @run.steps += 2
+      x = @call(f, [Passed { number: depth - 1 }, @value(value), @pointer(pointer)])
+    }
+    :return_if_zero(value) => return @use(@value(value)) != 0
+    :output => {
+      @run.output.push(u8.wrap(x))
+      for edit frame in @frames { frame.record.did_io = true }
+    }
+  }
+
+  @frames[top].x = x
+  true
+}
+
+fn Interpreter.value(self, value: Value) -> Passed {
+  frame = @frames[@frames.size - 1]
+  match value {
+    :number(number) => Passed { number }
+    :depth => frame.arguments[0]
+    :a => frame.arguments[1]
+    :x => Passed { number: frame.x }
+  }
+}
+
+fn Interpreter.pointer(self, pointer: Pointer) -> Passed {
+  frame = @frames[@frames.size - 1]
+  match pointer {
+    :variables(number) => Passed { number }
+    :p => frame.arguments[2]
+    :own_scratch => Passed { number: frame.scratch }
+  }
+}
+
+fn Interpreter.use(edit self, passed: Passed) -> Int {
+  for (frame, position) in passed.sources {
+    @frames[frame].record.arguments[position] = passed.number
+  }
+
+  passed.number
+}
+
+fn Interpreter.read(edit self, address: Int) -> u8 {
+  byte = @run.memory[address]
+  for edit frame in @frames {
+    if address < frame.scratch and not frame.record.writes.has(address) {
+      frame.record.reads[address] = byte
+    }
+  }
+
+  byte
+}
+
+fn Interpreter.write(edit self, address: Int, byte: u8) {
+  @run.memory[address] = byte
+  for edit frame in @frames {
+    if address < frame.scratch { frame.record.writes[address] = byte }
+  }
+}
+
+// Whether the call at `at` had the same inputs as one that finished before it.
+pub fn Run.is_repeat(self, at: Int) -> Bool {
+  call = @finished[at]
+  not call.did_io and @finished[..at].any(earlier => {
+    (earlier.function, earlier.arguments, earlier.reads)
+      == (call.function, call.arguments, call.reads)
+  })
+}
+
+// Counts the arguments, the words that were read, the words that were written and the result.
+pub fn Record.value_count(self) -> Int {
+  words_read = Set.of(@reads.map((address, _) => address / 4))
+  words_written = Set.of(@writes.map((address, _) => address / 4))
+  @arguments.size + words_read.size + words_written.size + 1
+}
+
+pub fn Record.contains(self, other: Record) -> Bool {
+  @started_at < other.started_at < @started_at + @steps
+}
+
+pub fn Run.repeats(self) -> List<Record> {
+  List.filled_by(@finished.size, at => at).filter(at => @is_repeat(at)).map(at => @finished[at])
+}
+
+// Counts the steps that lie inside at least one of the calls.
+pub fn steps_covered(calls: [Record]) -> Int {
+  var covered = Set<Int>()
+  for call in calls {
+    for step in call.started_at..call.started_at + call.steps { covered.add(step) }
+  }
+
+  covered.size
+}
+
+// A repeat at a new depth lends its scratch memory at a new address, so a call inside it can be
+// new. A real cache would skip that call, and so miss the next one like it.
+pub fn Run.has_new_call_inside_a_repeat(self) -> Bool {
+  repeats = @repeats()
+  @finished.any(call => not repeats.has(call) and repeats.any(outer => outer.contains(call)))
+}
