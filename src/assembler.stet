@@ -76,9 +76,10 @@ fn Assembler.declare_all(edit self, lines: [Line]) -> List<Body> {
 
 fn Assembler.declare_variable(edit self, line: Line, name: Str, words: [u32]) {
   first_word = @program.memory.size
-  if 4 * (first_word + words.size) > max_memory_bytes { fail line.error(too_large) }
+  end_word = first_word + words.size
+  if 4 * end_word > max_memory_bytes { fail line.error(too_large) }
   @declare_global(line, name, :constant(i32(4 * first_word)))
-  @program.variables.push(Variable { name, first_word })
+  @program.variables.push(Variable { name, first_word, end_word })
   @program.memory.extend(words)
 }
 

@@ -11,7 +11,12 @@ pub type Verdict =
   | unsteady
 
 // `facts` has the summaries end to end. Each ends with its one fact of the kind `returned`.
-pub type History { facts: List<Fact> = [], by_inputs: Table = Table.new() }
+pub type History {
+  facts: List<Fact> = [],
+  by_inputs: Table = Table.new(),
+  by_some_inputs: Table = Table.new(),
+  latest_start: u32 = 0,
+}
 
 pub fn History.new() -> History { History {} }
 
@@ -26,14 +31,24 @@ pub fn History.record(edit self, summary: Summary, fingerprint: Fingerprint) -> 
   if @by_inputs.get(fingerprint) is some(sighting) {
     earlier = @facts[sighting.start..]
     if sighting.outcome == outcome and earlier.starts_with(summary.facts) { return :repeat }
-    if has_inputs(earlier, summary.inputs()) { verdict = :unsteady }
+    if @inputs_of(sighting) == summary.inputs() { verdict = :unsteady }
   }
 
-  @by_inputs.put(fingerprint, Sighting { start: u32(@facts.size), outcome })
+  @latest_start = u32(@facts.size)
+  @by_inputs.put(fingerprint, Sighting { start: @latest_start, outcome })
   @facts.extend(summary.facts)
   verdict
 }
 
-fn has_inputs(facts: [Fact], inputs: [Fact]) -> Bool {
-  facts.starts_with(inputs) and facts[inputs.size].kind is :wrote | :returned
+// Also files the summary that was stored last under the fingerprint of just some of its inputs.
+// Returns the one that was filed there before.
+pub fn History.file_latest(edit self, fingerprint: Fingerprint, outcome: u32) -> Sighting? {
+  @by_some_inputs.put(fingerprint, Sighting { start: @latest_start, outcome })
+}
+
+pub fn History.inputs_of(self, sighting: Sighting) -> [Fact] {
+  facts = @facts[sighting.start..]
+  count =
+    facts.find_where(fact => fact.kind is :wrote | :returned) else panic("a summary has a result")
+  facts[..count]
 }

@@ -94,6 +94,11 @@ test "report ranks the functions" with scenarios {
     plus        366      233    466  25.0%      3.5%      -1,730  1.6 KiB  too little to gain
     main          1        0      0   0.0%      0.0%           -        -  never: does I/O
 
+    Near misses, by the one input that changed
+    function  spoiled by  calls  steps each  same result  for example
+    plus      argument a    131           2            0  0 -> 100
+    plus      argument b      1           2            0  100 -> 33
+
     """
 
   with_files(() => {

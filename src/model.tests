@@ -293,3 +293,24 @@ pub fn Run.has_new_call_inside_a_repeat(self) -> Bool {
   repeats = @repeats()
   @finished.any(call => not repeats.has(call) and repeats.any(outer => outer.contains(call)))
 }
+
+// Names an argument by its position, as in "argument(1)", and memory by its variable.
+fn input_at(address: Int) -> Text {
+  if address < variable_bytes { "variable({address / 8})" } else { "callers_scratch" }
+}
+
+pub fn Record.input_names(self) -> Set<Text> {
+  Set.of(
+    @arguments.map((position, _) => "argument({position})")
+      + @reads.map((address, _) => input_at(address))
+  )
+}
+
+// Returns the call as it would be without one input, and without its writes to that input.
+pub fn Record.without(self, input: Str) -> Record {
+  var rest = copy self
+  rest.arguments.retain((position, _) => "argument({position})" != input)
+  rest.reads.retain((address, _) => input_at(address) != input)
+  rest.writes.retain((address, _) => input_at(address) != input)
+  rest
+}

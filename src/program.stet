@@ -68,7 +68,7 @@ pub data Function {
   scratch_words: Size = 0,
 }
 
-pub data Variable { name: Text, first_word: Size }
+pub data Variable { name: Text, first_word: Size, end_word: Size }
 
 pub data Program {
   code: List<Instruction> = [],
@@ -81,14 +81,14 @@ pub data Program {
 }
 
 // Returns none for a word of scratch memory.
-pub fn Program.variable_at(self, word: Int) -> Int? {
-  if word >= @memory.size { return none }
-  @variables.partition_point(variable => variable.first_word <= word) - 1
+pub fn variable_at(variables: [Variable], word: Int) -> Size? {
+  index = variables.partition_point(variable => variable.end_word <= word)
+  if index < variables.size { index } else { none }
 }
 
 // Names an address as the program's author would, as in `points+8`.
 pub fn Program.address_name(self, address: Int) -> Text {
-  index = @variable_at(address / 4) else return "scratch+{address - 4 * @memory.size}"
+  index = variable_at(@variables, address / 4) else return "scratch+{address - 4 * @memory.size}"
   variable = @variables[index]
   offset = address - 4 * variable.first_word
   if offset == 0 { variable.name } else { "{variable.name}+{offset}" }

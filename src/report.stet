@@ -1,6 +1,7 @@
 // Lays out the findings for a person to read.
 import printf
 import unicode { Align }
+import ./near_misses { Spoiler }
 import ./program { Program }
 import ./savings { Tally }
 import ./spotter { Findings }
@@ -20,6 +21,7 @@ pub fn Report.text(self) -> Text {
   "The run {verb} {counted(@steps, "step")} and {counted(calls, "finished call")}.\n"
     + "Remembering results would skip {counted(saved, "step")} ({percent(saved, @steps)}).\n"
     + @ranking()
+    + @near_misses()
 }
 
 fn Report.ranking(self) -> Text {
@@ -61,6 +63,41 @@ fn advice_text(tally: Tally) -> Text {
   }
 
   advice.text
+}
+
+// An input that changes without changing the result comes first, since it's the easiest to be rid
+// of.
+fn Report.near_misses(self) -> Text {
+  ranked = @findings.spoilers.sorted_by(spoiler => (-spoiler.same_result_steps, -spoiler.steps))
+  @section(
+    "Near misses, by the one input that changed",
+    ["function", "spoiled by", "calls", "steps each", "same result", "for example"],
+    [:left, :left, :right, :right, :right, :left],
+    ranked.map(spoiler => @spoiler_row(spoiler)),
+  )
+}
+
+fn Report.spoiler_row(self, spoiler: Spoiler) -> List<Text> {
+  function = @program.functions[spoiler.function]
+  input = match spoiler.input {
+    :argument(position) => "argument {function.parameters[position]}"
+    :callers_scratch => "a caller's scratch"
+    :variable(index) => "variable {@program.variables[index].name}"
+  }
+
+  example = spoiler.example.map(change => {
+    place = if change.address is some(address) { "{@program.address_name(address)}: " } else { "" }
+    "{place}{change.was} -> {change.now}"
+  })
+
+  [
+    function.name,
+    if spoiler.is_written { "{input}, which it writes" } else { input },
+    spoiler.near_misses.with_commas(),
+    (spoiler.steps / spoiler.near_misses).with_commas(),
+    spoiler.same_results.with_commas(),
+    example else "-",
+  ]
 }
 
 fn Report.section(self, title: Str, headings: [Str], sides: [Align], rows: [List<Text>]) -> Text {

@@ -1,6 +1,7 @@
 import ./assembler { assemble }
 import ./machine { Machine }
 import ./model { function_count, random_sketch, steps_covered }
+import ./near_misses { Change }
 import ./summary { Recorder }
 
 // The program's lines have semicolons between them.
@@ -131,4 +132,74 @@ test "a call can repeat one that was inside a repeat" {
       + "fn main(); f(); deeper(); end"
   )
   expect findings.tallies.map(tally => tally.steps_in_total) == [2, 4, 0, 0, 0]
+}
+
+fn spoilers_across(change: Str) -> List<Spoiler> {
+  reader = "fn f(a, p); x = word[v + 4]; x = byte[w + 2]; x = word[p]; return a; end"
+  spot(
+    "var v[8]; var w[4]; {reader}; fn main(); scratch s[4]; a = 1; f(a, s); {change}; f(a, s); end"
+  ).spoilers
+}
+
+test "a near miss is blamed on its one changed input, with an example" {
+  blamed = Spoiler { function: 0, input: :argument(0), example: none, near_misses: 1, steps: 4 }
+  harmless = Spoiler { ..blamed, same_results: 1, same_result_steps: 4 }
+  expect spoilers_across("a = -2")
+    == [Spoiler { ..blamed, example: Change { address: none, was: 1, now: -2 } }]
+  expect spoilers_across("word[v + 4] = 300") == [
+    Spoiler { ..harmless, input: :variable(0), example: Change { address: 4, was: 0, now: 300 } },
+  ]
+  expect spoilers_across("word[w] = -1") == [
+    Spoiler { ..harmless, input: :variable(1), example: Change { address: 10, was: 0, now: 255 } },
+  ]
+  expect spoilers_across("word[s] = 1") == [
+    Spoiler {
+      ..harmless,
+      input: :callers_scratch,
+      example: Change { address: 12, was: 0, now: 1 },
+    },
+  ]
+}
+
+test "a repeat isn't a near miss, and nor is a call with two changed inputs" {
+  expect spoilers_across(each("word[v] = 1", "a = 2; word[v + 4] = 1")).is_empty()
+}
+
+test "a counter that a function updates is blamed, and its result is otherwise the same" {
+  spoilers = spot(
+    "var n = 0; fn f(); x = word[n]; x = x + 1; word[n] = x; end; fn main(); f(); f(); f(); end"
+  ).spoilers
+  expect spoilers.map(each => (each.near_misses, each.same_results, each.is_written))
+    == [(2, 2, true)]
+}
+
+test "the near misses are those that comparing every two calls finds" (seed: u64) {
+  sketch = random_sketch(seed)
+  plain = sketch.run(remembered: [])
+  repeats = plain.repeats()
+  new_calls = plain.finished.filter(call => not call.did_io and not repeats.has(call))
+  var expected = Map<(Int, Text), (Int, Int, Int)>()
+  for at, call in new_calls {
+    if call.arguments.size == 1 and call.reads.is_empty() { continue }
+    for input in call.input_names() {
+      rest = call.without(input)
+      earlier = new_calls[..at].map(other => other.without(input)).filter(other => {
+        (other.function, other.arguments, other.reads)
+          == (rest.function, rest.arguments, rest.reads)
+      })
+
+      latest = earlier.last() else continue
+      is_same = (latest.writes, latest.returned) == (rest.writes, rest.returned)
+      edit counts = expected.get_or_insert((call.function, input), (0, 0, 0))
+      counts = (counts.0 + 1, counts.1 + call.steps, counts.2 + Int(is_same))
+    }
+  }
+
+  spoilers = spot(sketch.source()).spoilers
+  expect spoilers.size == expected.size
+  for spoiler in spoilers {
+    expect expected.get((spoiler.function, "{spoiler.input}"))
+      == (spoiler.near_misses, spoiler.steps, spoiler.same_results)
+    expect spoiler.example is some(change) and change.was != change.now
+  }
 }

@@ -1,0 +1,150 @@
+// Finds the calls that would have been repeats but for one input, and blames that input.
+//
+// Comparing a call with each earlier one would take too long. So it's filed once for each of its
+// inputs, under the fingerprint of all the others, and a near miss is a call whose place is taken.
+import splitmix
+import ./fingerprints { Fingerprint }
+import ./history { History }
+import ./layers { Layers }
+import ./machine { whole_word }
+import ./program { Variable, max_parameters, variable_at }
+import ./summary { Fact, Summary, keep_bytes }
+
+// A variable is one input, however many of its bytes were read.
+pub type Input = argument(Size) | callers_scratch | variable(Size)
+
+// One argument, word or byte that differed. An argument has no address.
+pub data Change { address: Int?, was: Int, now: Int }
+
+pub data Spoiler {
+  function: Size,
+  input: Input,
+  example: Change?,
+  near_misses: Size = 0,
+  steps: Size = 0,
+  is_written: Bool = false,  // The function also writes this input, as it would a counter.
+
+  // These near misses had the earlier call's results, apart from any writes to the input itself.
+  same_results: Size = 0,
+  same_result_steps: Size = 0,
+}
+
+// One input's part in the fingerprints of a call's inputs and results.
+data Share {
+  of_inputs: Fingerprint = 0,
+  of_results: Fingerprint = 0,
+  is_read: Bool = false,
+  is_written: Bool = false,
+}
+
+pub type NearMisses {
+  variables: List<Variable>,
+  shares: Layers<Share> = Layers.new(Share {}),  // Its one layer is reused for each call.
+  spoilers: Map<(Size, Size), Spoiler> = Map(),  // The key is a function and an input's number.
+}
+
+pub fn NearMisses.new(variables: [Variable]) -> NearMisses { NearMisses { variables } }
+
+pub fn NearMisses.list(self) -> List<Spoiler> { @spoilers.values() }
+
+// Takes the call that the history has just stored as new.
+pub fn NearMisses.check(edit self, summary: Summary, edit history: History) {
+  // With nothing else to match, a different argument is just a different question.
+  if summary.input_count == 1 and summary.facts[0].kind is :argument { return }
+
+  whole = @divide(summary)
+  for entry in @shares.top() {
+    share = entry.value
+    if not share.is_read { continue }
+    number = Int(entry.key)
+    other_inputs = (whole.of_inputs -% share.of_inputs) +% splitmix.mix(u64(number + 1))
+    other_results = u32.wrap(whole.of_results -% share.of_results)
+    earlier = history.file_latest(other_inputs, other_results) else continue
+    edit spoiler = @spoilers.get_or_insert_by((summary.function, number), () => {
+      example = find_change(history.inputs_of(earlier), summary.inputs())
+      Spoiler { function: summary.function, input: input_numbered(number), example }
+    })
+
+    spoiler.count(
+      summary.steps,
+      share.is_written,
+      has_same_result: earlier.outcome == other_results,
+    )
+  }
+}
+
+fn Spoiler.count(edit self, steps: Size, is_written: Bool, has_same_result: Bool) {
+  @near_misses += 1
+  @steps += steps
+  @is_written = @is_written or is_written
+  if has_same_result {
+    @same_results += 1
+    @same_result_steps += steps
+  }
+}
+
+// Divides the call's fingerprints among its inputs, and returns the whole.
+fn NearMisses.divide(edit self, summary: Summary) -> Share {
+  var whole = Share {}
+  @shares.clear_top()
+  for fact in summary.facts {
+    fingerprint = fingerprints.of_fact(fact)
+    whole.add(fact, fingerprint)
+    if fact.kind is :returned { continue }
+    @shares.get_or_insert(input_number(@variables, fact), Share {}).add(fact, fingerprint)
+  }
+
+  whole
+}
+
+inline fn Share.add(edit self, fact: Fact, fingerprint: Fingerprint) {
+  if fact.kind is :argument | :read {
+    @of_inputs = @of_inputs +% fingerprint
+    @is_read = true
+  } else {
+    @of_results = @of_results +% fingerprint
+    @is_written = true
+  }
+}
+
+// Inputs are numbered so that they can be keys: the arguments, the callers' scratch memory and then
+// the variables.
+fn input_number(variables: [Variable], fact: Fact) -> Size {
+  if fact.kind is :argument { return fact.place }
+  variable = variable_at(variables, fact.place) else return max_parameters
+  max_parameters + 1 + variable
+}
+
+fn input_numbered(number: Size) -> Input {
+  if number < max_parameters { return :argument(number) }
+  if number == max_parameters { :callers_scratch } else { :variable(number - max_parameters - 1) }
+}
+
+// Returns the first thing that both calls read, and saw different values in. Calls only part ways
+// at such a read, so there is one, unless a scratch address steered them.
+fn find_change(earlier: [Fact], later: [Fact]) -> Change? {
+  by_place = Map.of(earlier, fact => ((fact.kind, fact.place), fact))
+  for now in later {
+    was = by_place.get((now.kind, now.place)) else continue
+    bytes = was.bytes & now.bytes
+    difference = keep_bytes(was.value ^ now.value, bytes)
+    if difference == 0 { continue }
+    address = 4 * Int(now.place)
+    if bytes == whole_word {
+      return Change {
+        address: if now.kind is :argument { none } else { address },
+        was: i32.wrap(was.value),
+        now: i32.wrap(now.value),
+      }
+    }
+
+    byte = difference.trailing_zeros() / 8
+    return Change {
+      address: address + byte,
+      was: was.value.le_bytes()[byte],
+      now: now.value.le_bytes()[byte],
+    }
+  }
+
+  none
+}
