@@ -23,11 +23,15 @@ pub data Sighting { start: u32, outcome: u32 }
 
 data Slot { key: Fingerprint = 0, sighting: Sighting = Sighting { start: 0, outcome: 0 } }
 
+const slot_bytes = 16
+
 // A hash table with open addressing. A key of 0 marks an empty slot, and the number of slots is a
 // power of two.
 pub type Table { slots: List<Slot>, size: Size = 0 } where slots.size > 0
 
 pub fn Table.new() -> Table { Table { slots: List.filled(4, Slot {}) } }
+
+pub fn Table.held_bytes(self) -> Int { slot_bytes * @slots.size }
 
 pub fn Table.get(self, fingerprint: Fingerprint) -> Sighting? {
   slot = @slots[find_slot(@slots, key_for(fingerprint))]

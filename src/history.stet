@@ -20,6 +20,14 @@ pub type History {
 
 pub fn History.new() -> History { History {} }
 
+const fact_bytes = 12
+
+// Returns about how much memory a new History in its place would free.
+pub fn History.held_bytes(self) -> Int {
+  if @facts.is_empty() { return 0 }
+  fact_bytes * @facts.size + @by_inputs.held_bytes() + @by_some_inputs.held_bytes()
+}
+
 // The fingerprint is that of the summary's inputs. It only says where to look, so a collision can
 // hide a repeat but can't invent one.
 pub fn History.record(edit self, summary: Summary, fingerprint: Fingerprint) -> Verdict {

@@ -24,10 +24,14 @@ data Job {
 }
 
 data Analysis {
-  top: Positive = 20,  // how many rows to show in each table
+  top: Positive = 20,       // how many rows to show in each table
+  memory: Mebibytes = 256,  // keep about N MiB of earlier calls' summaries
 }
 
 type Positive = Size where it >= 1
+
+// A summary's position is a u32, which is enough for 32 GiB of them.
+type Mebibytes = Size where 1 <= it <= 32_768
 
 Command is cli.Cli
 Job is cli.Cli { program as "PROGRAM", input as "-i --input FILE" }
@@ -63,7 +67,7 @@ fn report_at(exit_code: u8, job: Job, line: Int, message: Str) -> u8 {
 
 fn print_report(job: Job, analysis: Analysis) -> Fault? {
   program = load(job)
-  var recorder = Recorder.new(Spotter.new(program))
+  var recorder = Recorder.new(Spotter.new(program, analysis.memory << 20))
   ending = execute(job, program, edit recorder, (_, edit _) => {})
   report = Report {
     program,

@@ -20,8 +20,15 @@ pub fn Report.text(self) -> Text {
   verb = if @is_complete { "took" } else { "stopped early, after" }
   "The run {verb} {counted(@steps, "step")} and {counted(calls, "finished call")}.\n"
     + "Remembering results would skip {counted(saved, "step")} ({percent(saved, @steps)}).\n"
+    + @memory_warning()
     + @ranking()
     + @near_misses()
+}
+
+fn Report.memory_warning(self) -> Text {
+  if @findings.forgotten.is_empty() { return "" }
+  names = @findings.forgotten.map(function => @program.functions[function].name).join(", ")
+  "There may be more: earlier calls of {names} were forgotten to stay within --memory.\n"
 }
 
 fn Report.ranking(self) -> Text {

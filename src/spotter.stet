@@ -6,14 +6,23 @@ import ./program { Program }
 import ./savings { Savings, Tally }
 import ./summary { Listener, Summary }
 
-pub type Spotter { histories: List<History>, savings: Savings, near_misses: NearMisses }
+pub type Spotter {
+  histories: List<History>,  // There's one for each function.
+  budget_bytes: Size,
+  held_bytes: Int = 0,
+  forgotten: Set<Size> = Set(),
+  savings: Savings,
+  near_misses: NearMisses,
+}
 
-pub data Findings { tallies: List<Tally>, spoilers: List<Spoiler> }
+// `forgotten` lists the functions whose earlier calls were dropped to stay within the budget.
+pub data Findings { tallies: List<Tally>, spoilers: List<Spoiler>, forgotten: List<Size> }
 
-pub fn Spotter.new(program: Program) -> Spotter {
+pub fn Spotter.new(program: Program, budget_bytes: Size) -> Spotter {
   count = program.functions.size
   Spotter {
     histories: List.filled(count, History.new()),
+    budget_bytes,
     savings: Savings.new(count),
     near_misses: NearMisses.new(program.variables),
   }
@@ -23,16 +32,30 @@ pub Spotter is Listener {
   fn started(edit self, function: Size) { @savings.start(function) }
 
   fn finished(edit self, summary: Summary) {
-    fingerprint = fingerprints.of_facts(summary.inputs())
     edit history = @histories[summary.function]
-    verdict = history.record(summary, fingerprint)
+    held_before = history.held_bytes()
+    verdict = history.record(summary, fingerprints.of_facts(summary.inputs()))
     if verdict is :first { @near_misses.check(summary, edit history) }
+    @held_bytes += history.held_bytes() - held_before
     @savings.finish(summary, verdict)
+    while @held_bytes > @budget_bytes { @forget_largest() }
   }
 }
 
+// The function that holds the most is usually one that seldom repeats, so it loses the least, and
+// it can't crowd out the others.
+fn Spotter.forget_largest(edit self) {
+  largest = @histories.find_max_by(history => history.held_bytes()) else panic("there's a main")
+  @held_bytes -= replace(edit @histories[largest], History.new()).held_bytes()
+  @forgotten.add(largest)
+}
+
 pub fn Spotter.into_findings(take self) -> Findings {
-  Findings { tallies: @savings.into_tallies(), spoilers: @near_misses.list() }
+  Findings {
+    tallies: @savings.into_tallies(),
+    spoilers: @near_misses.list(),
+    forgotten: @forgotten.keys(),
+  }
 }
 
 pub fn Findings.total_steps_saved(self) -> Int { @tallies.sum(tally => tally.steps_in_total) }

@@ -5,12 +5,13 @@ import ./near_misses { Change }
 import ./summary { Recorder }
 
 // The program's lines have semicolons between them.
-fn spot(source: Str, until: Size = 100_000) -> Findings {
+fn spot(source: Str, until: Size = 100_000, budget_bytes: Size = 1 << 30) -> Findings {
   program = assemble(source.replace("; ", "\n"))
-  var recorder = Recorder.new(Spotter.new(program))
+  var recorder = Recorder.new(Spotter.new(program, budget_bytes))
   var machine = Machine.start(program, [], edit recorder)
   machine.run(edit recorder, until: until)
   if machine.fault is some(fault) { fail fault }
+  expect recorder.listener.histories.sum(history => history.held_bytes()) <= budget_bytes
   recorder.listener.into_findings()
 }
 
@@ -201,5 +202,23 @@ test "the near misses are those that comparing every two calls finds" (seed: u64
     expect expected.get((spoiler.function, "{spoiler.input}"))
       == (spoiler.near_misses, spoiler.steps, spoiler.same_results)
     expect spoiler.example is some(change) and change.was != change.now
+  }
+}
+
+test "a function that never repeats doesn't crowd out one that does" {
+  source = "fn fresh(n); return n; end; fn same(); end; "
+    + "fn main(); next:; fresh(i); same(); i = i + 1; if i < 1000 goto next; end"
+  findings = spot(source, budget_bytes: 2000)
+  expect findings.forgotten == [0] and findings.tallies[1].repeats == 999
+}
+
+test "a small budget can miss repeats, but says so, and invents none" (seed: u64, budget: u8) {
+  source = random_sketch(seed).source()
+  full = spot(source)
+  limited = spot(source, budget_bytes: 16 * Int(budget))
+  expect limited.total_steps_saved() <= full.total_steps_saved()
+  for function, tally in limited.tallies {
+    repeats = full.tallies[function].repeats
+    expect tally.repeats == repeats or (tally.repeats < repeats and limited.forgotten.has(function))
   }
 }
