@@ -120,3 +120,22 @@ test "a report says when it covers only a part" with scenarios {
     }
   })
 }
+
+const planner: [u8] = embed "../examples/planner.asm"
+const bracket: [u8] = embed "../examples/bracket.job"
+
+// The words of the first row that starts with these.
+fn row(report: Str, start: Str) -> Text {
+  rows = report.lines().map(line => line.words().list().join(" "))
+  rows.first_where(line => line.starts_with(start)) else ""
+}
+
+test "it finds the waste that was planted in the path planner" with scenarios {
+  scenarios.run(main, autostart: false, files: [("planner.asm", planner), ("job", bracket)], () => {
+    report = run_command("report planner.asm -i job").stdout
+    expect row(report, "distance").starts_with("distance 46,575 46,199 4,541,370 89.2%")
+    expect row(report, "outline_length").starts_with("outline_length 24 20")  // There are 4 radii.
+    expect row(report, "print").ends_with("never: does I/O")
+    expect row(report, "feed_rate variable") == "feed_rate variable heat 23 1,181 22 heat: 20 -> 21"
+  })
+}
