@@ -306,11 +306,16 @@ pub fn Record.input_names(self) -> Set<Text> {
   )
 }
 
-// Returns the call as it would be without one input, and without its writes to that input.
+// Returns the call as it would be without one input, and without its write to one word of that
+// input.
 pub fn Record.without(self, input: Str) -> Record {
   var rest = copy self
   rest.arguments.retain((position, _) => "argument({position})" != input)
   rest.reads.retain((address, _) => input_at(address) != input)
-  rest.writes.retain((address, _) => input_at(address) != input)
+  written = @writes.keys().filter(address => input_at(address) == input)
+  if Set.of(written.map(address => address / 4)).size == 1 {
+    rest.writes.retain((address, _) => not written.has(address))
+  }
+
   rest
 }

@@ -24,7 +24,7 @@ pub data Spoiler {
   steps: Size = 0,
   is_written: Bool = false,  // The function also writes this input, as it would a counter.
 
-  // These near misses had the earlier call's results, apart from any writes to the input itself.
+  // These near misses had the earlier call's results, apart from a counter in the input itself.
   same_results: Size = 0,
   same_result_steps: Size = 0,
 }
@@ -34,7 +34,7 @@ data Share {
   of_inputs: Fingerprint = 0,
   of_results: Fingerprint = 0,
   is_read: Bool = false,
-  is_written: Bool = false,
+  words_written: Size = 0,
 }
 
 pub type NearMisses {
@@ -58,7 +58,10 @@ pub fn NearMisses.check(edit self, summary: Summary, edit history: History) {
     if not share.is_read { continue }
     number = Int(entry.key)
     other_inputs = (whole.of_inputs -% share.of_inputs) +% splitmix.mix(u64(number + 1))
-    other_results = u32.wrap(whole.of_results -% share.of_results)
+
+    // One word that's read and written is taken for a counter. More than that is the call's work.
+    counter = if share.words_written == 1 { share.of_results } else { 0 }
+    other_results = u32.wrap(whole.of_results -% counter)
     earlier = history.file_latest(other_inputs, other_results) else continue
     edit spoiler = @spoilers.get_or_insert_by((summary.function, number), () => {
       example = find_change(history.inputs_of(earlier), summary.inputs())
@@ -67,7 +70,7 @@ pub fn NearMisses.check(edit self, summary: Summary, edit history: History) {
 
     spoiler.count(
       summary.steps,
-      share.is_written,
+      share.words_written > 0,
       has_same_result: earlier.outcome == other_results,
     )
   }
@@ -103,7 +106,7 @@ inline fn Share.add(edit self, fact: Fact, fingerprint: Fingerprint) {
     @is_read = true
   } else {
     @of_results = @of_results +% fingerprint
-    @is_written = true
+    @words_written += 1
   }
 }
 

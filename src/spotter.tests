@@ -222,3 +222,9 @@ test "a small budget can miss repeats, but says so, and invents none" (seed: u64
     expect tally.repeats == repeats or (tally.repeats < repeats and limited.forgotten.has(function))
   }
 }
+
+test "a function that rearranges an array doesn't have the same result on another array" {
+  swap = "fn swap(); a = word[v]; b = word[v + 4]; word[v] = b; word[v + 4] = a; end"
+  spoilers = spot("var v = 1, 2; {swap}; fn main(); swap(); swap(); end").spoilers
+  expect spoilers.map(each => (each.near_misses, each.same_results)) == [(1, 0)]
+}
