@@ -19,7 +19,7 @@ type Command =
 
 data Job {
   program: cli.File,
-  input: cli.FileOrDash?,  // what the program reads, or - for standard input
+  input: cli.FileOrDash?,  // what the program reads
   max_steps: Positive?,    // stop the program after N steps
 }
 
@@ -28,17 +28,19 @@ data Analysis {
   memory: Mebibytes = 256,  // keep about N MiB of earlier calls' summaries
 }
 
-type Positive = Size where it >= 1
+type Positive = Int where it >= 1
 
 // A summary's position is a u32, which is enough for 32 GiB of them.
-type Mebibytes = Size where 1 <= it <= 32_768
+type Mebibytes = Int where 1 <= it <= 32_768
 
 Command is cli.Cli
 Job is cli.Cli { program as "PROGRAM", input as "-i --input FILE" }
 Analysis is cli.Cli
 
-// Output is passed on after this many steps, so that it doesn't pile up.
-const steps_per_slice = 1 << 16
+// Output is passed on after each slice of steps, so that it doesn't pile up. One step can end a
+// call with a very long summary, so the slices are shorter when those are printed.
+const long_slice = 1 << 16
+const short_slice = 1 << 6
 
 fn main() -> u8 {
   command = cli.read<Command>("spotter") catch e { return cli.report(e) }
@@ -54,6 +56,7 @@ fn main() -> u8 {
     return match e {
       UnknownFunction(error) => io.report(2, "spotter: there's no function {error.name}")
       SourceError(error) => report_at(2, job, error.line, error.message)
+      io.Error { reason: :closed, .. } => 141  // The reader has gone, as after `| head`.
       io.Error(error) => io.report(2, "spotter: {error}")
     }
   }
@@ -68,7 +71,7 @@ fn report_at(exit_code: u8, job: Job, line: Int, message: Str) -> u8 {
 fn print_report(job: Job, analysis: Analysis) -> Fault? {
   program = load(job)
   var recorder = Recorder.new(Spotter.new(program, analysis.memory << 20))
-  ending = execute(job, program, edit recorder, (_, edit _) => {})
+  ending = execute(job, program, edit recorder, long_slice, (_, edit _) => {})
   report = Report {
     program,
     findings: recorder.listener.into_findings(),
@@ -89,16 +92,28 @@ fn print_calls(job: Job, name: Str) -> Fault? {
     else fail UnknownFunction { name }
 
   var recorder = Recorder.new(CallLog { program, function })
-  ending = execute(job, program, edit recorder, (_, edit watcher) => {
-    io.write_stdout(replace(edit watcher.listener.text, ""))
+  var fault: Fault? = none
+  io.with_stdout(print => {
+    ending = execute(job, program, edit recorder, short_slice, (_, edit watcher) => {
+      print(watcher.listener.text)
+      watcher.listener.text.clear()
+    })
+
+    fault = ending.fault
   })
 
-  ending.fault
+  fault
 }
 
 fn run(job: Job) -> Fault? {
   var watcher = Unwatched {}
-  execute(job, load(job), edit watcher, (output, edit _) => io.write_stdout(output)).fault
+  execute(
+    job,
+    load(job),
+    edit watcher,
+    long_slice,
+    (output, edit _) => io.write_stdout(output),
+  ).fault
 }
 
 fn load(job: Job) -> Program { assembler.assemble(io.read_text(job.program.path())) }
@@ -110,6 +125,7 @@ fn execute<W: Watcher>(
   job: Job,
   program: Program,
   edit watcher: W,
+  steps_per_slice: Size,
   after_slice: fn([u8], edit W) fails io.Error,
 ) -> Ending {
   input = if job.input is some(file) { io.reader_or_stdin(file.path()).read_all() } else { [] }

@@ -1,5 +1,5 @@
 // These tests run the real main on a simulated computer.
-import server/scenarios { CommandResult, run_command }
+import server/scenarios { CommandResult, run_command, start_command }
 
 const echo = """
   fn main()
@@ -137,5 +137,21 @@ test "it finds the waste that was planted in the path planner" with scenarios {
     expect row(report, "outline_length").starts_with("outline_length 24 20")  // There are 4 radii.
     expect row(report, "print").ends_with("never: does I/O")
     expect row(report, "feed_rate variable") == "feed_rate variable heat 23 1,181 22 heat: 20 -> 21"
+  })
+}
+
+test "a reader that goes away ends the command with 141" with scenarios {
+  with_files(() => {
+    process = start_command("{each("report", "run", "calls main")} echo.asm -i in")
+    process.close_output()
+    expect process.wait_for_exit(1m) == 141
+  })
+}
+
+test "the largest limits are accepted" with scenarios {
+  with_files(() => {
+    most = Int.max_value()
+    expect run_command("report squares.asm -i in --top {most} --max-steps {most} --memory 32768")
+      == run_command("report squares.asm -i in")
   })
 }

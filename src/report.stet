@@ -11,7 +11,7 @@ pub data Report {
   findings: Findings,
   steps: Size,
   is_complete: Bool,  // This is false after a fault, or at the limit on steps.
-  top: Size,          // A table shows at most this many rows.
+  top: Int,           // A table shows at most this many rows.
 }
 
 pub fn Report.text(self) -> Text {

@@ -49,7 +49,7 @@ fn is_sign(code: [u8], at: Int) -> Bool {
 
 pub fn is_name(token: Str) -> Bool { token.get(0) is some('a'..='z' | 'A'..='Z' | '_') }
 
-// Reads a decimal or hexadecimal number that fits in 32 bits, with or without a sign.
+// Reads a number that fits in 32 bits, signed or unsigned. Only a decimal one can have a minus.
 pub fn parse_number(token: Str) -> i32? {
   number = try if token.strip_prefix("0x") is some(hex) {
     hex.parse_digits(16)
