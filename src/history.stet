@@ -31,6 +31,15 @@ pub fn History.held_bytes(self) -> Int {
 // The fingerprint is that of the summary's inputs. It only says where to look, so a collision can
 // hide a repeat but can't invent one.
 pub fn History.record(edit self, summary: Summary, fingerprint: Fingerprint) -> Verdict {
+  claim (result is :did_io) == summary.did_io
+
+  // A repeat's every fact was stored before, and only the facts of calls without I/O are stored.
+  claim if result is :repeat {
+    any start in 0..=(old @facts).size { (old @facts)[start..].starts_with(summary.facts) }
+  }
+
+  claim @facts == if result is :did_io | :repeat { old @facts } else { old @facts + summary.facts }
+
   if summary.did_io { return :did_io }
 
   // Comparing the steps stops a call from being the repeat of one that was nested inside it.

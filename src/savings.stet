@@ -52,6 +52,16 @@ pub fn Savings.finish(edit self, summary: Summary, verdict: Verdict) {
 }
 
 fn Tally.count(edit self, summary: Summary, verdict: Verdict, at_start: Estimate) {
+  // A repeat saves its own steps, whatever was counted while it ran. No other call saves any.
+  claim @alone.skipped_steps
+    == if verdict is :repeat {
+      at_start.skipped_steps + summary.steps
+    } else {
+      old @alone.skipped_steps
+    }
+
+  claim @repeats == old @repeats + Int(verdict is :repeat)
+
   @calls += 1
   match verdict {
     :did_io => @io_calls += 1
@@ -85,6 +95,13 @@ pub table Advice | text: Str {
 }
 
 pub fn Tally.advice(self) -> Advice {
+  // It recommends just the caches that would be hit, be right and cost less than they save.
+  claim (result is :remember)
+    == (@repeats > 0
+      and @io_calls != @calls
+      and @unsteady_calls == 0
+      and @alone.skipped_steps > @alone.lookup_steps)
+
   if @unsteady_calls > 0 { return :unsteady }
   if @io_calls == @calls { return :does_io }
   if @repeats == 0 { return :no_repeats }

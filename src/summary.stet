@@ -21,6 +21,18 @@ pub fn Summary.results(self) -> [Fact] { @facts[@input_count..] }
 data Touch { before: u32, read: ByteSet = 0, written: ByteSet = 0 }
 
 fn Touch.then(self, later: Touch) -> Touch {
+  // Each byte is an input just if it was one already, or was read later without being written
+  // first.
+  claim every i in 0..4 {
+    has(result.read, i) == (has(@read, i) or (has(later.read, i) and not has(@written, i)))
+  } by bits
+
+  claim every i in 0..4 {
+    has(result.written, i) == (has(@written, i) or has(later.written, i))
+  } by bits
+
+  claim result.before == @before
+
   Touch {
     before: @before,
     read: @read | (later.read & ~@written),
@@ -28,8 +40,21 @@ fn Touch.then(self, later: Touch) -> Touch {
   }
 }
 
+// A caller learns the same from a callee's summary as it would from seeing each access itself.
+pub proof fn folding_loses_nothing(caller: Touch, first: Touch, second: Touch) {
+  claim caller.then(first.then(second)) == caller.then(first).then(second)
+}
+
+spec fn has(bytes: ByteSet, position: Int) -> Bool {
+  0 <= position < 4 and (bytes >> position) & 1 == 1
+}
+
 // Clears the bytes of a word that aren't in the set.
 pub fn keep_bytes(word: u32, bytes: ByteSet) -> u32 {
+  claim every i in 0..4 {
+    (result >> (8 * i)) & 0xff == if has(bytes, i) { (word >> (8 * i)) & 0xff } else { 0 }
+  } by bits
+
   // The first product moves bit i of the set to bit 8 * i, and the second fills that byte.
   word & (((u32(bytes & whole_word) * 0x0020_4081) & 0x0101_0101) * 0xff)
 }
