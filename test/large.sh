@@ -1,0 +1,51 @@
+#!/bin/sh
+# Runs the built program, $PROGRAM, at the machine's limits. It runs in an empty folder.
+set -eu
+
+# Each call reads all 64 MiB. Only the very last byte sets the third apart.
+cat > wide.asm <<'END'
+var all[67108864]
+fn main()
+  sum()
+  sum()
+  byte[67108863] = 1
+  sum()
+end
+fn sum()
+next:
+  value = word[all + at]
+  total = total + value
+  at = at + 4
+  if at < 67108864 goto next
+  return total
+end
+END
+"$PROGRAM" report wide.asm --memory 512 > out
+grep -q 'would skip 67,108,865 steps' out
+grep -q 'all+67108860: 0 -> 16777216' out
+
+# Calls nest as deep as they can, twice.
+cat > deep.asm <<'END'
+fn main()
+  down(9998)
+  down(9998)
+end
+fn down(n)
+  if n == 0 goto done
+  less = n - 1
+  down(less)
+done:
+end
+END
+"$PROGRAM" report deep.asm > out
+grep -q 'would skip 39,994 steps' out
+
+# A source of 20,000 functions, which are each called twice.
+awk 'BEGIN {
+  for (i = 0; i < 20000; i++) print "var v" i " = 1\nfn f" i "()\nx = word[v" i "]\nend"
+  print "fn main()"
+  for (i = 0; i < 40000; i++) print "f" i % 20000 "()"
+  print "end"
+}' > many.asm
+"$PROGRAM" report many.asm > out
+grep -q 'would skip 40,000 steps' out
