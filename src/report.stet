@@ -26,8 +26,10 @@ pub fn Report.text(self) -> Text {
 }
 
 fn Report.memory_warning(self) -> Text {
-  if @findings.forgotten.is_empty() { return "" }
-  names = @findings.forgotten.map(function => @program.functions[function].name).join(", ")
+  forgotten = @findings.forgotten[..]
+  if forgotten.is_empty() { return "" }
+  var names = forgotten.first_items(@top).map(index => @program.functions[index].name).join(", ")
+  if forgotten.size > @top { names.add(" and {counted(forgotten.size - @top, "other")}") }
   "There may be more: earlier calls of {names} were forgotten to stay within --memory.\n"
 }
 

@@ -49,3 +49,7 @@ awk 'BEGIN {
 }' > many.asm
 "$PROGRAM" report many.asm > out
 grep -q 'would skip 40,000 steps' out
+
+# With too little memory for them, the warning names only a few.
+"$PROGRAM" report many.asm --memory 1 --top 2 > out
+grep -Eq 'earlier calls of f[0-9]+, f[0-9]+ and [0-9,]+ others were forgotten' out
