@@ -23,3 +23,15 @@
 - A call can repeat one that was made inside a repeat. A real cache would have skipped that earlier
   call, so it can save a little less than the estimate. This only arises when a function lends its
   scratch memory to a callee from more than one depth.
+- Any instruction that runs with an argument as an operand reads it, even if nothing uses the result.
+  Passing it to a callee reads it only if the callee does.
+- The address of a call's scratch memory isn't an input. If it leaks into the results, so that equal
+  inputs give different results or take different steps, that call isn't a repeat and its function is
+  never recommended.
+- The overall total counts every repeat, recommended or not, and takes nothing off for lookups.
+- A call whose only input is one argument is never a near miss.
+- A call that's a near miss of two earlier calls, for different inputs, is counted under both.
+- If a call writes just one word of the input that spoils it, that's taken for a counter, and is left
+  out when results are compared.
+- After a function's calls have been forgotten, its cache size counts a call again when it's seen again.
+- Functions with no finished call aren't listed. Ties in the ranking go by name.
