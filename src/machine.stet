@@ -66,18 +66,18 @@ type Frame {
 
 pub type Machine {
   program: read Program,
-  unread_input: [u8],
   memory: List<u32>,
   registers: List<i32> = [],
   frames: List<Frame> = [],
+  pub input: Deque<u8> = Deque(),  // If the program finds this empty, its input has ended.
   pub output: List<u8> = [],
   pub readonly steps: Size = 0,
   pub readonly fault: Fault? = none,
 }
 
 // Returns a machine that's about to run main's first instruction.
-pub fn Machine.start(program: Program, input: [u8], edit watcher: any Watcher) -> Machine {
-  var machine = Machine { program, unread_input: input, memory: program.memory }
+pub fn Machine.start(program: Program, edit watcher: any Watcher) -> Machine {
+  var machine = Machine { program, memory: program.memory }
   machine.push_frame(program.main, edit watcher) catch problem {
     machine.fault = Fault { line: program.lines[program.functions[program.main].entry], problem }
   }
@@ -151,8 +151,7 @@ fn Machine.run_frame(edit self, edit watcher: any Watcher, until: Size) {
         :if_at_most => if a <= b { following = target }
         :input => {
           watcher.input_or_output()
-          registers[target] = if @unread_input.first() is some(byte) { i32(byte) } else { -1 }
-          @unread_input = @unread_input[min(1, @unread_input.size)..]
+          registers[target] = if @input.pop_front() is some(byte) { i32(byte) } else { -1 }
         }
         :output => {
           watcher.input_or_output()

@@ -18,7 +18,7 @@ Returns is Watcher {
 fn returns_of(source: Str) -> Returns {
   program = assemble(source)
   var returns = Returns {}
-  var machine = Machine.start(program, [], edit returns)
+  var machine = Machine.start(program, edit returns)
   machine.run(edit returns, until: 1_000_000)
   if machine.fault is some(fault) { fail fault }
   returns
@@ -118,7 +118,8 @@ test "an argument is read only by an instruction that runs, or by a callee" {
 test "a run can pause at any step" {
   program = assemble("fn main()\nx = input\nf(x)\nend\nfn f(a)\noutput a\nend")
   var watcher = Unwatched {}
-  var machine = Machine.start(program, "A", edit watcher)
+  var machine = Machine.start(program, edit watcher)
+  machine.input.push_back('A')
   for step in 1..=5 {
     expect not machine.has_stopped()
     machine.run(edit watcher, until: step)

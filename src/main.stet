@@ -37,8 +37,8 @@ Command is cli.Cli
 Job is cli.Cli { program as "PROGRAM", input as "-i --input FILE" }
 Analysis is cli.Cli
 
-// Output is passed on after each slice of steps, so that it doesn't pile up. One step can end a
-// call with a very long summary, so the slices are shorter when those are printed.
+// Input and output are passed on between slices of steps, so that they don't pile up. One step can
+// end a call with a very long summary, so the slices are shorter when those are printed.
 const long_slice = 1 << 16
 const short_slice = 1 << 6
 
@@ -128,9 +128,11 @@ fn execute<W: Watcher>(
   steps_per_slice: Size,
   after_slice: fn([u8], edit W) fails io.Error,
 ) -> Ending {
-  input = if job.input is some(file) { io.reader_or_stdin(file.path()).read_all() } else { [] }
-  var machine = Machine.start(program, input, edit watcher)
+  var reader = job.input.map(file => io.reader_or_stdin(file.path()))
+  var machine = Machine.start(program, edit watcher)
   while not machine.has_stopped() and machine.steps != job.max_steps {
+    // A step reads at most one byte, so this is enough for the slice.
+    top_up(edit machine.input, edit reader, steps_per_slice)
     slice_end = machine.steps + steps_per_slice
     machine.run(edit watcher, until: min(slice_end, job.max_steps else slice_end))
     after_slice(machine.output, edit watcher)
@@ -138,4 +140,17 @@ fn execute<W: Watcher>(
   }
 
   Ending { steps: machine.steps, is_complete: machine.has_returned(), fault: machine.fault }
+}
+
+// Reads until `wanted` bytes are waiting. It drops the reader at the end of the input.
+fn top_up(edit waiting: Deque<u8>, edit reader: io.Reader?, wanted: Size) {
+  while waiting.size < wanted {
+    edit source = reader else return
+    chunk = source.next() else {
+      reader = none
+      return
+    }
+
+    for byte in chunk { waiting.push_back(byte) }
+  }
 }

@@ -8,7 +8,7 @@ import ./summary { Recorder }
 fn spot(source: Str, until: Size = 100_000, budget_bytes: Size = 1 << 30) -> Findings {
   program = assemble(source.replace("; ", "\n"))
   var recorder = Recorder.new(Spotter.new(program, budget_bytes))
-  var machine = Machine.start(program, [], edit recorder)
+  var machine = Machine.start(program, edit recorder)
   machine.run(edit recorder, until: until)
   if machine.fault is some(fault) { fail fault }
   expect recorder.listener.histories.sum(history => history.held_bytes()) <= budget_bytes

@@ -7,7 +7,7 @@ import ./machine { Machine }
 fn calls(source: Str) -> Text {
   program = assemble(source.replace("; ", "\n"))
   var recorder = Recorder.new(CallLog { program, function: 0 })
-  var machine = Machine.start(program, [], edit recorder)
+  var machine = Machine.start(program, edit recorder)
   machine.run(edit recorder, until: 1000)
   if machine.fault is some(fault) { fail fault }
   recorder.listener.text.trim()

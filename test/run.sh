@@ -15,3 +15,7 @@ printf 'fn main()\nnext:\n  f(i)\n  i = i + 1\n  goto next\nend\nfn f(n)\n  retu
 "$PROGRAM" report endless.asm --max-steps 40000000 --memory 1 > out
 grep -q 'stopped early, after 40,000,000 steps and 10,000,000 finished calls' out
 grep -q 'earlier calls of f were forgotten' out
+
+# Every step reads a byte, for longer than a slice of steps, and none finds the input ended.
+awk 'BEGIN { print "fn main()"; for (i = 0; i < 140000; i++) print "c = input"; print "output c\nend" }' > greedy.asm
+test "$( (head -c 139999 /dev/zero; echo xy) | "$PROGRAM" run greedy.asm -i -)" = x

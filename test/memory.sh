@@ -1,0 +1,58 @@
+#!/bin/sh
+# Checks the peak memory of the built program, $PROGRAM, as the operating system measures it. It
+# runs in an empty folder.
+set -eu
+
+if ! /usr/bin/time -f %M -o peak true; then
+  echo "measuring memory needs GNU time" > "$SKIP_FILE"
+  exit 0
+fi
+
+# Writes a program that repeats $1 forever, after the declarations in $2. Semicolons end its lines.
+endless() {
+  echo "$2; fn main(); next:; $1; i = i + 1; goto next; end" | tr ';' '\n' > program.asm
+}
+
+peak_kib() {
+  /usr/bin/time -f %M -o peak "$PROGRAM" "$@" program.asm > /dev/null && cat peak
+}
+
+# Checks that a run which is ten times as long takes at most 2 MiB more, and stays under a limit.
+stays_level() {
+  name=$1 most_mib=$2 steps=$3
+  shift 3
+  short=$(peak_kib "$@" --max-steps "$steps")
+  long=$(peak_kib "$@" --max-steps $((10 * steps)))
+  echo "$name: $short KiB, and then $long KiB"
+  test "$long" -le $((short + 2048))
+  test "$long" -le $((most_mib * 1024))
+}
+
+# The peak settles once the budget has filled twice, so the shorter run has to get that far.
+endless 'f(i)' 'fn f(n); return n; end'
+stays_level "new calls" 12 2000000 report --memory 1
+stays_level "a larger budget" 40 8000000 report --memory 16
+
+endless 'f()' 'var v[4]; fn f(); scratch s[4]; g(s); g(v); end; fn g(p); word[p] = 1; end'
+stays_level "repeats" 12 4000000 report
+stays_level "printed summaries" 12 500000 calls g
+
+endless 'f(1)' 'var n[4]; fn f(a); x = word[n]; x = x + a; word[n] = x; end'
+stays_level "near misses" 12 2000000 report --memory 1
+
+endless 'f(); g()' 'fn f(); scratch s[4]; return s; end; fn g(); scratch s[4]; f(); end'
+stays_level "unsteady calls" 12 2000000 report --memory 1
+
+# Each function fills the budget in its turn, and has to give that memory back.
+turns='i = 0' functions=''
+for n in $(seq 50); do
+  turns="$turns; at$n:; f$n(i); i = i + 1; x = i % 30000; if x != 0 goto at$n"
+  functions="$functions; fn f$n(n); return n; end"
+done
+endless "$turns" "$functions"
+stays_level "functions in turn" 12 1000000 report --memory 1
+
+head -c 67108864 /dev/zero > long.in
+endless 'f()' 'fn f(); c = input; output c; end'
+stays_level "input and output" 12 5000000 report -i long.in
+cat long.in | stays_level "an unwatched run on a pipe" 12 5000000 run -i -
