@@ -8,6 +8,9 @@
 - **How small is small?** Live summaries fold away, but spotting a repeat needs the earlier call's
   summary. Those are kept within a budget that the user can set. Past it, repeats may be missed, and
   the report says so.
+- **What if the calls under way won't fit?** They can't be forgotten, and a runaway recursion over an
+  array could take all of the computer's memory. So a call faults if they already take 1 GiB, or
+  `--memory` if that's more. That can stop a right program too, and only `report` has the option.
 
 ## Rules that must always hold
 1. Two calls are repeats only if every argument and every outside byte that they read matches.

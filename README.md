@@ -83,6 +83,7 @@ about 1.3 million calls a second. Each return takes time in proportion to the ca
 Earlier calls' summaries are kept within `--memory` MiB, 256 by default. Past that, the function that
 holds the most starts afresh, and the report says so. Growing a table briefly takes more. Calls that
 are under way also take 16 bytes for each outside word that they've touched, which isn't in the budget.
+A call faults if those and their registers already take 1 GiB, or `--memory` if that's more.
 
 ## What's proved, and what's tested
 Proved:

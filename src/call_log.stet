@@ -7,6 +7,7 @@ pub data CallLog { program: Program, function: Size, text: Text = "" }
 
 pub CallLog is Listener {
   fn started(edit self, _function: Size) {}
+  fn stack_bytes(self) -> Int { 0 }
 
   fn finished(edit self, summary: Summary) {
     if summary.function == @function { @text.add("{describe(@program, summary)}\n") }

@@ -25,6 +25,11 @@ pub fn Layers.open(edit self) {
   @top_start = u32(@entries.size)
 }
 
+// An entry takes this much if its value takes 8 bytes, as a call's touches and credits do.
+const entry_bytes = 16
+
+pub fn Layers.held_bytes(self) -> Int { entry_bytes * @entries.size }
+
 // Returns the top layer's entries, in the order in which their keys first came.
 pub fn Layers.top(self) -> [Entry<T>] { @entries[@top_start..] }
 

@@ -8,6 +8,10 @@ import ./program { first_parameter, max_memory_bytes, scratch_register }
 
 pub const max_depth = 10_000
 
+// The calls under way may take this much, unless the user allows more. Limiting their depth isn't
+// enough, since each can have any number of registers and touch all of memory.
+pub const default_stack_bytes = 1 << 30
+
 // A set of the four bytes in a word, with bit 0 for the one at the lowest address.
 pub type ByteSet = u8
 pub const whole_word: ByteSet = 0b1111
@@ -29,6 +33,9 @@ pub trait Watcher: Owned {
 
   input_or_output(edit self)
   leave(edit self, call: FinishedCall, memory: [u32])
+
+  // Returns about how much memory it holds for the calls that are under way.
+  stack_bytes(self) -> Int
 }
 
 pub data Unwatched {}
@@ -39,9 +46,16 @@ pub Unwatched is Watcher {
   fn store(edit self, _word: Size, _bytes: ByteSet, _before: u32) {}
   fn input_or_output(edit self) {}
   fn leave(edit self, _call: FinishedCall, _memory: [u32]) {}
+  fn stack_bytes(self) -> Int { 0 }
 }
 
-pub type Problem = no_memory_at(Int) | misaligned(Int) | division_by_zero | too_deep | out_of_memory
+pub type Problem =
+  | no_memory_at(Int)
+  | misaligned(Int)
+  | division_by_zero
+  | too_deep
+  | out_of_memory
+  | stack_too_large(limit_bytes: Size)
 
 pub fn Problem.message(self) -> Text {
   match self {
@@ -50,6 +64,8 @@ pub fn Problem.message(self) -> Text {
     :division_by_zero => "division by zero"
     :too_deep => "calls are nested more than {max_depth.with_commas()} deep"
     :out_of_memory => "there's no room for the call's scratch memory"
+    :stack_too_large(limit) =>
+      "the calls under way take more than {(limit >> 20).with_commas()} MiB"
   }
 }
 
@@ -66,6 +82,7 @@ type Frame {
 
 pub type Machine {
   program: read Program,
+  max_stack_bytes: Size,
   memory: List<u32>,
   registers: List<i32> = [],
   frames: List<Frame> = [],
@@ -76,8 +93,12 @@ pub type Machine {
 }
 
 // Returns a machine that's about to run main's first instruction.
-pub fn Machine.start(program: Program, edit watcher: any Watcher) -> Machine {
-  var machine = Machine { program, memory: program.memory }
+pub fn Machine.start(
+  program: Program,
+  edit watcher: any Watcher,
+  max_stack_bytes: Size = default_stack_bytes,
+) -> Machine {
+  var machine = Machine { program, max_stack_bytes, memory: program.memory }
   machine.push_frame(program.main, edit watcher) catch problem {
     machine.fault = Fault { line: program.lines[program.functions[program.main].entry], problem }
   }
@@ -196,6 +217,9 @@ fn Machine.push_frame(edit self, index: Size, edit watcher: any Watcher) {
   (first_register, first_scratch_word) = (@registers.size, @memory.size)
   if @frames.size == max_depth { fail Problem.too_deep }
   if 4 * (@memory.size + function.scratch_words) > max_memory_bytes { fail Problem.out_of_memory }
+  if 4 * (@registers.size + function.register_count) + watcher.stack_bytes() > @max_stack_bytes {
+    fail Problem.stack_too_large(@max_stack_bytes)
+  }
 
   // Both start as zeros, so that nothing left by an earlier call can be a hidden input.
   @registers.grow_by(function.register_count, 0)

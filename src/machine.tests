@@ -8,6 +8,7 @@ Returns is Watcher {
   fn load(edit self, _word: Size, _bytes: ByteSet, _before: u32) {}
   fn store(edit self, _word: Size, _bytes: ByteSet, _before: u32) {}
   fn input_or_output(edit self) {}
+  fn stack_bytes(self) -> Int { 0 }
 
   fn leave(edit self, call: FinishedCall, _memory: [u32]) {
     @values.push(call.returned)

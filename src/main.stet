@@ -4,7 +4,7 @@ import io
 import system
 import ./assembler
 import ./call_log { CallLog }
-import ./machine { Fault, Machine, Unwatched, Watcher }
+import ./machine { Fault, Machine, Unwatched, Watcher, default_stack_bytes }
 import ./program { Program }
 import ./report { Report }
 import ./spotter { Spotter }
@@ -70,8 +70,10 @@ fn report_at(exit_code: u8, job: Job, line: Int, message: Str) -> u8 {
 
 fn print_report(job: Job, analysis: Analysis) -> Fault? {
   program = load(job)
-  var recorder = Recorder.new(Spotter.new(program, analysis.memory << 20))
-  ending = execute(job, program, edit recorder, long_slice, (_, edit _) => {})
+  budget_bytes = analysis.memory << 20
+  max_stack_bytes = max(budget_bytes, default_stack_bytes)
+  var recorder = Recorder.new(Spotter.new(program, budget_bytes))
+  ending = execute(job, program, edit recorder, long_slice, (_, edit _) => {}, max_stack_bytes)
   report = Report {
     program,
     findings: recorder.listener.into_findings(),
@@ -127,9 +129,10 @@ fn execute<W: Watcher>(
   edit watcher: W,
   steps_per_slice: Size,
   after_slice: fn([u8], edit W) fails io.Error,
+  max_stack_bytes: Size = default_stack_bytes,
 ) -> Ending {
   var reader = job.input.map(file => io.reader_or_stdin(file.path()))
-  var machine = Machine.start(program, edit watcher)
+  var machine = Machine.start(program, edit watcher, max_stack_bytes)
   while not machine.has_stopped() and machine.steps != job.max_steps {
     // A step reads at most one byte, so this is enough for the slice.
     top_up(edit machine.input, edit reader, steps_per_slice)

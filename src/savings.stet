@@ -35,6 +35,8 @@ pub fn Savings.new(function_count: Size) -> Savings {
   Savings { tallies: List.filled(function_count, Tally {}) }
 }
 
+pub fn Savings.stack_bytes(self) -> Int { @credits.held_bytes() }
+
 pub fn Savings.start(edit self, function: Size) {
   @estimates_at_start.push(@tallies[function].alone)
   @credits.open()

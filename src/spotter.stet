@@ -30,6 +30,7 @@ pub fn Spotter.new(program: Program, budget_bytes: Size) -> Spotter {
 
 pub Spotter is Listener {
   fn started(edit self, function: Size) { @savings.start(function) }
+  fn stack_bytes(self) -> Int { @savings.stack_bytes() }
 
   fn finished(edit self, summary: Summary) {
     edit history = @histories[summary.function]

@@ -1,5 +1,5 @@
 import ./assembler { assemble }
-import ./machine { Machine }
+import ./machine { Machine, Problem }
 import ./model { function_count, random_sketch, steps_covered }
 import ./near_misses { Change }
 import ./summary { Recorder }
@@ -227,4 +227,24 @@ test "a function that rearranges an array doesn't have the same result on anothe
   swap = "fn swap(); a = word[v]; b = word[v + 4]; word[v] = b; word[v + 4] = a; end"
   spoilers = spot("var v = 1, 2; {swap}; fn main(); swap(); swap(); end").spoilers
   expect spoilers.map(each => (each.near_misses, each.same_results)) == [(1, 0)]
+}
+
+// Runs a main that does 100 of something and then calls itself, with 1 MiB for the calls under way.
+// Each @ stands for a number from 0 to 99.
+fn end_of_runaway(declaration: Str, statements: Str) -> Problem? {
+  declarations = List.filled_by(100, n => declaration.replace("@", "{n}")).join("\n")
+  body = List.filled_by(100, n => statements.replace("@", "{n}")).join("\n")
+  program = assemble("{declarations}\nfn main()\n{body}\nmain()\nend")
+  var recorder = Recorder.new(Spotter.new(program, 1 << 30))
+  var machine = Machine.start(program, edit recorder, max_stack_bytes: 1 << 20)
+  machine.run(edit recorder, until: 10_000_000)
+  machine.fault?.problem
+}
+
+// Registers, touched words and the savings inside a call all count.
+test end_of_runaway {
+  "", "x = @"                 => :too_deep
+  "", "x@ = 0"                => :stack_too_large(1_048_576)
+  "var v@[4]", "x = word[v@]" => :stack_too_large(1_048_576)
+  "fn f@()\nend", "f@()"      => :stack_too_large(1_048_576)
 }

@@ -62,6 +62,7 @@ pub fn keep_bytes(word: u32, bytes: ByteSet) -> u32 {
 pub trait Listener: Owned {
   started(edit self, function: Size)
   finished(edit self, summary: Summary)
+  stack_bytes(self) -> Int  // This is as for a Watcher.
 }
 
 data Call { first_scratch_word: Size, io_count_at_start: Size }
@@ -112,6 +113,8 @@ pub Recorder<L: Listener> is Watcher {
     @current = @callers.pop() else panic("a call is entered before it's left")
     @touches.fold(@current.first_scratch_word, (earlier, later) => earlier.then(later))
   }
+
+  fn stack_bytes(self) -> Int { @touches.held_bytes() + @listener.stack_bytes() }
 }
 
 inline fn Recorder.touch(edit self, word: Size, access: Touch) {

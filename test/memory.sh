@@ -56,3 +56,19 @@ head -c 67108864 /dev/zero > long.in
 endless 'f()' 'fn f(); c = input; output c; end'
 stays_level "input and output" 12 5000000 report -i long.in
 cat long.in | stays_level "an unwatched run on a pipe" 12 5000000 run -i -
+
+# Each level of this recursion reads 64 KiB, so following it to its full depth would take 2.5 GiB.
+endless 'at = i * 4; x = word[at]; if i < 16383 goto more; main(); more:' 'var v[65536]'
+
+is_stopped_at() {
+  limit=$1 most_mib=$2 code=0
+  shift 2
+  peak_kib "$@" 2> err || code=$?
+  test "$code" = 1
+  test "$(cat err)" = "spotter: program.asm:7: the calls under way take more than $limit MiB"
+  test "$(tail -1 peak)" -le $((most_mib * 1024))
+}
+
+is_stopped_at 1,024 1100 report
+is_stopped_at 1,024 1100 calls main
+is_stopped_at 1,200 1280 report --memory 1200
