@@ -99,7 +99,7 @@ pub fn Machine.start(
   max_stack_bytes: Size = default_stack_bytes,
 ) -> Machine {
   var machine = Machine { program, max_stack_bytes, memory: program.memory }
-  machine.push_frame(program.main, edit watcher) catch problem {
+  machine.push_frame(program.main, 0, edit watcher) catch problem {
     machine.fault = Fault { line: program.lines[program.functions[program.main].entry], problem }
   }
 
@@ -194,11 +194,12 @@ fn Machine.run_frame(edit self, edit watcher: any Watcher, until: Size) {
   if failure is some(problem) { fail problem }
   if steps >= until { return }
 
-  @steps += 1
   instruction = code[next]
   if instruction.op is :call {
     @call(@program.call_sites[instruction.target], edit watcher)
+    @steps += 1  // This comes afterward, since an instruction that faults isn't a step.
   } else {
+    @steps += 1
     @leave(value(registers, instruction.a), edit watcher)
   }
 }
@@ -206,13 +207,13 @@ fn Machine.run_frame(edit self, edit watcher: any Watcher, until: Size) {
 fn Machine.call(edit self, site: CallSite, edit watcher: any Watcher) {
   caller = @frames[@frames.size - 1].first_register
   callee = @registers.size
-  @push_frame(site.function, edit watcher)
+  @push_frame(site.function, @steps + 1, edit watcher)
   for position, argument in site.arguments {
     @registers[callee + first_parameter + position] = value(@registers[caller..], argument)
   }
 }
 
-fn Machine.push_frame(edit self, index: Size, edit watcher: any Watcher) {
+fn Machine.push_frame(edit self, index: Size, started_at: Size, edit watcher: any Watcher) {
   function = @program.functions[index]
   (first_register, first_scratch_word) = (@registers.size, @memory.size)
   if @frames.size == max_depth { fail Problem.too_deep }
@@ -229,7 +230,7 @@ fn Machine.push_frame(edit self, index: Size, edit watcher: any Watcher) {
     function: index,
     first_register,
     first_scratch_word,
-    started_at: @steps,
+    started_at,
     next: function.entry,
   })
 

@@ -7,7 +7,7 @@ pub type Value = number(Int) | depth | a | x
 pub type Pointer = variables(Int) | p | own_scratch
 pub data Access { pointer: Pointer, offset: Int, width: Int }
 
-// Each is one instruction, apart from `recurse`. Every function is f(depth, a, p).
+// Each is one instruction, apart from `recurse` and `refuse`. Every function is f(depth, a, p).
 pub type Statement =
   | set(Value)
   | toggle(Value)
@@ -16,23 +16,46 @@ pub type Statement =
   | call(Int, Value, Value, Pointer)
   | recurse(Int, Value, Pointer)
   | return_if_zero(Value)
+  | input
   | output
+  | refuse(Value)  // It divides by zero if the value is 2.
+  | call_huge      // It calls a function whose scratch memory can't fit.
 
 // The last function is main. Memory starts with three variables of 8 bytes.
-pub data Sketch { functions: List<List<Statement>> }
+pub data Sketch { functions: List<List<Statement>>, input: List<u8>, max_steps: Size }
+
+pub type Hazard = safe | may_fault | may_stop_early
 
 pub const function_count = 4
 pub const variable_bytes = 24
 
 // Values and addresses come from tiny ranges, so that repeats and near misses are common.
-pub fn random_sketch(seed: u64) -> Sketch {
+pub fn random_sketch(seed: u64, hazard: Hazard) -> Sketch {
   var rng = random.new(seed)
-  functions = List.filled_by(function_count + 1, function => {
+  var functions = List.filled_by(function_count + 1, function => {
     size = if function == function_count { 40 } else { 1 + rng.below(6) }
     List.filled_by(size, _ => random_statement(edit rng, function))
   })
 
-  Sketch { functions }
+  // These come late, so that there are repeats before the fault.
+  if hazard is :may_fault {
+    for _ in 0..6 {
+      functions[function_count][20 + rng.below(20)] = risky_call(edit rng)
+    }
+  }
+
+  Sketch {
+    functions,
+    input: List.filled_by(rng.below(12), _ => u8(rng.below(2))),
+    max_steps: if hazard is :may_stop_early { 1 + rng.below(200) } else { 100_000 },
+  }
+}
+
+// A bad argument may be passed down through several calls before one of them faults on it.
+fn risky_call(edit rng: random.Rng) -> Statement {
+  if rng.chance(0.05) { return :call_huge }
+  (value, address) = [(2, 0), (1, 2), (1, -8), (1, 4096)][rng.below(4)]
+  :call(rng.below(function_count), :number(1), :number(value), :variables(address))
 }
 
 fn random_statement(edit rng: random.Rng, function: Int) -> Statement {
@@ -48,7 +71,7 @@ fn random_statement(edit rng: random.Rng, function: Int) -> Statement {
     return :call(rng.below(function_count), :number(rng.below(2)), value, pointer)
   }
 
-  match rng.below(24) {
+  match rng.below(26) {
     0 => :output
     1..=2 => :set(value)
     3..=5 => :toggle(value)
@@ -56,6 +79,8 @@ fn random_statement(edit rng: random.Rng, function: Int) -> Statement {
     8..=9 => :recurse(rng.below(function_count), value, pointer)
     10..=13 if function > 0 => :call(rng.below(function), :depth, value, pointer)
     14..=16 => :store(access, value)
+    17 => :input
+    18 => :refuse(value)
     else => :load(access)
   }
 }
@@ -71,8 +96,16 @@ pub fn Sketch.source(self) -> Text {
     source.add("done:\nreturn x\nx = 0\nend\n")  // The assignment only declares x.
   }
 
-  source
+  source + "fn huge()\nscratch all[0x4000000]\nend\n"
 }
+
+// Returns the number of a statement's last line in the source.
+fn Sketch.line(self, function: Int, statement: Int) -> Int {
+  earlier = 3 + @functions[..function].sum(body => 6 + line_count(body))
+  earlier + 2 + line_count(@functions[function][..statement + 1])
+}
+
+fn line_count(body: [Statement]) -> Int { body.sum(each => each.source().lines().size) }
 
 fn Statement.source(self) -> Text {
   match self {
@@ -86,7 +119,10 @@ fn Statement.source(self) -> Text {
       "if depth == 0 goto done\nless = depth - 1\nx = f{f}(less, {value.source()}, {pointer.source()})"
     }
     :return_if_zero(value) => "if {value.source()} == 0 goto done"
+    :input => "x = input"
     :output => "output x"
+    :refuse(value) => "less = {value.source()} - 2\nless = 1 / less"
+    :call_huge => "huge()"
   }
 }
 
@@ -116,22 +152,45 @@ pub data Record {
 
 // `sources` names each call and parameter that this number was passed down through.
 data Passed { number: Int, sources: List<(Int, Int)> = [] }
-data Frame { arguments: List<Passed>, scratch: Int, x: Int = 0, record: Record }
+data Frame { arguments: List<Passed>, scratch: Int, x: Int = 0, statement: Int = 0, record: Record }
 
 pub data Run {
   remembered: List<Int>,  // Calls to these functions are skipped when they can be.
   memory: List<u8> = List.filled(variable_bytes, u8(0)),
   output: List<u8> = [],
   steps: Int = 0,
+  bytes_read: Int = 0,
   finished: List<Record> = [],
+  stop: Stop? = none,
 }
+
+pub type Stop = out_of_steps | fault(line: Int, problem: Text)
 
 type Interpreter { sketch: Sketch, run: Run, frames: List<Frame> = [] }
 
 pub fn Sketch.run(self, remembered: [Int]) -> Run {
   var interpreter = Interpreter { sketch: self, run: Run { remembered } }
-  _ = interpreter.call(function_count, [])
+  _ = interpreter.call(function_count, []) catch stop { interpreter.run.stop = stop }
   interpreter.run
+}
+
+fn Interpreter.step(edit self) {
+  if @run.steps == @sketch.max_steps { fail Stop.out_of_steps }
+  @run.steps += 1
+}
+
+// An instruction that faults isn't a step.
+fn Interpreter.fault(edit self, problem: Str) {
+  frame = @frames[@frames.size - 1]
+  @run.steps -= 1
+  fail Stop.fault(@sketch.line(frame.record.function, frame.statement), problem)
+}
+
+fn Interpreter.address(edit self, access: Access) -> Int {
+  address = @use(@pointer(access.pointer)) + access.offset
+  if not 0 <= address < @run.memory.size { @fault("no_memory_at({address})") }
+  if address % access.width != 0 { @fault("misaligned({address})") }
+  address
 }
 
 fn Interpreter.call(edit self, function: Int, arguments: [Passed]) -> Int {
@@ -142,11 +201,12 @@ fn Interpreter.call(edit self, function: Int, arguments: [Passed]) -> Int {
   (scratch, started_at) = (@run.memory.size, @run.steps)
   @frames.push(Frame { arguments: own, scratch, record: Record { function, started_at } })
   @run.memory.grow_by(8, 0)
-  for statement in copy @sketch.functions[function] {
+  for at, statement in copy @sketch.functions[function] {
+    @frames[@frames.size - 1].statement = at
     if not @execute(statement) { break }
   }
 
-  @run.steps += 1
+  @step()
   @run.memory.truncate(scratch)
   frame = @frames.remove(@frames.size - 1)
   @run.finished.push(Record { ..frame.record, returned: frame.x, steps: @run.steps - started_at })
@@ -175,17 +235,17 @@ fn Interpreter.replay(edit self, record: Record, arguments: [Passed]) -> Int {
 fn Interpreter.execute(edit self, statement: Statement) -> Bool {
   top = @frames.size - 1
   var x = @frames[top].x
-  @run.steps += 1
+  @step()
   match statement {
     :set(value) => x = @use(@value(value))
     :toggle(value) => x ^= @use(@value(value))
     :load(access) => {
-      address = @use(@pointer(access.pointer)) + access.offset
+      address = @address(access)
       x = 0
       for i in 0..access.width { x += Int(@read(address + i)) << (8 * i) }
     }
     :store(access, value) => {
-      address = @use(@pointer(access.pointer)) + access.offset
+      address = @address(access)
       number = @use(@value(value))
       for i in 0..access.width { @write(address + i, u8.wrap(number >> (8 * i))) }
     }
@@ -194,7 +254,8 @@ fn Interpreter.execute(edit self, statement: Statement) -> Bool {
     :recurse(f, value, pointer) => {
       depth = @use(@value(:depth))
       if depth == 0 { return false }
-      @run.steps += 2
+      @step()
+      @step()
       x = @call(f, [Passed { number: depth - 1 }, @value(value), @pointer(pointer)])
     }
     :return_if_zero(value) => return @use(@value(value)) != 0
@@ -202,6 +263,16 @@ fn Interpreter.execute(edit self, statement: Statement) -> Bool {
       @run.output.push(u8.wrap(x))
       for edit frame in @frames { frame.record.did_io = true }
     }
+    :input => {
+      x = if @sketch.input.get(@run.bytes_read) is some(byte) { Int(byte) } else { 0xffff_ffff }
+      @run.bytes_read += 1
+      for edit frame in @frames { frame.record.did_io = true }
+    }
+    :refuse(value) => {
+      @step()
+      if @use(@value(value)) == 2 { @fault("division_by_zero") }
+    }
+    :call_huge => @fault("out_of_memory")
   }
 
   @frames[top].x = x
@@ -318,4 +389,23 @@ pub fn Record.without(self, input: Str) -> Record {
   }
 
   rest
+}
+
+test "the random programs end in every way, after some repeats and some input" {
+  var endings = Set<Text>()
+  for seed in 0..100 {
+    for hazard in Hazard.all {
+      run = random_sketch(u64(seed), hazard).run(remembered: [])
+      if hazard is :safe { expect run.stop is none }
+      if run.bytes_read == 0 or run.repeats().is_empty() { continue }
+      endings.add(match run.stop {
+        none => "returned"
+        some(:out_of_steps) => "stopped"
+        some(:fault(_, problem)) => problem.cut('(').0
+      })
+    }
+  }
+
+  expect endings.keys().sorted().join(" ")
+    == "division_by_zero misaligned no_memory_at out_of_memory returned stopped"
 }

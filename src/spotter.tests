@@ -1,6 +1,6 @@
 import ./assembler { assemble }
 import ./machine { Machine, Problem }
-import ./model { function_count, random_sketch, steps_covered }
+import ./model { Hazard, Sketch, function_count, random_sketch, steps_covered }
 import ./near_misses { Change }
 import ./summary { Recorder }
 
@@ -11,6 +11,17 @@ fn spot(source: Str, until: Size = 100_000, budget_bytes: Size = 1 << 30) -> Fin
   var machine = Machine.start(program, edit recorder)
   machine.run(edit recorder, until: until)
   if machine.fault is some(fault) { fail fault }
+  expect recorder.listener.histories.sum(history => history.held_bytes()) <= budget_bytes
+  recorder.listener.into_findings()
+}
+
+// The program may fault or be stopped.
+fn spot_sketch(sketch: Sketch, budget_bytes: Size = 1 << 30) -> Findings {
+  program = assemble(sketch.source())
+  var recorder = Recorder.new(Spotter.new(program, budget_bytes))
+  var machine = Machine.start(program, edit recorder)
+  for byte in sketch.input { machine.input.push_back(byte) }
+  machine.run(edit recorder, until: sketch.max_steps)
   expect recorder.listener.histories.sum(history => history.held_bytes()) <= budget_bytes
   recorder.listener.into_findings()
 }
@@ -90,11 +101,11 @@ test "a call isn't the repeat of one inside it" {
 }
 
 test "each function's tally agrees with the model" (seed: u64) {
-  sketch = random_sketch(seed)
+  sketch = random_sketch(seed, each(Hazard.all))
   plain = sketch.run(remembered: [])
   repeats = plain.repeats()
   outermost = repeats.filter(call => not repeats.any(outer => outer.contains(call)))
-  findings = spot(sketch.source())
+  findings = spot_sketch(sketch)
   expect findings.total_steps_saved() == steps_covered(repeats)
   for function, tally in findings.tallies {
     calls = plain.finished.filter(call => call.function == function)
@@ -107,19 +118,22 @@ test "each function's tally agrees with the model" (seed: u64) {
 
     looked_up = calls.filter(call => not own_repeats.any(outer => outer.contains(call)))
     expect tally.alone.lookup_steps == 2 * looked_up.sum(call => call.value_count())
+
+    cache = calls.filter(call => not call.did_io and not repeats.has(call))
+    expect tally.cache_bytes == 4 * cache.sum(call => call.value_count())
   }
 }
 
 test "a real cache changes no result, and skips the steps that were estimated" (seed: u64) {
-  sketch = random_sketch(seed)
-  findings = spot(sketch.source())
+  sketch = random_sketch(seed, each(Hazard.safe, :may_fault))  // A cache would move a stop.
+  findings = spot_sketch(sketch)
   plain = sketch.run(remembered: [])
   is_exact = not plain.has_new_call_inside_a_repeat()
   var trials = [(List.filled_by(function_count, f => f), findings.total_steps_saved())].list()
   for f in 0..function_count { trials.push(([f], findings.tallies[f].alone.skipped_steps)) }
   for (remembered, estimate) in trials {
     cached = sketch.run(remembered)
-    expect (cached.output, cached.memory) == (plain.output, plain.memory)
+    expect (cached.output, cached.memory, cached.stop) == (plain.output, plain.memory, plain.stop)
     skipped = plain.steps - cached.steps
     expect if is_exact { skipped == estimate } else { skipped <= estimate }
   }
@@ -175,7 +189,7 @@ test "a counter that a function updates is blamed, and its result is otherwise t
 }
 
 test "the near misses are those that comparing every two calls finds" (seed: u64) {
-  sketch = random_sketch(seed)
+  sketch = random_sketch(seed, each(Hazard.all))
   plain = sketch.run(remembered: [])
   repeats = plain.repeats()
   new_calls = plain.finished.filter(call => not call.did_io and not repeats.has(call))
@@ -196,7 +210,7 @@ test "the near misses are those that comparing every two calls finds" (seed: u64
     }
   }
 
-  spoilers = spot(sketch.source()).spoilers
+  spoilers = spot_sketch(sketch).spoilers
   expect spoilers.size == expected.size
   for spoiler in spoilers {
     expect expected.get((spoiler.function, "{spoiler.input}"))
@@ -213,9 +227,9 @@ test "a function that never repeats doesn't crowd out one that does" {
 }
 
 test "a small budget can miss repeats, but says so, and invents none" (seed: u64, budget: u8) {
-  source = random_sketch(seed).source()
-  full = spot(source)
-  limited = spot(source, budget_bytes: 16 * Int(budget))
+  sketch = random_sketch(seed, each(Hazard.all))
+  full = spot_sketch(sketch)
+  limited = spot_sketch(sketch, budget_bytes: 16 * Int(budget))
   expect limited.total_steps_saved() <= full.total_steps_saved()
   for function, tally in limited.tallies {
     repeats = full.tallies[function].repeats

@@ -1,6 +1,7 @@
 import ./assembler { assemble }
 import ./call_log { CallLog }
 import ./machine { Machine }
+import ./model { Hazard, Record, Stop, random_sketch }
 
 // Runs a program whose lines have semicolons between them, and describes the calls of its first
 // function.
@@ -48,4 +49,55 @@ test "scratch memory is outside a callee, but not outside its owner" {
 test "a callee's input or output counts as its caller's" {
   expect call_of("g(0)", callee: each("output 1", "x = input"))
     == "f(_, _) did I/O; returned 0; 4 steps"
+}
+
+// Keeps each summary in the model's form.
+data Records { calls: List<Record> = [] }
+
+Records is Listener {
+  fn started(edit self, _function: Size) {}
+  fn stack_bytes(self) -> Int { 0 }
+
+  fn finished(edit self, summary: Summary) {
+    var record = Record { function: summary.function, steps: summary.steps, did_io: summary.did_io }
+    for fact in summary.facts {
+      match fact.kind {
+        :argument => record.arguments[fact.place] = fact.value
+        :read => add_bytes(edit record.reads, fact)
+        :wrote => add_bytes(edit record.writes, fact)
+        :returned => record.returned = fact.value
+      }
+    }
+
+    @calls.push(record)
+  }
+}
+
+fn add_bytes(edit by_address: Map<Int, u8>, fact: Fact) {
+  for position, byte in fact.value.le_bytes() {
+    if (fact.bytes >> position) & 1 == 1 { by_address[4 * Int(fact.place) + position] = byte }
+  }
+}
+
+test "each summary and the run's end agree with the model, however it's paused" (
+  seed: u64,
+  pause: u8,
+) {
+  sketch = random_sketch(seed, each(Hazard.all))
+  program = assemble(sketch.source())
+  var recorder = Recorder.new(Records {})
+  var machine = Machine.start(program, edit recorder)
+  for byte in sketch.input { machine.input.push_back(byte) }
+  while not machine.has_stopped() and machine.steps < sketch.max_steps {
+    machine.run(edit recorder, until: min(machine.steps + 1 + pause, sketch.max_steps))
+  }
+
+  stop: Stop? = match machine.fault {
+    some(fault) => :fault(fault.line, "{fault.problem}")
+    none => if machine.has_returned() { none } else { :out_of_steps }
+  }
+
+  plain = sketch.run(remembered: [])
+  expect (stop, machine.steps, machine.output) == (plain.stop, plain.steps, plain.output)
+  expect recorder.listener.calls == plain.finished.map(call => Record { ..call, started_at: 0 })
 }
