@@ -39,3 +39,4 @@
 - After a function's calls have been forgotten, its cache size counts a call again when it's seen again.
 - Functions with no finished call aren't listed. Ties in the ranking go by name.
 - An instruction that faults isn't counted as a step.
+- A comment can hold any bytes, even ones that aren't UTF-8.

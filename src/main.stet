@@ -118,7 +118,8 @@ fn run(job: Job) -> Fault? {
   ).fault
 }
 
-fn load(job: Job) -> Program { assembler.assemble(io.read_text(job.program.path())) }
+// A byte that isn't UTF-8 is left for the assembler to refuse, since it can name the line.
+fn load(job: Job) -> Program { assembler.assemble(io.read(job.program.path()).utf8_lossy()) }
 
 data Ending { steps: Size, is_complete: Bool, fault: Fault? }
 
