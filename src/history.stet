@@ -1,6 +1,6 @@
 // Keeps the summaries of one function's earlier calls, and decides whether a new call is a repeat.
-import ./fingerprints { Fingerprint, Sighting, Table }
-import ./summary { Fact, Summary }
+import ./fingerprints { Fingerprint, Sighting, Table, key_for }
+import ./summary { Fact, Summary, are_in_order }
 
 pub type Verdict =
   | did_io
@@ -16,9 +16,49 @@ pub type History {
   by_inputs: Table = Table.new(),
   by_some_inputs: Table = Table.new(),
   latest_start: u32 = 0,
+  // all those without I/O, in order
+  pub readonly calls: ProofOnly<List<SeenCall>> = proof_only([]),
+}
+  // The table leads to the start of the latest call with each key, and to nothing else.
+  claim every key: u64 {
+    match (@by_inputs.filed(key), latest(@calls, key)) {
+      (some(sighting), some(call)) => call.is_stored_at(sighting, @facts)
+      (none, none) => true
+      else => false
+    }
+  }
+
+// A call as the proofs know it. `steps` has only the low 32 bits of its count.
+pub spec data SeenCall { key: u64, facts: List<Fact>, input_count: Int, steps: u32 }
+
+pub spec fn call_of(summary: Summary, fingerprint: Fingerprint) -> SeenCall {
+  SeenCall {
+    key: key_for(fingerprint),
+    facts: summary.facts,
+    input_count: summary.input_count,
+    steps: u32.wrap(summary.steps),
+  }
 }
 
-pub fn History.new() -> History { History {} }
+pub spec fn latest(calls: [SeenCall], key: u64) -> SeenCall? {
+  claim if result is some(call) { call.key == key and calls.has(call) }
+
+  last = try calls.last()
+  if last.key == key { last } else { latest(calls[..calls.size - 1], key) }
+}
+
+spec fn SeenCall.is_stored_at(self, sighting: Sighting, stored: [Fact]) -> Bool {
+  are_in_order(@facts, @input_count)
+    and sighting.outcome == @steps
+    and sighting.start + @facts.size <= stored.size
+    and stored[sighting.start..sighting.start + @facts.size] == @facts
+}
+
+pub fn History.new() -> History {
+  claim result.calls.is_empty()
+
+  History {}
+}
 
 const fact_bytes = 12
 
@@ -31,13 +71,22 @@ pub fn History.held_bytes(self) -> Int {
 // The fingerprint is that of the summary's inputs. It only says where to look, so a collision can
 // hide a repeat but can't invent one.
 pub fn History.record(edit self, summary: Summary, fingerprint: Fingerprint) -> Verdict {
+  spec call = call_of(summary, fingerprint)
+  proved require summary.is_in_order()
   claim (result is :did_io) == summary.did_io
 
-  // A repeat's every fact was stored before, and only the facts of calls without I/O are stored.
+  // A repeat has all the inputs and results of one earlier call, and no others.
   claim if result is :repeat {
-    any start in 0..=(old @facts).size { (old @facts)[start..].starts_with(summary.facts) }
+    any earlier in old @calls {
+      earlier.facts == summary.facts and earlier.input_count == summary.input_count
+    }
   }
 
+  // No repeat is missed, unless a different call has had its fingerprint since.
+  claim (result is :repeat) == (not summary.did_io and latest(old @calls, call.key) == call)
+
+  // Only calls without I/O are kept.
+  claim @calls == if summary.did_io { old @calls } else { old @calls + [call] }
   claim @facts == if result is :did_io | :repeat { old @facts } else { old @facts + summary.facts }
 
   if summary.did_io { return :did_io }
@@ -47,13 +96,19 @@ pub fn History.record(edit self, summary: Summary, fingerprint: Fingerprint) -> 
   var verdict = Verdict.first
   if @by_inputs.get(fingerprint) is some(sighting) {
     earlier = @facts[sighting.start..]
-    if sighting.outcome == outcome and earlier.starts_with(summary.facts) { return :repeat }
+    if sighting.outcome == outcome and earlier.starts_with(summary.facts) {
+      proof if latest(@calls, call.key) is some(found) { matches_whole(earlier, found, call) }
+      @calls = proof_only(@calls + [call])
+      return :repeat
+    }
+
     if @inputs_of(sighting) == summary.inputs() { verdict = :unsteady }
   }
 
   @latest_start = u32(@facts.size)
   @by_inputs.put(fingerprint, Sighting { start: @latest_start, outcome })
   @facts.extend(summary.facts)
+  @calls = proof_only(@calls + [call])
   verdict
 }
 
@@ -68,4 +123,16 @@ pub fn History.inputs_of(self, sighting: Sighting) -> [Fact] {
   count =
     facts.find_where(fact => fact.kind is :wrote | :returned) else panic("a summary has a result")
   facts[..count]
+}
+
+// Two summaries that start at the same place end at the same returned value.
+proof fn matches_whole(stored: [Fact], a: SeenCall, b: SeenCall) {
+  require are_in_order(a.facts, a.input_count), are_in_order(b.facts, b.input_count)
+  require a.facts.is_prefix_of(stored), b.facts.is_prefix_of(stored)
+  claim a.facts == b.facts and a.input_count == b.input_count
+
+  last = min(a.facts.size, b.facts.size) - 1
+  prove a.facts[last] == b.facts[last]
+  first_result = min(a.input_count, b.input_count)
+  prove a.facts[first_result] == b.facts[first_result]
 }

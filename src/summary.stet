@@ -16,6 +16,16 @@ pub data Summary { function: Size, facts: [Fact], input_count: Size, steps: Size
 pub fn Summary.inputs(self) -> [Fact] { @facts[..@input_count] }
 pub fn Summary.results(self) -> [Fact] { @facts[@input_count..] }
 
+pub spec fn Summary.is_in_order(self) -> Bool { are_in_order(@facts, @input_count) }
+
+// Only the last fact is a returned value, so no summary is just the start of another.
+pub spec fn are_in_order(facts: [Fact], input_count: Int) -> Bool {
+  0 <= input_count < facts.size and every at, fact in facts {
+    (fact.kind is :argument | :read) == (at < input_count)
+      and (fact.kind is :returned) == (at == facts.size - 1)
+  }
+}
+
 // What a call has done to one word of outside memory. `read` has only the bytes that it read before
 // it wrote them, so their values are the ones in `before`.
 data Touch { before: u32, read: ByteSet = 0, written: ByteSet = 0 }
@@ -61,7 +71,10 @@ pub fn keep_bytes(word: u32, bytes: ByteSet) -> u32 {
 
 pub trait Listener: Owned {
   started(edit self, function: Size)
+
   finished(edit self, summary: Summary)
+    proved require summary.is_in_order()
+
   stack_bytes(self) -> Int  // This is as for a Watcher.
 }
 
