@@ -132,8 +132,7 @@ pub Recorder<L: Listener> is Watcher {
 
 inline fn Recorder.touch(edit self, word: Size, access: Touch) {
   if word >= @current.first_scratch_word { return }
-  edit touch = @touches.get_or_insert(word, Touch { before: access.before })
-  touch = touch.then(access)
+  @touches.update(word, Touch { before: access.before }, touch => touch.then(access))
 }
 
 fn Recorder.list_inputs(edit self, call: FinishedCall) {
