@@ -1,6 +1,8 @@
 // Summarizes each call by the arguments and outside memory that it read, and the results that it
 // wrote. A call's record folds into its caller's as it returns, so what's held depends on the words
 // that the calls under way have touched, and not on how long they have run.
+part events
+
 import ./layers { Layers }
 import ./machine { ByteSet, FinishedCall, Watcher, whole_word }
 
@@ -87,12 +89,41 @@ pub type Recorder<L> {
   callers: List<Call> = [],
   io_count: Size = 0,
   facts: List<Fact> = [],  // Each summary is built here, to save allocating.
+
+  // For each call under way, this has all that it and its finished callees have done, in order.
+  logs: ProofOnly<List<List<Event>>> = proof_only([[]]),
+}
+  claim @touches.depth() == @callers.size and @logs.size == @callers.size + 1
+  // Folding loses nothing: a call's record is what it would be had it made each access itself.
+  claim every level, log in @logs {
+    every word: Size {
+      @touches.get(level, word)
+        == outside_touch(log, word, (@callers.get(level) else @current).first_scratch_word)
+    }
+  }
+  claim every level, caller in @callers {
+    callee = @callers.get(level + 1) else @current
+    caller.first_scratch_word <= callee.first_scratch_word
+      and callee.io_count_at_start == caller.io_count_at_start + io_events(@logs[level])
+  }
+  claim @io_count == @current.io_count_at_start + io_events(@logs[@callers.size])
+
+spec fn Recorder.log(self) -> [Event] { @logs.last() else [] }
+
+// Whether a fact belongs in the summary of the innermost call.
+spec fn Recorder.is_fact_of(self, fact: Fact, call: FinishedCall, memory: [u32]) -> Bool {
+  touched = outside_touch(@log(), fact.place, @current.first_scratch_word)
+  is_input(fact, touched, call) or is_result(fact, touched, call, memory)
 }
 
 pub fn Recorder.new<L: Listener>(take listener: L) -> Recorder<L> { Recorder { listener } }
 
 pub Recorder<L: Listener> is Watcher {
   fn enter(edit self, function: Size, first_scratch_word: Size) {
+    claim @logs == old @logs + [[]]
+
+    if first_scratch_word < @current.first_scratch_word { panic("scratch memory grows upward") }
+    @logs = proof_only(@logs + [[]])
     @callers.push(@current)
     @current = Call { first_scratch_word, io_count_at_start: @io_count }
     @touches.open()
@@ -100,21 +131,43 @@ pub Recorder<L: Listener> is Watcher {
   }
 
   fn load(edit self, word: Size, bytes: ByteSet, before: u32) {
+    claim @logs == logged(old @logs, [:access(word, Touch { before, read: bytes })])
+
     @touch(word, Touch { before, read: bytes })
   }
 
   fn store(edit self, word: Size, bytes: ByteSet, before: u32) {
+    claim @logs == logged(old @logs, [:access(word, Touch { before, written: bytes })])
+
     @touch(word, Touch { before, written: bytes })
   }
 
-  fn input_or_output(edit self) { @io_count += 1 }
+  fn input_or_output(edit self) {
+    claim @logs == logged(old @logs, [:io])
+
+    @io_count += 1
+    @logs = proof_only(logged(@logs, [:io]))
+  }
 
   fn leave(edit self, call: FinishedCall, memory: [u32]) {
+    // A summary has all that the call and its callees did, and nothing else.
+    claim before announce(_, summary) {
+      summary.did_io == (old self).log().has(:io)
+        and summary.function == call.function
+        and summary.steps == call.steps
+        and every fact: Fact {
+          summary.facts.has(fact) == (old self).is_fact_of(fact, call, memory)
+        }
+    }
+
+    claim announce.calls.size == 1
+    claim @logs == logged((old @logs)[..old @callers.size], (old self).log())
+
     @facts.clear()
-    @list_inputs(call)
+    list_inputs(edit @facts, @touches, call)
     input_count = @facts.size
-    @list_results(call, memory)
-    @listener.finished(Summary {
+    list_results(edit @facts, @touches, call, memory)
+    announce(edit @listener, Summary {
       function: call.function,
       facts: @facts,
       input_count,
@@ -125,37 +178,93 @@ pub Recorder<L: Listener> is Watcher {
     // The caller's scratch memory was outside the callee, but it isn't outside the caller.
     @current = @callers.pop() else panic("a call is entered before it's left")
     @touches.fold(@current.first_scratch_word, (earlier, later) => earlier.then(later))
+
+    spec level = @callers.size
+    spec own = @logs[level]
+    spec passed = @logs[level + 1]
+    prove every word: Size {
+      replay(own + passed, word) == joined(replay(own, word), replay(passed, word))
+    } by {
+      replay_joins(own, passed, word)
+    }
+
+    @logs = proof_only(logged(@logs[..level + 1], passed))
   }
 
   fn stack_bytes(self) -> Int { @touches.held_bytes() + @listener.stack_bytes() }
 }
 
+// A claim can't name a trait's member, so it names this.
+inline fn announce(edit listener: any Listener, summary: Summary) {
+  proved require summary.is_in_order()
+
+  listener.finished(summary)
+}
+
 inline fn Recorder.touch(edit self, word: Size, access: Touch) {
+  claim @logs == logged(old @logs, [:access(word, access)])
+
+  @logs = proof_only(logged(@logs, [:access(word, access)]))
   if word >= @current.first_scratch_word { return }
   @touches.update(word, Touch { before: access.before }, touch => touch.then(access))
 }
 
-fn Recorder.list_inputs(edit self, call: FinishedCall) {
-  for position, argument in call.arguments {
-    if (call.arguments_read >> position) & 1 == 0 { continue }
-    @facts.push(Fact { kind: :argument, place: u32(position), value: u32.wrap(argument) })
+fn list_inputs(edit facts: List<Fact>, touches: Layers<Touch>, call: FinishedCall) {
+  proved require facts.is_empty()
+  claim every fact: Fact {
+    facts.has(fact) == is_input(fact, touches.get(touches.depth(), fact.place), call)
   }
 
-  for entry in @touches.top() {
+  for position, argument in call.arguments {
+    invariant every fact: Fact {
+      facts.has(fact) == (fact.place < position and is_input(fact, none, call))
+    }
+
+    if (call.arguments_read >> position) & 1 == 0 { continue }
+    facts.push(Fact { kind: :argument, place: u32(position), value: u32.wrap(argument) })
+  }
+
+  entries = touches.top()
+  for done, entry in entries {
+    invariant every fact: Fact {
+      facts.has(fact)
+        == (is_input(fact, touches.get(touches.depth(), fact.place), call)
+          and (fact.kind is :argument or any at in 0..done { entries[at].key == fact.place }))
+    }
+
     bytes = entry.value.read
     if bytes == 0 { continue }
     value = keep_bytes(entry.value.before, bytes)
-    @facts.push(Fact { kind: :read, bytes, place: entry.key, value })
+    facts.push(Fact { kind: :read, bytes, place: entry.key, value })
   }
 }
 
-fn Recorder.list_results(edit self, call: FinishedCall, memory: [u32]) {
-  for entry in @touches.top() {
+fn list_results(edit facts: List<Fact>, touches: Layers<Touch>, call: FinishedCall, memory: [u32]) {
+  proved require every fact in facts { fact.kind is :argument | :read }
+  claim are_in_order(facts, old facts.size)
+  claim every fact: Fact {
+    facts.has(fact)
+      == ((old facts).has(fact)
+        or is_result(fact, touches.get(touches.depth(), fact.place), call, memory))
+  }
+
+  entries = touches.top()
+  for done, entry in entries {
+    invariant (old facts).is_prefix_of(facts)
+    invariant every at in old facts.size..facts.size { facts[at].kind is :wrote }
+    invariant every fact: Fact {
+      facts.has(fact)
+        == ((old facts).has(fact)
+          or (fact.kind is :wrote
+            and is_result(fact, touches.get(touches.depth(), fact.place), call, memory)
+            and any at in 0..done { entries[at].key == fact.place }))
+    }
+
     bytes = entry.value.written
     if bytes == 0 { continue }
     value = keep_bytes(memory[entry.key], bytes)
-    @facts.push(Fact { kind: :wrote, bytes, place: entry.key, value })
+    facts.push(Fact { kind: :wrote, bytes, place: entry.key, value })
   }
 
-  @facts.push(Fact { kind: :returned, value: u32.wrap(call.returned) })
+  facts.push(Fact { kind: :returned, value: u32.wrap(call.returned) })
 }
