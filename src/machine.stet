@@ -4,7 +4,7 @@
 // Memory holds the variables, and then the scratch memory of each call that's under way. So all
 // that is outside a call lies below its own scratch memory.
 import ./program { CallSite, Operand, Parameters, Program }
-import ./program { first_parameter, max_memory_bytes, scratch_register }
+import ./program { first_parameter, includes, max_memory_bytes, scratch_register }
 
 pub const max_depth = 10_000
 
@@ -238,6 +238,24 @@ fn Machine.push_frame(edit self, index: Size, started_at: Size, edit watcher: an
 }
 
 fn Machine.leave(edit self, returned: i32, edit watcher: any Watcher) {
+  // The watcher is told which arguments this call read.
+  claim before tell_of_return(_, call, _) {
+    (old @frames).last() is some(frame)
+      and call.arguments_read == frame.arguments_read
+      and call.function == frame.function
+      and call.steps == old @steps - frame.started_at
+  }
+
+  claim tell_of_return.calls.size == 1 and @frames.size == old @frames.size - 1
+
+  // The caller has now read those that it had, and those that it passed on for this call to read.
+  claim if @frames.last() is some(caller) {
+    (waiting, callee) = ((old @frames)[@frames.size - 1], (old @frames)[@frames.size])
+    gains_reads(@program, waiting, callee.arguments_read, caller.arguments_read)
+  }
+
+  claim every level in 0..@frames.size - 1 { @frames[level] == (old @frames)[level] }
+
   frame = @frames.pop() else panic("only a running call can return")
   first_argument = frame.first_register + first_parameter
   argument_count = @program.functions[frame.function].parameters.size
@@ -249,18 +267,55 @@ fn Machine.leave(edit self, returned: i32, edit watcher: any Watcher) {
     steps: @steps - frame.started_at,
   }
 
-  watcher.leave(call, @memory)
+  tell_of_return(edit watcher, call, @memory)
   @registers.truncate(frame.first_register)
   @memory.truncate(frame.first_scratch_word)
   if not @frames.is_empty() { @resume_caller(returned, frame.arguments_read) }
 }
 
+// A claim can't name a trait's member, so it names this.
+inline fn tell_of_return(edit watcher: any Watcher, call: FinishedCall, memory: [u32]) {
+  watcher.leave(call, memory)
+}
+
+spec fn gains_reads(
+  program: Program,
+  waiting: Frame,
+  read_by_callee: Parameters,
+  after: Parameters,
+) -> Bool {
+  instruction = program.code.get(waiting.next) else return false
+  site = program.call_sites.get(instruction.target) else return false
+  function = program.functions.get(waiting.function) else return false
+  every own in 0..function.parameters.size {
+    includes(after, own)
+      == (includes(waiting.arguments_read, own)
+        or is_passed_and_read(own, site.arguments, read_by_callee))
+  }
+}
+
+spec fn is_passed_and_read(own: Int, passed: [Operand], read_by_callee: Parameters) -> Bool {
+  any position, argument in passed {
+    argument.register == first_parameter + own and includes(read_by_callee, position)
+  }
+}
+
 // A caller that only passes an argument on has read it just if the callee did.
 fn Machine.resume_caller(edit self, returned: i32, read_by_callee: Parameters) {
+  spec top = old @frames.size - 1
+  claim @frames.size == top + 1 and @frames[..top] == (old @frames)[..top]
+  claim gains_reads(@program, (old @frames)[top], read_by_callee, @frames[top].arguments_read)
+
   edit caller = @frames[@frames.size - 1]
   site = @program.call_sites[@program.code[caller.next].target]
   parameter_count = @program.functions[caller.function].parameters.size
   for position, argument in site.arguments {
+    invariant every own in 0..parameter_count {
+      includes(caller.arguments_read, own)
+        == (includes((old @frames)[top].arguments_read, own)
+          or is_passed_and_read(own, site.arguments[..position], read_by_callee))
+    }
+
     if (read_by_callee >> position) & 1 == 1 {
       caller.arguments_read |= argument.parameters(parameter_count)
     }

@@ -12,12 +12,20 @@ pub const first_parameter = 3
 // A set of a function's parameters, with bit 0 for the first.
 pub type Parameters = u32
 
+pub spec fn includes(set: Parameters, position: Int) -> Bool {
+  0 <= position < max_parameters and (set >> position) & 1 == 1
+}
+
 // An operand's value is a register plus a constant. That one form covers registers, numbers and the
 // addresses of scratch memory, so the machine reads it without a branch.
 pub data Operand { register: u32 = zero_register, constant: i32 = 0 }
 
 // Returns the parameter that this operand names, or the empty set.
 pub fn Operand.parameters(self, parameter_count: Int) -> Parameters {
+  claim every own in 0..max_parameters {
+    includes(result, own) == (own < parameter_count and @register == first_parameter + own)
+  }
+
   position = Int(@register) - first_parameter
   if 0 <= position < parameter_count { u32(1) << position } else { 0 }
 }
