@@ -6,7 +6,7 @@ import ./summary { Fact, Kind, Listener, Summary }
 pub data CallLog { program: Program, function: Size, text: Text = "" }
 
 pub CallLog is Listener {
-  fn started(edit self, _function: Size) {}
+  fn started(edit self, _function: Size, _step: Size) {}
   fn stack_bytes(self) -> Int { 0 }
 
   fn finished(edit self, summary: Summary) {

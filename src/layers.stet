@@ -104,6 +104,13 @@ pub fn Layers.top(self) -> [Entry<T>] {
   @entries[@top_start..]
 }
 
+pub fn Layers.get_top<T: Plain>(self, key: Size) -> T? {
+  claim identical(result, @get(@depth(), key))
+
+  at = try @innermost.get(key)
+  if at >= @top_start { @entries[at].value } else { none }
+}
+
 // Returns the key's value in the top layer, which is `fresh` if it had none.
 pub inline fn Layers.get_or_insert<T: Plain>(edit self, key: Size, fresh: T) -> edit T {
   if key >= @innermost.size { @innermost.grow_to(key + 1, 0) }

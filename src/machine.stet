@@ -25,7 +25,8 @@ pub data FinishedCall {
 }
 
 pub trait Watcher: Owned {
-  enter(edit self, function: Size, first_scratch_word: Size)
+  // `step` is the number of the call's first step, counting from 0.
+  enter(edit self, function: Size, first_scratch_word: Size, step: Size)
 
   // `before` is what the whole word held before this access.
   load(edit self, word: Size, bytes: ByteSet, before: u32)
@@ -41,7 +42,7 @@ pub trait Watcher: Owned {
 pub data Unwatched {}
 
 pub Unwatched is Watcher {
-  fn enter(edit self, _function: Size, _first_scratch_word: Size) {}
+  fn enter(edit self, _function: Size, _first_scratch_word: Size, _step: Size) {}
   fn load(edit self, _word: Size, _bytes: ByteSet, _before: u32) {}
   fn store(edit self, _word: Size, _bytes: ByteSet, _before: u32) {}
   fn input_or_output(edit self) {}
@@ -234,7 +235,7 @@ fn Machine.push_frame(edit self, index: Size, started_at: Size, edit watcher: an
     next: function.entry,
   })
 
-  watcher.enter(index, first_scratch_word)
+  watcher.enter(index, first_scratch_word, started_at)
 }
 
 fn Machine.leave(edit self, returned: i32, edit watcher: any Watcher) {

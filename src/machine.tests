@@ -4,7 +4,7 @@ import ./assembler { assemble }
 type Returns { values: List<i32> = [], arguments_read: List<Parameters> = [] }
 
 Returns is Watcher {
-  fn enter(edit self, _function: Size, _first_scratch_word: Size) {}
+  fn enter(edit self, _function: Size, _first_scratch_word: Size, _step: Size) {}
   fn load(edit self, _word: Size, _bytes: ByteSet, _before: u32) {}
   fn store(edit self, _word: Size, _bytes: ByteSet, _before: u32) {}
   fn input_or_output(edit self) {}

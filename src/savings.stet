@@ -2,6 +2,7 @@
 //
 // A call is only known to be a repeat once it returns, and by then the repeats inside it have been
 // counted. Had it been remembered they would never have run, so its steps replace theirs.
+import ./coverage { Repeat, Scope, later_steps_add_nothing, one_more_repeat, steps_covered }
 import ./history { Verdict }
 import ./layers { Layers }
 import ./summary { Summary }
@@ -25,32 +26,127 @@ pub data Tally {
   steps_in_total: Size = 0,  // These are its repeats' steps that were inside no other repeat.
 }
 
+// `estimate` is what the function's was when the call started.
+data Start { function: Size, step: Size, estimate: Estimate }
+
 pub type Savings {
-  tallies: List<Tally>,
-  estimates_at_start: List<Estimate> = [],    // Each call under way has its function's.
+  pub readonly tallies: List<Tally>,
+  starts: List<Start> = [],  // Each call under way has one.
   credits: Layers<Int> = Layers.new(Int(0)),  // Each has the steps saved inside it, by function.
+  pub readonly now: Size = 0,  // This is the step at which a call last started or finished.
+  pub readonly repeats: ProofOnly<List<Repeat>> = proof_only([]),
+}
+  claim @credits.depth() == @starts.size
+  claim every repeat in @repeats { repeat.end <= @now }
+  claim every inner in 0..@starts.size + 2 {
+    every outer in 0..inner { @first_step(outer) <= @first_step(inner) }
+  }
+  // Each layer of credits has the covered steps from its call's start to the next one's.
+  claim every level in 0..@starts.size + 1 {
+    credited(@credits, level, @tallies.size)
+      == steps_covered(@repeats, @first_step(level + 1), :all)
+        - steps_covered(@repeats, @first_step(level), :all)
+  }
+  claim every function, tally in @tallies {
+    tally.alone.skipped_steps == steps_covered(@repeats, @now, :only(function))
+  }
+  claim every start in @starts {
+    start.estimate.skipped_steps == steps_covered(@repeats, start.step, :only(start.function))
+  }
+
+spec fn Savings.first_step(self, level: Int) -> Int {
+  if level == 0 { 0 } else { @starts.get(level - 1)?.step else @now }
+}
+
+spec fn credited(credits: Layers<Int>, level: Int, function_count: Int) -> Int {
+  range_list(0, function_count).sum(function => credits.get(level, function) else 0)
 }
 
 pub fn Savings.new(function_count: Size) -> Savings {
+  claim result.repeats.is_empty()
+
   Savings { tallies: List.filled(function_count, Tally {}) }
 }
 
 pub fn Savings.stack_bytes(self) -> Int { @credits.held_bytes() }
 
-pub fn Savings.start(edit self, function: Size) {
-  @estimates_at_start.push(@tallies[function].alone)
+pub fn Savings.start(edit self, function: Size, step: Size) {
+  claim @repeats == old @repeats and @first_step(@starts.size) == step
+
+  @advance_to(step)
+  @starts.push(Start { function, step, estimate: @tallies[function].alone })
   @credits.open()
 }
 
 pub fn Savings.finish(edit self, summary: Summary, verdict: Verdict) {
-  at_start = @estimates_at_start.pop() else panic("a call starts before it finishes")
-  @tallies[summary.function].count(summary, verdict, at_start)
-  if verdict is :repeat {
-    @credits.clear_top()
-    @credits.get_or_insert(summary.function, 0) += summary.steps
+  spec first_step = (old self).first_step(old @starts.size)
+  spec span = Repeat {
+    function: summary.function,
+    start: first_step,
+    end: first_step + summary.steps,
   }
 
-  @fold_credits()
+  claim @repeats == if verdict is :repeat { old @repeats + [span] } else { old @repeats }
+
+  start = @starts.last() else panic("a call starts before it finishes")
+  if start.function != summary.function { panic("the innermost call finishes first") }
+  @advance_to(start.step + summary.steps)
+  @tallies[summary.function].count(summary, verdict, start.estimate)
+  if verdict is :repeat {
+    replace_credits(edit @credits, summary.function, summary.steps, @tallies.size)
+    prove every until in 0..@now + 1 {
+      every scope: Scope {
+        steps_covered(@repeats + [span], until, scope)
+          == if span.is_in(scope) and until > span.start {
+            steps_covered(@repeats, span.start, scope) + until - span.start
+          } else {
+            steps_covered(@repeats, until, scope)
+          }
+      }
+    } by {
+      one_more_repeat(@repeats, span, until, scope)
+    }
+
+    @repeats = proof_only(@repeats + [span])
+  }
+
+  @close_call()
+}
+
+inline fn Savings.advance_to(edit self, step: Size) {
+  require step >= @now
+  claim @now == step
+
+  prove every scope: Scope {
+    steps_covered(@repeats, step, scope) == steps_covered(@repeats, @now, scope)
+  } by {
+    later_steps_add_nothing(@repeats, @now, step, scope)
+  }
+
+  @now = step
+}
+
+inline fn replace_credits(
+  edit credits: Layers<Int>,
+  function: Size,
+  steps: Size,
+  function_count: Size,
+) {
+  require function < function_count
+  claim credits.depth() == (old credits).depth()
+  claim every level in 0..credits.depth() + 1 {
+    credited(credits, level, function_count)
+      == if level == credits.depth() { steps } else { credited(old credits, level, function_count) }
+  }
+
+  credits.clear_top()
+  credits.update(function, 0, _ => steps)
+  proof sum_differs_at(
+    range_list(0, function_count),
+    function,
+    each => credits.get(credits.depth(), each) else 0,
+    _ => 0,
+  )
 }
 
 fn Tally.count(edit self, summary: Summary, verdict: Verdict, at_start: Estimate) {
@@ -78,14 +174,41 @@ fn Tally.count(edit self, summary: Summary, verdict: Verdict, at_start: Estimate
   @alone.lookup_steps += steps_per_value * summary.facts.size
 }
 
-fn Savings.fold_credits(edit self) { @credits.fold(@tallies.size, (a, b) => a + b) }
+// Passes the innermost call's credits to its caller.
+fn Savings.close_call(edit self) {
+  claim @repeats == old @repeats and @now == old @now and @tallies == old @tallies
+
+  _ = @starts.pop()
+  @credits.fold(@tallies.size, (a, b) => a + b)
+}
 
 // Returns each function's tally. A call that never returned isn't counted, but those inside it are.
 pub fn Savings.into_tallies(take self) -> List<Tally> {
+  // No step is saved twice, and none is left out, in the total or in a function's own figure.
+  claim result.sum(tally => tally.steps_in_total) == steps_covered(@repeats, @now, :all)
+  claim every function, tally in result {
+    tally.alone.skipped_steps == steps_covered(@repeats, @now, :only(function))
+  }
+
+  // It never promises to skip more steps than have run.
+  claim result.sum(tally => tally.steps_in_total) <= @now
+
   var savings = take self
-  while savings.estimates_at_start.pop() is not none { savings.fold_credits() }
-  for credit in savings.credits.top() { savings.tallies[credit.key].steps_in_total = credit.value }
-  savings.tallies
+  while not savings.starts.is_empty() {
+    invariant savings.repeats == old @repeats and savings.now == old @now
+
+    savings.close_call()
+  }
+
+  tallies = List.filled_by(savings.tallies.size, function => {
+    Tally { ..savings.tallies[function], steps_in_total: savings.credits.get_top(function) else 0 }
+  })
+
+  prove credited(savings.credits, 0, tallies.size)
+    == steps_covered(savings.repeats, savings.now, :all)
+  prove range_list(0, tallies.size).sum(function => tallies[function].steps_in_total)
+    == credited(savings.credits, 0, tallies.size)
+  tallies
 }
 
 pub table Advice | text: Str {

@@ -1,4 +1,5 @@
 // Judges each call as it returns, and collects what the report needs.
+import ./coverage { steps_covered }
 import ./fingerprints
 import ./history { History }
 import ./near_misses { NearMisses, Spoiler }
@@ -29,7 +30,7 @@ pub fn Spotter.new(program: Program, budget_bytes: Size) -> Spotter {
 }
 
 pub Spotter is Listener {
-  fn started(edit self, function: Size) { @savings.start(function) }
+  fn started(edit self, function: Size, step: Size) { @savings.start(function, step) }
   fn stack_bytes(self) -> Int { @savings.stack_bytes() }
 
   fn finished(edit self, summary: Summary) {
@@ -52,6 +53,9 @@ fn Spotter.forget_largest(edit self) {
 }
 
 pub fn Spotter.into_findings(take self) -> Findings {
+  // The overall total is the steps that lie inside at least one repeat.
+  claim result.total_steps_saved() == steps_covered(@savings.repeats, @savings.now, :all)
+
   Findings {
     tallies: @savings.into_tallies(),
     spoilers: @near_misses.list(),

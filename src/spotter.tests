@@ -1,6 +1,6 @@
 import ./assembler { assemble }
 import ./machine { Machine, Problem }
-import ./model { Hazard, Sketch, function_count, random_sketch, steps_covered }
+import ./model { Hazard, Sketch, function_count, random_sketch }
 import ./near_misses { Change }
 import ./summary { Recorder }
 
@@ -106,15 +106,15 @@ test "each function's tally agrees with the model" (seed: u64) {
   repeats = plain.repeats()
   outermost = repeats.filter(call => not repeats.any(outer => outer.contains(call)))
   findings = spot_sketch(sketch)
-  expect findings.total_steps_saved() == steps_covered(repeats)
+  expect findings.total_steps_saved() == model.steps_covered(repeats)
   for function, tally in findings.tallies {
     calls = plain.finished.filter(call => call.function == function)
     own_repeats = repeats.filter(call => call.function == function)
     expect tally.calls == calls.size and tally.repeats == own_repeats.size
     expect tally.io_calls == calls.count(call => call.did_io) and tally.unsteady_calls == 0
-    expect tally.alone.skipped_steps == steps_covered(own_repeats)
+    expect tally.alone.skipped_steps == model.steps_covered(own_repeats)
     expect tally.steps_in_total
-      == steps_covered(outermost.filter(call => call.function == function))
+      == model.steps_covered(outermost.filter(call => call.function == function))
 
     looked_up = calls.filter(call => not own_repeats.any(outer => outer.contains(call)))
     expect tally.alone.lookup_steps == 2 * looked_up.sum(call => call.value_count())

@@ -72,7 +72,7 @@ pub fn keep_bytes(word: u32, bytes: ByteSet) -> u32 {
 }
 
 pub trait Listener: Owned {
-  started(edit self, function: Size)
+  started(edit self, function: Size, step: Size)
 
   finished(edit self, summary: Summary)
     proved require summary.is_in_order()
@@ -119,7 +119,7 @@ spec fn Recorder.is_fact_of(self, fact: Fact, call: FinishedCall, memory: [u32])
 pub fn Recorder.new<L: Listener>(take listener: L) -> Recorder<L> { Recorder { listener } }
 
 pub Recorder<L: Listener> is Watcher {
-  fn enter(edit self, function: Size, first_scratch_word: Size) {
+  fn enter(edit self, function: Size, first_scratch_word: Size, step: Size) {
     claim @logs == old @logs + [[]]
 
     if first_scratch_word < @current.first_scratch_word { panic("scratch memory grows upward") }
@@ -127,7 +127,7 @@ pub Recorder<L: Listener> is Watcher {
     @callers.push(@current)
     @current = Call { first_scratch_word, io_count_at_start: @io_count }
     @touches.open()
-    @listener.started(function)
+    @listener.started(function, step)
   }
 
   fn load(edit self, word: Size, bytes: ByteSet, before: u32) {

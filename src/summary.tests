@@ -52,10 +52,10 @@ test "a callee's input or output counts as its caller's" {
 }
 
 // Keeps each summary in the model's form.
-data Records { calls: List<Record> = [] }
+data Records { calls: List<Record> = [], starts: List<Size> = [] }
 
 Records is Listener {
-  fn started(edit self, _function: Size) {}
+  fn started(edit self, _function: Size, step: Size) { @starts.push(step) }
   fn stack_bytes(self) -> Int { 0 }
 
   fn finished(edit self, summary: Summary) {
@@ -69,6 +69,7 @@ Records is Listener {
       }
     }
 
+    record.started_at = @starts.remove(@starts.size - 1)
     @calls.push(record)
   }
 }
@@ -99,5 +100,5 @@ test "each summary and the run's end agree with the model, however it's paused" 
 
   plain = sketch.run(remembered: [])
   expect (stop, machine.steps, machine.output) == (plain.stop, plain.steps, plain.output)
-  expect recorder.listener.calls == plain.finished.map(call => Record { ..call, started_at: 0 })
+  expect recorder.listener.calls == plain.finished
 }
