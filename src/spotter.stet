@@ -1,7 +1,7 @@
 // Judges each call as it returns, and collects what the report needs.
 import ./coverage { steps_covered }
 import ./fingerprints
-import ./history { History }
+import ./history { History, call_of, latest }
 import ./near_misses { NearMisses, Spoiler }
 import ./program { Program }
 import ./savings { Savings, Tally }
@@ -15,6 +15,7 @@ pub type Spotter {
   savings: Savings,
   near_misses: NearMisses,
 }
+  claim @held_bytes == @histories.sum(history => history.held_bytes())
 
 // `forgotten` lists the functions whose earlier calls were dropped to stay within the budget.
 pub data Findings { tallies: List<Tally>, spoilers: List<Spoiler>, forgotten: List<Size> }
@@ -34,6 +35,27 @@ pub Spotter is Listener {
   fn stack_bytes(self) -> Int { @savings.stack_bytes() }
 
   fn finished(edit self, summary: Summary) {
+    spec call = call_of(summary, fingerprints.of_facts(summary.inputs()))
+    spec earlier = (old @histories)[summary.function].calls
+
+    // A call only saves steps if it did no I/O, and an earlier call of its function was just like
+    // it.
+    claim if @savings.repeats != old @savings.repeats { not summary.did_io and earlier.has(call) }
+    claim if not summary.did_io and latest(earlier, call.key) == call {
+      @savings.repeats != old @savings.repeats
+    }
+
+    // A function's history has only its own calls. If they're dropped, the findings say so.
+    claim every function, history in @histories {
+      had = (old @histories)[function].calls
+      history.calls
+          == (if function == summary.function and not summary.did_io { had + [call] } else { had })
+        or (history.calls.is_empty() and @forgotten.has(function))
+    }
+
+    claim every function in old @forgotten { @forgotten.has(function) }
+    claim @held_bytes <= old @budget_bytes
+
     edit history = @histories[summary.function]
     held_before = history.held_bytes()
     verdict = history.record(summary, fingerprints.of_facts(summary.inputs()))
@@ -47,6 +69,8 @@ pub Spotter is Listener {
 // The function that holds the most is usually one that seldom repeats, so it loses the least, and
 // it can't crowd out the others.
 fn Spotter.forget_largest(edit self) {
+  proved require @held_bytes > @budget_bytes
+
   largest = @histories.find_max_by(history => history.held_bytes()) else panic("there's a main")
   @held_bytes -= replace(edit @histories[largest], History.new()).held_bytes()
   @forgotten.add(largest)
