@@ -24,10 +24,7 @@ pub proof fn later_steps_add_nothing(repeats: [Repeat], now: Int, later: Int, sc
   decreases later
   claim steps_covered(repeats, later, scope) == steps_covered(repeats, now, scope)
 
-  if later > now {
-    later_steps_add_nothing(repeats, now, later - 1, scope)
-    one_more_step(repeats, later - 1, scope)
-  }
+  if later > now { later_steps_add_nothing(repeats, now, later - 1, scope) }
 }
 
 // A new repeat covers all of its own steps, and changes nothing before them.
@@ -41,15 +38,5 @@ pub proof fn one_more_repeat(repeats: [Repeat], new: Repeat, until: Int, scope: 
       steps_covered(repeats, until, scope)
     }
 
-  if until > 0 {
-    one_more_repeat(repeats, new, until - 1, scope)
-    one_more_step(repeats, until - 1, scope)
-    one_more_step(repeats + [new], until - 1, scope)
-  }
-}
-
-proof fn one_more_step(repeats: [Repeat], step: Int, scope: Scope) {
-  require step >= 0
-  claim steps_covered(repeats, step + 1, scope)
-    == steps_covered(repeats, step, scope) + Int(is_covered(repeats, step, scope))
+  if until > 0 { one_more_repeat(repeats, new, until - 1, scope) }
 }

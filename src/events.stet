@@ -67,8 +67,8 @@ pub proof fn replay_finds_the_inputs(log: [Event], word: Int, byte: Int) {
 // `touched` is what the call did to the fact's word.
 spec fn is_input(fact: Fact, touched: Touch?, call: FinishedCall) -> Bool {
   match fact.kind {
-    :argument => fact.place < min(call.arguments.size, 32)
-      and (call.arguments_read >> fact.place) & 1 != 0
+    :argument => fact.place < call.arguments.size
+      and includes(call.arguments_read, fact.place)
       and fact.bytes == whole_word
       and fact.value == u32.wrap(call.arguments[fact.place])
     :read => touched is some(touch)

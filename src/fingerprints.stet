@@ -144,13 +144,6 @@ inline fn find_slot(slots: [Slot], key: u64) -> Int {
 
   var at = home(key, slots.size)
   while slots[at].key != 0 and slots[at].key != key {
-    invariant 0 <= at < slots.size
-    invariant every passed in 0..slots.size {
-      if is_on_the_way(passed, home(key, slots.size), at) {
-        slots[passed].key != 0 and slots[passed].key != key
-      }
-    }
-
     at = if at + 1 == slots.size { 0 } else { at + 1 }
   }
 

@@ -130,9 +130,4 @@ proof fn matches_whole(stored: [Fact], a: SeenCall, b: SeenCall) {
   require are_in_order(a.facts, a.input_count), are_in_order(b.facts, b.input_count)
   require a.facts.is_prefix_of(stored), b.facts.is_prefix_of(stored)
   claim a.facts == b.facts and a.input_count == b.input_count
-
-  last = min(a.facts.size, b.facts.size) - 1
-  prove a.facts[last] == b.facts[last]
-  first_result = min(a.input_count, b.input_count)
-  prove a.facts[first_result] == b.facts[first_result]
 }

@@ -186,6 +186,8 @@ pub fn Layers.fold<T: Plain>(edit self, key_limit: Size, merge: fn(T, T) -> T) {
   prove is_layer(was, @top_start, start, beneath, (old self).table(@outer_starts.size - 1))
   var end = start
   for at in Int(start)..@entries.size {
+    // The entries before `at` have been dropped, merged into the layer beneath, or moved down to
+    // lie before `end`.
     invariant start <= end <= at and @entries.size == was.size
     invariant every i in 0..was.size {
       if i < @top_start or i >= at { identical(@entries[i], was[i]) }

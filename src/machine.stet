@@ -279,6 +279,7 @@ inline fn tell_of_return(edit watcher: any Watcher, call: FinishedCall, memory: 
   watcher.leave(call, memory)
 }
 
+// Whether `after` is what a waiting caller has read, once its callee has returned.
 spec fn gains_reads(
   program: Program,
   waiting: Frame,

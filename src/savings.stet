@@ -194,11 +194,7 @@ pub fn Savings.into_tallies(take self) -> List<Tally> {
   claim result.sum(tally => tally.steps_in_total) <= @now
 
   var savings = take self
-  while not savings.starts.is_empty() {
-    invariant savings.repeats == old @repeats and savings.now == old @now
-
-    savings.close_call()
-  }
+  while not savings.starts.is_empty() { savings.close_call() }
 
   tallies = List.filled_by(savings.tallies.size, function => {
     Tally { ..savings.tallies[function], steps_in_total: savings.credits.get_top(function) else 0 }
@@ -206,8 +202,6 @@ pub fn Savings.into_tallies(take self) -> List<Tally> {
 
   prove credited(savings.credits, 0, tallies.size)
     == steps_covered(savings.repeats, savings.now, :all)
-  prove range_list(0, tallies.size).sum(function => tallies[function].steps_in_total)
-    == credited(savings.credits, 0, tallies.size)
   tallies
 }
 

@@ -5,6 +5,7 @@ part events
 
 import ./layers { Layers }
 import ./machine { ByteSet, FinishedCall, Watcher, whole_word }
+import ./program { includes }
 
 pub type Kind = argument | read | wrote | returned
 
@@ -179,6 +180,7 @@ pub Recorder<L: Listener> is Watcher {
     @current = @callers.pop() else panic("a call is entered before it's left")
     @touches.fold(@current.first_scratch_word, (earlier, later) => earlier.then(later))
 
+    // The callee's log joins the end of its caller's.
     spec level = @callers.size
     spec own = @logs[level]
     spec passed = @logs[level + 1]
@@ -250,8 +252,6 @@ fn list_results(edit facts: List<Fact>, touches: Layers<Touch>, call: FinishedCa
 
   entries = touches.top()
   for done, entry in entries {
-    invariant (old facts).is_prefix_of(facts)
-    invariant every at in old facts.size..facts.size { facts[at].kind is :wrote }
     invariant every fact: Fact {
       facts.has(fact)
         == ((old facts).has(fact)
