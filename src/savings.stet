@@ -72,6 +72,7 @@ pub fn Savings.stack_bytes(self) -> Int { @credits.held_bytes() }
 
 pub fn Savings.start(edit self, function: Size, step: Size) {
   claim @repeats == old @repeats and @first_step(@starts.size) == step
+  claim @starts.size == old @starts.size + 1 and (old @starts).is_prefix_of(@starts)
 
   @advance_to(step)
   @starts.push(Start { function, step, estimate: @tallies[function].alone })
@@ -87,6 +88,7 @@ pub fn Savings.finish(edit self, summary: Summary, verdict: Verdict) {
   }
 
   claim @repeats == if verdict is :repeat { old @repeats + [span] } else { old @repeats }
+  claim @starts.size == old @starts.size - 1 and @starts.is_prefix_of(old @starts)
 
   start = @starts.last() else panic("a call starts before it finishes")
   if start.function != summary.function { panic("the innermost call finishes first") }
