@@ -86,20 +86,40 @@ are under way also take 16 bytes for each outside word that they've touched, whi
 A call faults if those and their registers already take 1 GiB, or `--memory` if that's more.
 
 ## What's proved, and what's tested
-Proved:
-- A call is judged a repeat only if its whole summary is, value for value, among what was stored from
-  earlier calls, whatever the hashes do. A call whose summary is marked as doing I/O is never a repeat,
-  and is never stored.
-- Within a word, a byte counts as an input just if it was read before it was written, and a summary
-  keeps those bytes' values exactly. Merging a callee's accesses to a word gives the same as seeing
-  them one by one.
-- A repeat sets its function's `steps` to the figure from when the call began plus the call's own
-  steps, and no other call changes it. Noting that figure is only tested.
-- Given its counts, a function is recommended just if it has repeats, not all of its calls did I/O,
-  equal inputs always gave equal results, and it would skip more steps than its lookups cost.
+The proofs begin with what the machine reports of each call and access, and end with the figures
+that the report is made from. They cover the runs that don't crash or hang.
 
-Everything else is only tested. That includes the assembler, the machine, tracking arguments and I/O,
-folding whole summaries, finding every repeat, the overall total, near misses and the memory budget.
-The counts and near misses are compared on random programs with a plain interpreter that folds
-nothing, and the savings with a real cache that skips calls. Near misses are matched by 64-bit
-hashes, and their results by 32-bit ones, so a count there could very rarely be off.
+Proved:
+- **Summaries.** A summary has the arguments that the call read, the outside bytes that it or its
+  callees read before writing them, those that they wrote, its result and nothing else. Folding gives
+  the same as going through every access one by one.
+- **I/O.** A call is marked as doing I/O just if it or a callee did any. Such a call is never a
+  repeat, and is never stored.
+- **Passed arguments.** When a callee returns, its caller has read the arguments that it had read
+  before, those that it passed on and the callee read, and no others. Which ones an instruction
+  reads is only tested.
+- **Repeats.** A call is a repeat only if its whole summary equals the whole summary of one earlier
+  call of its function, whatever the hashes do. It always is one if the latest call with its inputs'
+  hash had the same summary and steps, and hasn't been forgotten. That hashes seldom collide, and
+  that like calls list their facts in the same order, is only tested.
+- **Savings.** The overall total is exactly the number of steps that lie inside at least one repeat,
+  and a function's `steps` is the same for its own repeats, even if the run stops early. That calls
+  start and end in order is checked on every call. The step numbers that the machine gives, and how
+  `in total` is shared among functions, are only tested.
+- **Advice.** Given its counts, a function is recommended just if it has repeats, not all of its calls
+  did I/O, equal inputs always gave equal results, and it would skip more steps than its lookups cost.
+- **The budget.** By the command's own count, the stored summaries are within the budget after every
+  call. Its real memory is only tested.
+
+Everything else is only tested. That includes the assembler, the machine, near misses, the other
+columns and the report's text.
+- Random programs, which may read input, fault or be stopped, are compared with a plain interpreter
+  that folds nothing. That covers every summary, how the run ends, the counts, the cache sizes and
+  the near misses. The savings are also compared with a real cache that skips calls.
+- Drawn programs, damaged copies of the planner and arbitrary bytes go through all three commands.
+  Each has to run, or get one message with its line.
+- test/memory.sh measures the built command's peak memory on runs of several kinds, and again when
+  they're ten times as long, and on a runaway recursion. It's skipped without GNU time.
+
+Near misses are matched by 64-bit hashes, and their results by 32-bit ones, so a count there could
+very rarely be off. Two calls' step counts are compared by their low 32 bits.
