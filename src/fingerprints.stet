@@ -119,7 +119,8 @@ fn Table.grow(edit self) {
 }
 
 pub inline fn key_for(fingerprint: Fingerprint) -> u64 {
-  claim result != 0
+  // It never looks like an empty slot, and loses only the fingerprint's top bit.
+  claim result != 0 and result <<% 1 == fingerprint <<% 1
 
   fingerprint | (1 << 63)
 }

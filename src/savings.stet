@@ -54,6 +54,7 @@ pub type Savings {
     start.estimate.skipped_steps == steps_covered(@repeats, start.step, :only(start.function))
   }
 
+// Where the steps of a layer of credits begin. Past the top layer, this is where they all end.
 spec fn Savings.first_step(self, level: Int) -> Int {
   if level == 0 { 0 } else { @starts.get(level - 1)?.step else @now }
 }
@@ -179,6 +180,7 @@ fn Tally.count(edit self, summary: Summary, verdict: Verdict, at_start: Estimate
 // Passes the innermost call's credits to its caller.
 fn Savings.close_call(edit self) {
   claim @repeats == old @repeats and @now == old @now and @tallies == old @tallies
+  claim @starts.size == old @starts.size - 1
 
   _ = @starts.pop()
   @credits.fold(@tallies.size, (a, b) => a + b)
