@@ -83,11 +83,13 @@ about 1.3 million calls a second. Each return takes time in proportion to the ca
 Earlier calls' summaries are kept within `--memory` MiB, 256 by default. Past that, the function that
 holds the most starts afresh, and the report says so. Growing a table briefly takes more. Calls that
 are under way also take 16 bytes for each outside word that they've touched, which isn't in the budget.
-A call faults if those and their registers already take 1 GiB, or `--memory` if that's more.
+A call faults if those and their registers already take 1 GiB, or `--memory` if that's more. The
+counts of near misses, one for each function and input, aren't in the budget either.
 
 ## What's proved, and what's tested
 The proofs begin with what the machine reports of each call and access, and end with the figures
-that the report is made from. They cover the runs that don't crash or hang.
+that the report is made from. They cover the runs that don't crash or hang. Each stage is proved by
+itself, and the lines that hand a call from one stage to the next are only tested.
 
 Proved:
 - **Summaries.** A summary has the arguments that the call read, the outside bytes that it or its
