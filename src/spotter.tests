@@ -243,6 +243,31 @@ test "a function that rearranges an array doesn't have the same result on anothe
   expect spoilers.map(each => (each.near_misses, each.same_results)) == [(1, 0)]
 }
 
+// f runs these statements on the number in s, which is 3 in one call and 255 in the next.
+fn has_same_result(statements: Str) -> Bool {
+  spoilers = spot(
+    "fn f(s); x = word[s]; {statements}; end; "
+      + "fn main(); scratch s[8]; word[s] = 3; f(s); word[s] = 255; f(s); end"
+  ).spoilers
+
+  expect spoilers.map(each => (each.input, each.near_misses)) == [(:callers_scratch, 1)]
+  spoilers[0].same_results == 1
+}
+
+// A counter is told from an answer by what the call does to it, and not by where it lies.
+test has_same_result {
+  "x = x * x; word[s + 4] = x"              => false
+  "x = x + 1; word[s + 4] = x"              => false
+  "x = x * x; word[s] = x"                  => false
+  "if x > 3 goto done; word[s] = 9; done:"  => false
+  "x = x + 1; word[s] = x; return x"        => false
+  "x = x + 1; word[s] = x; word[s + 4] = x" => false
+  "x = x + 1; word[s] = x"                  => true
+  "x = x + 1; byte[s] = x"                  => true
+  "x = x - 4; word[s] = x; word[s + 4] = 7" => true
+  "word[s] = 0"                             => true
+}
+
 // Runs a main that does 100 of something and then calls itself, with 1 MiB for the calls under way.
 // Each @ stands for a number from 0 to 99.
 fn end_of_runaway(declaration: Str, statements: Str) -> Problem? {
