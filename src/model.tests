@@ -377,18 +377,35 @@ pub fn Record.input_names(self) -> Set<Text> {
   )
 }
 
-// Returns the call as it would be without one input, and without its write to one word of that
-// input.
+// Returns the call as it would be without one input.
 pub fn Record.without(self, input: Str) -> Record {
   var rest = copy self
   rest.arguments.retain((position, _) => "argument({position})" != input)
   rest.reads.retain((address, _) => input_at(address) != input)
-  written = @writes.keys().filter(address => input_at(address) == input)
-  if Set.of(written.map(address => address / 4)).size == 1 {
-    rest.writes.retain((address, _) => not written.has(address))
+  rest
+}
+
+// Whether doing what one call did would do for the other: return its value and make its writes, of
+// which one may be an addition.
+pub fn Record.has_same_result(self, other: Record) -> Bool {
+  addresses = @writes.keys().sorted()
+  if (@returned, addresses) != (other.returned, other.writes.keys().sorted()) { return false }
+  @writes == other.writes or addresses.any(counter => {
+    own = addresses.filter(address => address / 4 == counter / 4)
+    addresses.all(address => own.has(address) or @writes.get(address) == other.writes.get(address))
+      and @added_to(own) is some(amount)
+      and other.added_to(own) == amount
+  })
+}
+
+// The bytes are the digits of a number that wraps. It's none unless the call read them all first.
+fn Record.added_to(self, addresses: [Int]) -> Int? {
+  var amount = 0
+  for digit, address in addresses {
+    amount += (Int(try @writes.get(address)) - Int(try @reads.get(address))) * 256.pow(digit)
   }
 
-  rest
+  amount.floor_mod(256.pow(addresses.size))
 }
 
 test "the random programs end in every way, after some repeats and some input" {

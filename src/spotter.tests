@@ -198,13 +198,13 @@ test "the near misses are those that comparing every two calls finds" (seed: u64
     if call.arguments.size == 1 and call.reads.is_empty() { continue }
     for input in call.input_names() {
       rest = call.without(input)
-      earlier = new_calls[..at].map(other => other.without(input)).filter(other => {
+      latest = new_calls[..at].last_where(earlier => {
+        other = earlier.without(input)
         (other.function, other.arguments, other.reads)
           == (rest.function, rest.arguments, rest.reads)
-      })
+      }) else continue
 
-      latest = earlier.last() else continue
-      is_same = (latest.writes, latest.returned) == (rest.writes, rest.returned)
+      is_same = call.has_same_result(latest)
       edit counts = expected.get_or_insert((call.function, input), (0, 0, 0))
       counts = (counts.0 + 1, counts.1 + call.steps, counts.2 + Int(is_same))
     }
