@@ -34,8 +34,6 @@
 - The overall total counts every repeat, recommended or not, and takes nothing off for lookups.
 - A call whose only input is one argument is never a near miss.
 - A call that's a near miss of two earlier calls, for different inputs, is counted under both.
-- If a call writes just one word of the input that spoils it, that's taken for a counter, and is left
-  out when results are compared.
 - After a function's calls have been forgotten, its cache size counts a call again when it's seen again.
 - Functions with no finished call aren't listed. Ties in the ranking go by name.
 - An instruction that faults isn't counted as a step.

@@ -55,8 +55,9 @@ inputs and results, and neither did input or output. A *step* is one instruction
 | advice | `remember` if the net saving is positive and the function is safe to remember |
 
 A *near miss* matches an earlier call in every input but one: an argument, a variable or its callers'
-scratch memory. `same result` counts those that came out as the latest such call did, so that the
-change made no difference. Those inputs are listed first.
+scratch memory. `same result` counts those that returned and wrote what the latest such call did, so
+that the change made no difference. One counter is overlooked: a word to which both calls added the
+same amount. Those inputs are listed first.
 
 ## The machine
 Values are 32-bit integers that wrap, and compare as signed. Memory is up to 64 MiB, little-endian,
@@ -123,5 +124,5 @@ columns and the report's text.
 - test/memory.sh measures the built command's peak memory on runs of several kinds, and again when
   they're ten times as long, and on a runaway recursion. It's skipped without GNU time.
 
-Near misses are matched by 64-bit hashes, and their results by 32-bit ones, so a count there could
-very rarely be off. Two calls' step counts are compared by their low 32 bits.
+Near misses are matched by 64-bit hashes, so a count there could very rarely be off. Two calls' step
+counts are compared by their low 32 bits.

@@ -114,8 +114,8 @@ pub fn History.record(edit self, summary: Summary, fingerprint: Fingerprint) -> 
 
 // Also files the summary that was stored last under the fingerprint of just some of its inputs.
 // Returns the one that was filed there before.
-pub fn History.file_latest(edit self, fingerprint: Fingerprint, outcome: u32) -> Sighting? {
-  @by_some_inputs.put(fingerprint, Sighting { start: @latest_start, outcome })
+pub fn History.file_latest(edit self, fingerprint: Fingerprint) -> Sighting? {
+  @by_some_inputs.put(fingerprint, Sighting { start: @latest_start, outcome: 0 })
 }
 
 pub fn History.inputs_of(self, sighting: Sighting) -> [Fact] {
@@ -123,6 +123,12 @@ pub fn History.inputs_of(self, sighting: Sighting) -> [Fact] {
   count =
     facts.find_where(fact => fact.kind is :wrote | :returned) else panic("a summary has a result")
   facts[..count]
+}
+
+pub fn History.results_of(self, sighting: Sighting) -> [Fact] {
+  facts = @facts[sighting.start + @inputs_of(sighting).size..]
+  last = facts.find_where(fact => fact.kind is :returned) else panic("a summary has a result")
+  facts[..last + 1]
 }
 
 // Two summaries that start at the same place end at the same returned value.

@@ -3,6 +3,7 @@
 // Comparing a call with each earlier one would take too long. So it's filed once for each of its
 // inputs, under the fingerprint of all the others, and a near miss is a call whose place is taken.
 import splitmix
+import ./comparison { CallFacts, Comparer }
 import ./fingerprints { Fingerprint }
 import ./history { History }
 import ./layers { Layers }
@@ -24,23 +25,19 @@ pub data Spoiler {
   steps: Size = 0,
   is_written: Bool = false,  // The function also writes this input, as it would a counter.
 
-  // These near misses had the earlier call's results, apart from a counter in the input itself.
+  // These near misses had the earlier call's results, apart from a counter.
   same_results: Size = 0,
   same_result_steps: Size = 0,
 }
 
-// One input's part in the fingerprints of a call's inputs and results.
-data Share {
-  of_inputs: Fingerprint = 0,
-  of_results: Fingerprint = 0,
-  is_read: Bool = false,
-  words_written: Size = 0,
-}
+// What a call did with one input, and that input's part in the call's fingerprint.
+data Share { fingerprint: Fingerprint = 0, is_read: Bool = false, is_written: Bool = false }
 
 pub type NearMisses {
   variables: List<Variable>,
   shares: Layers<Share> = Layers.new(Share {}),  // Its one layer is reused for each call.
   spoilers: Map<(Size, Size), Spoiler> = Map(),  // The key is a function and an input's number.
+  comparer: Comparer = Comparer.new(),
 }
 
 pub fn NearMisses.new(variables: [Variable]) -> NearMisses { NearMisses { variables } }
@@ -57,22 +54,21 @@ pub fn NearMisses.check(edit self, summary: Summary, edit history: History) {
     share = entry.value
     if not share.is_read { continue }
     number = Int(entry.key)
-    other_inputs = (whole.of_inputs -% share.of_inputs) +% splitmix.mix(u64(number + 1))
+    other_inputs = (whole -% share.fingerprint) +% splitmix.mix(u64(number + 1))
+    sighting = history.file_latest(other_inputs) else continue
+    earlier = CallFacts {
+      inputs: history.inputs_of(sighting),
+      results: history.results_of(sighting),
+    }
 
-    // One word that's read and written is taken for a counter. More than that is the call's work.
-    counter = if share.words_written == 1 { share.of_results } else { 0 }
-    other_results = u32.wrap(whole.of_results -% counter)
-    earlier = history.file_latest(other_inputs, other_results) else continue
+    later = CallFacts { inputs: summary.inputs(), results: summary.results() }
+    has_same_result = @comparer.has_same_result(earlier, later)
     edit spoiler = @spoilers.get_or_insert_by((summary.function, number), () => {
-      example = find_change(history.inputs_of(earlier), summary.inputs())
+      example = find_change(earlier.inputs, later.inputs)
       Spoiler { function: summary.function, input: input_numbered(number), example }
     })
 
-    spoiler.count(
-      summary.steps,
-      share.words_written > 0,
-      has_same_result: earlier.outcome == other_results,
-    )
+    spoiler.count(summary.steps, share.is_written, has_same_result)
   }
 }
 
@@ -86,28 +82,24 @@ fn Spoiler.count(edit self, steps: Size, is_written: Bool, has_same_result: Bool
   }
 }
 
-// Divides the call's fingerprints among its inputs, and returns the whole.
-fn NearMisses.divide(edit self, summary: Summary) -> Share {
-  var whole = Share {}
+// Divides the call's fingerprint among its inputs, and returns the whole.
+fn NearMisses.divide(edit self, summary: Summary) -> Fingerprint {
+  var whole: Fingerprint = 0
   @shares.clear_top()
   for fact in summary.facts {
-    fingerprint = fingerprints.of_fact(fact)
-    whole.add(fact, fingerprint)
     if fact.kind is :returned { continue }
-    @shares.get_or_insert(input_number(@variables, fact), Share {}).add(fact, fingerprint)
+    edit share = @shares.get_or_insert(input_number(@variables, fact), Share {})
+    if fact.kind is :wrote {
+      share.is_written = true
+    } else {
+      fingerprint = fingerprints.of_fact(fact)
+      whole = whole +% fingerprint
+      share.fingerprint = share.fingerprint +% fingerprint
+      share.is_read = true
+    }
   }
 
   whole
-}
-
-inline fn Share.add(edit self, fact: Fact, fingerprint: Fingerprint) {
-  if fact.kind is :argument | :read {
-    @of_inputs = @of_inputs +% fingerprint
-    @is_read = true
-  } else {
-    @of_results = @of_results +% fingerprint
-    @words_written += 1
-  }
 }
 
 // Inputs are numbered so that they can be keys: the arguments, the callers' scratch memory and then

@@ -1,0 +1,54 @@
+// Compares a near miss with the earlier call that it almost repeated.
+import ./program { max_parameters }
+import ./summary { Fact, keep_bytes }
+
+pub data CallFacts { inputs: [Fact], results: [Fact] }
+
+// Two calls needn't list their facts in the same order, so `positions` says where the earlier one
+// has each place. It's never cleared, since a stale position leads to a fact about another place.
+pub type Comparer { positions: List<u32> = [] }
+
+pub fn Comparer.new() -> Comparer { Comparer {} }
+
+// Whether both calls returned and wrote the same, apart from one counter. That's a word to which
+// each of them added the same amount.
+pub fn Comparer.has_same_result(edit self, earlier: CallFacts, later: CallFacts) -> Bool {
+  if earlier.results.size != later.results.size { return false }
+  @note_positions(earlier.results)
+  var has_counter = false
+  for now in later.results {
+    was = @find(earlier.results, like: now) else return false
+    if was == now { continue }
+    if has_counter or now.kind is :returned or was.bytes != now.bytes { return false }
+    amount = amount_added(later.inputs, now) else return false
+    if amount_added(earlier.inputs, was) != amount { return false }
+    has_counter = true
+  }
+
+  true
+}
+
+// Returns none unless the call read the bytes before it wrote them.
+fn amount_added(inputs: [Fact], write: Fact) -> u32? {
+  read = try inputs.first_where(fact => fact.kind is :read and fact.place == write.place)
+  if read.bytes & write.bytes != write.bytes { return none }
+  keep_bytes(write.value -% keep_bytes(read.value, write.bytes), write.bytes)
+}
+
+// Takes a call's inputs or its results, but not both.
+fn Comparer.note_positions(edit self, facts: [Fact]) {
+  for at, fact in facts {
+    @positions.grow_to(key_of(fact) + 1, 0)
+    @positions[key_of(fact)] = u32(at)
+  }
+}
+
+// Returns the fact of the same kind and place, from those whose positions were noted last.
+fn Comparer.find(self, facts: [Fact], like: Fact) -> Fact? {
+  found = try facts.get(try @positions.get(key_of(like)))
+  if found.kind == like.kind and found.place == like.place { found } else { none }
+}
+
+inline fn key_of(fact: Fact) -> Int {
+  if fact.kind is :read | :wrote { max_parameters + Int(fact.place) } else { fact.place }
+}
