@@ -180,6 +180,16 @@ test "a repeat isn't a near miss, and nor is a call with two changed inputs" {
   expect spoilers_across(each("word[v] = 1", "a = 2; word[v + 4] = 1")).is_empty()
 }
 
+test "a variable isn't blamed when it was a scratch address that picked another word of it" {
+  findings = spot(
+    "var v = 1, 2; fn f(); scratch s[4]; at = s - 8; x = word[v + at]; return x; end; "
+      + "fn deeper(); scratch pad[4]; f(); end; fn main(); f(); f(); deeper(); end"
+  )
+
+  expect findings.spoilers.is_empty()
+  expect findings.tallies[0].advice() is :unsteady  // A cache would return 1 in place of 2.
+}
+
 test "a counter that a function updates is blamed, and its result is otherwise the same" {
   spoilers = spot(
     "var n = 0; fn f(); x = word[n]; x = x + 1; word[n] = x; end; fn main(); f(); f(); f(); end"
