@@ -190,6 +190,38 @@ test "a variable isn't blamed when it was a scratch address that picked another 
   expect findings.tallies[0].advice() is :unsteady  // A cache would return 1 in place of 2.
 }
 
+// The variables `fixed` and `other` never change, and nor does the argument `same`.
+table Read        | source: Str {
+  chosen_word     | "at = s & 12; x = word[fixed + at]"
+  chosen_byte     | "at = s >> 2; at = at & 15; x = byte[fixed + at]"
+  chosen_variable | "at = s & 16; x = word[fixed + at]"
+  fixed_word      | "x = word[fixed + 4]"
+  argument        | "x = same"
+  changing_word   | "x = word[changing]"
+  changing_byte   | "at = s & 4; at = at >> 2; x = byte[changing + at]"
+  early_return    | "at = s & 8; if at == 0 goto done"
+}
+
+type Depth = Int where 0 <= it <= 7
+
+test "whatever a scratch address steers, only an input that changed is blamed" (
+  reads: List<Read>,
+  calls: List<(Depth, Bool)>,
+) {
+  body = reads.map(each => "{each.source}; ").join("")
+  main = calls.map(((depth, flag)) => "byte[changing] = {Int(flag)}; down({depth}); ").join("")
+  findings = spot(
+    "var fixed = 1, 2, 3, 4; var other = 5; var changing = 0; "
+      + "fn f(same); scratch s[4]; {body}done:; end; "
+      + "fn down(n); scratch pad[4]; if n > 0 goto on; f(1); return; on:; m = n - 1; down(m); end; "
+      + "fn main(); {main}end"
+  )
+
+  for spoiler in findings.spoilers.filter(each => each.function == 0) {
+    expect spoiler.input == :variable(2) and Set.of(calls.map(call => call.1)).size == 2
+  }
+}
+
 test "a counter that a function updates is blamed, and its result is otherwise the same" {
   spoilers = spot(
     "var n = 0; fn f(); x = word[n]; x = x + 1; word[n] = x; end; fn main(); f(); f(); f(); end"
