@@ -28,9 +28,9 @@
   scratch memory to a callee from more than one depth.
 - Any instruction that runs with an argument as an operand reads it, even if nothing uses the result.
   Passing it to a callee reads it only if the callee does.
-- The address of a call's scratch memory isn't an input. If it leaks into the results, so that equal
-  inputs give different results or take different steps, that call isn't a repeat and its function is
-  never recommended.
+- The address of a call's scratch memory isn't an input. If it leaks, so that equal inputs give
+  different results, take different steps or lead to another part of one variable, that call is neither
+  a repeat nor a near miss, and its function is never recommended.
 - The overall total counts every repeat, recommended or not, and takes nothing off for lookups.
 - A call whose only input is one argument is never a near miss.
 - A call that's a near miss of two earlier calls, for different inputs, is counted under both.

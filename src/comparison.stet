@@ -1,14 +1,47 @@
 // Compares a near miss with the earlier call that it almost repeated.
+import ./machine { whole_word }
 import ./program { max_parameters }
 import ./summary { Fact, keep_bytes }
 
 pub data CallFacts { inputs: [Fact], results: [Fact] }
+
+// One argument, word or byte that differed. An argument has no address.
+pub data Change { address: Int?, was: Int, now: Int }
 
 // Two calls needn't list their facts in the same order, so `positions` says where the earlier one
 // has each place. It's never cleared, since a stale position leads to a fact about another place.
 pub type Comparer { positions: List<u32> = [] }
 
 pub fn Comparer.new() -> Comparer { Comparer {} }
+
+// Returns the first thing that both calls read, and saw different values in. Calls only part ways
+// at such a read, so there is one, unless a scratch address steered them.
+pub fn Comparer.find_change(edit self, earlier: [Fact], later: [Fact]) -> Change? {
+  @note_positions(earlier)
+  for now in later {
+    was = @find(earlier, like: now) else continue
+    bytes = was.bytes & now.bytes
+    difference = keep_bytes(was.value ^ now.value, bytes)
+    if difference == 0 { continue }
+    address = 4 * Int(now.place)
+    if bytes == whole_word {
+      return Change {
+        address: if now.kind is :argument { none } else { address },
+        was: i32.wrap(was.value),
+        now: i32.wrap(now.value),
+      }
+    }
+
+    byte = difference.trailing_zeros() / 8
+    return Change {
+      address: address + byte,
+      was: was.value.le_bytes()[byte],
+      now: now.value.le_bytes()[byte],
+    }
+  }
+
+  none
+}
 
 // Whether both calls returned and wrote the same, apart from one counter. That's a word to which
 // each of them added the same amount.

@@ -6,7 +6,7 @@ pub type Verdict =
   | did_io
   | first  // No earlier call had these inputs.
   | repeat
-  // The inputs match, but what it did with them doesn't. The only way is for a call to let the
+  // No input has changed, but what it did with them has. The only way is for a call to let the
   // address of some scratch memory affect its results, since that depends on who its callers are.
   | unsteady
 

@@ -3,24 +3,20 @@
 // Comparing a call with each earlier one would take too long. So it's filed once for each of its
 // inputs, under the fingerprint of all the others, and a near miss is a call whose place is taken.
 import splitmix
-import ./comparison { CallFacts, Comparer }
+import ./comparison { CallFacts, Change, Comparer }
 import ./fingerprints { Fingerprint }
 import ./history { History }
 import ./layers { Layers }
-import ./machine { whole_word }
 import ./program { Variable, max_parameters, variable_at }
-import ./summary { Fact, Summary, keep_bytes }
+import ./summary { Fact, Summary }
 
 // A variable is one input, however many of its bytes were read.
 pub type Input = argument(Size) | callers_scratch | variable(Size)
 
-// One argument, word or byte that differed. An argument has no address.
-pub data Change { address: Int?, was: Int, now: Int }
-
 pub data Spoiler {
   function: Size,
   input: Input,
-  example: Change?,
+  example: Change,
   near_misses: Size = 0,
   steps: Size = 0,
   is_written: Bool = false,  // The function also writes this input, as it would a counter.
@@ -44,11 +40,13 @@ pub fn NearMisses.new(variables: [Variable]) -> NearMisses { NearMisses { variab
 
 pub fn NearMisses.list(self) -> List<Spoiler> { @spoilers.values() }
 
-// Takes the call that the history has just stored as new.
-pub fn NearMisses.check(edit self, summary: Summary, edit history: History) {
+// Takes the call that the history has just stored as new. Returns false if it parted ways with an
+// earlier call though no input had changed, since only a scratch address can cause that.
+pub fn NearMisses.check(edit self, summary: Summary, edit history: History) -> Bool {
   // With nothing else to match, a different argument is just a different question.
-  if summary.input_count == 1 and summary.facts[0].kind is :argument { return }
+  if summary.input_count == 1 and summary.facts[0].kind is :argument { return true }
 
+  var is_steady = true
   whole = @divide(summary)
   for entry in @shares.top() {
     share = entry.value
@@ -62,14 +60,20 @@ pub fn NearMisses.check(edit self, summary: Summary, edit history: History) {
     }
 
     later = CallFacts { inputs: summary.inputs(), results: summary.results() }
+    example = @comparer.find_change(earlier.inputs, later.inputs) else {
+      is_steady = false
+      continue
+    }
+
     has_same_result = @comparer.has_same_result(earlier, later)
     edit spoiler = @spoilers.get_or_insert_by((summary.function, number), () => {
-      example = find_change(earlier.inputs, later.inputs)
       Spoiler { function: summary.function, input: input_numbered(number), example }
     })
 
     spoiler.count(summary.steps, share.is_written, has_same_result)
   }
+
+  is_steady
 }
 
 fn Spoiler.count(edit self, steps: Size, is_written: Bool, has_same_result: Bool) {
@@ -113,33 +117,4 @@ fn input_number(variables: [Variable], fact: Fact) -> Size {
 fn input_numbered(number: Size) -> Input {
   if number < max_parameters { return :argument(number) }
   if number == max_parameters { :callers_scratch } else { :variable(number - max_parameters - 1) }
-}
-
-// Returns the first thing that both calls read, and saw different values in. Calls only part ways
-// at such a read, so there is one, unless a scratch address steered them.
-fn find_change(earlier: [Fact], later: [Fact]) -> Change? {
-  by_place = Map.of(earlier, fact => ((fact.kind, fact.place), fact))
-  for now in later {
-    was = by_place.get((now.kind, now.place)) else continue
-    bytes = was.bytes & now.bytes
-    difference = keep_bytes(was.value ^ now.value, bytes)
-    if difference == 0 { continue }
-    address = 4 * Int(now.place)
-    if bytes == whole_word {
-      return Change {
-        address: if now.kind is :argument { none } else { address },
-        was: i32.wrap(was.value),
-        now: i32.wrap(now.value),
-      }
-    }
-
-    byte = difference.trailing_zeros() / 8
-    return Change {
-      address: address + byte,
-      was: was.value.le_bytes()[byte],
-      now: now.value.le_bytes()[byte],
-    }
-  }
-
-  none
 }

@@ -94,18 +94,15 @@ fn Report.spoiler_row(self, spoiler: Spoiler) -> List<Text> {
     :variable(index) => "variable {@program.variables[index].name}"
   }
 
-  example = spoiler.example.map(change => {
-    place = if change.address is some(address) { "{@program.address_name(address)}: " } else { "" }
-    "{place}{change.was} -> {change.now}"
-  })
-
+  change = spoiler.example
+  place = if change.address is some(address) { "{@program.address_name(address)}: " } else { "" }
   [
     function.name,
     if spoiler.is_written { "{input}, which it writes" } else { input },
     spoiler.near_misses.with_commas(),
     (spoiler.steps / spoiler.near_misses).with_commas(),
     spoiler.same_results.with_commas(),
-    example else "-",
+    "{place}{change.was} -> {change.now}",
   ]
 }
 

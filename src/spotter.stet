@@ -58,8 +58,12 @@ pub Spotter is Listener {
 
     edit history = @histories[summary.function]
     held_before = history.held_bytes()
-    verdict = history.record(summary, fingerprints.of_facts(summary.inputs()))
-    if verdict is :first { @near_misses.check(summary, edit history) }
+    var verdict = history.record(summary, fingerprints.of_facts(summary.inputs()))
+    if verdict is :first {
+      is_steady = @near_misses.check(summary, edit history)
+      if not is_steady { verdict = :unsteady }
+    }
+
     @held_bytes += history.held_bytes() - held_before
     @savings.finish(summary, verdict)
     while @held_bytes > @budget_bytes { @forget_largest() }

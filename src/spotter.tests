@@ -1,7 +1,7 @@
 import ./assembler { assemble }
+import ./comparison { Change }
 import ./machine { Machine, Problem }
 import ./model { Hazard, Sketch, function_count, random_sketch }
-import ./near_misses { Change }
 import ./summary { Recorder }
 
 // The program's lines have semicolons between them.
@@ -157,10 +157,10 @@ fn spoilers_across(change: Str) -> List<Spoiler> {
 }
 
 test "a near miss is blamed on its one changed input, with an example" {
-  blamed = Spoiler { function: 0, input: :argument(0), example: none, near_misses: 1, steps: 4 }
+  example = Change { address: none, was: 1, now: -2 }
+  blamed = Spoiler { function: 0, input: :argument(0), example, near_misses: 1, steps: 4 }
   harmless = Spoiler { ..blamed, same_results: 1, same_result_steps: 4 }
-  expect spoilers_across("a = -2")
-    == [Spoiler { ..blamed, example: Change { address: none, was: 1, now: -2 } }]
+  expect spoilers_across("a = -2") == [blamed]
   expect spoilers_across("word[v + 4] = 300") == [
     Spoiler { ..harmless, input: :variable(0), example: Change { address: 4, was: 0, now: 300 } },
   ]
@@ -257,7 +257,7 @@ test "the near misses are those that comparing every two calls finds" (seed: u64
   for spoiler in spoilers {
     expect expected.get((spoiler.function, "{spoiler.input}"))
       == (spoiler.near_misses, spoiler.steps, spoiler.same_results)
-    expect spoiler.example is some(change) and change.was != change.now
+    expect spoiler.example.was != spoiler.example.now
   }
 }
 
