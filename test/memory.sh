@@ -57,6 +57,13 @@ endless 'f()' 'fn f(); c = input; output c; end'
 stays_level "input and output" 12 5000000 report -i long.in
 cat long.in | stays_level "an unwatched run on a pipe" 12 5000000 run -i -
 
+# The innermost of 100 calls reads 256 KiB. Then they all return at once, with 1 MiB each to print.
+endless 'down(100)' 'var v[262144]; fn down(n); if n == 0 goto sum; m = n - 1; down(m); return
+  sum:; x = word[at]; at = at + 4; if at < 262144 goto sum; end'
+unwinding=$(peak_kib calls down --max-steps 200000)
+echo "unwinding: $unwinding KiB"
+test "$unwinding" -le $((24 * 1024))
+
 # Each level of this recursion reads 64 KiB, so following it to its full depth would take 2.5 GiB.
 endless 'at = i * 4; x = word[at]; if i < 16383 goto more; main(); more:' 'var v[65536]'
 
