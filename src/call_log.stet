@@ -3,14 +3,17 @@ import ./machine { whole_word }
 import ./program { Program }
 import ./summary { Fact, Kind, Listener, Summary }
 
-pub data CallLog { program: Program, function: Size, text: Text = "" }
+// A summary can be very long, so there's room for just one to wait in `line` until it's printed.
+pub data CallLog { program: Program, function: Size, line: Text? = none }
 
 pub CallLog is Listener {
   fn started(edit self, _function: Size, _step: Size) {}
   fn stack_bytes(self) -> Int { 0 }
 
   fn finished(edit self, summary: Summary) {
-    if summary.function == @function { @text.add("{describe(@program, summary)}\n") }
+    if summary.function != @function { return }
+    if @line is not none { panic("each line is taken before the next call finishes") }
+    @line = describe(@program, summary)
   }
 }
 
@@ -34,7 +37,7 @@ fn describe(program: Program, summary: Summary) -> Text {
   if not reads.is_empty() { line.add("read {reads.join(" ")}; ") }
   if not writes.is_empty() { line.add("wrote {writes.join(" ")}; ") }
   if summary.did_io { line.add("did I/O; ") }
-  line + "returned {returned}; {summary.steps.with_noun("step", "steps")}"
+  line + "returned {returned}; {summary.steps.with_noun("step", "steps")}\n"
 }
 
 fn describe_memory(program: Program, fact: Fact) -> List<Text> {

@@ -97,8 +97,7 @@ fn print_calls(job: Job, name: Str) -> Fault? {
   var fault: Fault? = none
   io.with_stdout(print => {
     ending = execute(job, program, edit recorder, short_slice, (_, edit watcher) => {
-      print(watcher.listener.text)
-      watcher.listener.text.clear()
+      if watcher.listener.line.take() is some(line) { print(line) }
     })
 
     fault = ending.fault

@@ -1,6 +1,7 @@
 // These tests run the real main on a simulated computer.
 import random
 import server/scenarios { CommandResult, run_command, start_command, write_file }
+import ./model { Hazard, function_count, random_sketch }
 
 const echo = """
   fn main()
@@ -81,6 +82,22 @@ test "calls prints a summary of each call" with scenarios {
       == CommandResult { stdout: "main() did I/O; returned 0; 23 steps\n" }
     expect run_command("calls other echo.asm")
       == CommandResult { exit_code: 2, stderr: "spotter: there's no function other\n" }
+  })
+}
+
+test "calls prints each of a random program's calls once, in order" (seed: u64) with scenarios {
+  sketch = random_sketch(seed, each(Hazard.all))
+  finished = sketch.run(remembered: []).finished
+  with_files(() => {
+    write_file("p.asm", sketch.source())
+    write_file("job", sketch.input)
+    for function in 0..function_count {
+      printed = run_command("calls f{function} p.asm -i job --max-steps {sketch.max_steps}").stdout
+      expect printed.lines().map(line => Text(line.cut_text("returned ").1 else line))
+        == finished
+          .filter(call => call.function == function)
+          .map(call => "{i32.wrap(call.returned)}; {call.steps.with_noun("step", "steps")}")
+    }
   })
 }
 

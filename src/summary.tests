@@ -3,7 +3,7 @@ import ./call_log { CallLog }
 import ./machine { Machine }
 import ./model { Hazard, Record, Stop, random_sketch }
 
-// Runs a program whose lines have semicolons between them, and describes the calls of its first
+// Runs a program whose lines have semicolons between them, and describes the one call of its first
 // function.
 fn calls(source: Str) -> Text {
   program = assemble(source.replace("; ", "\n"))
@@ -11,7 +11,7 @@ fn calls(source: Str) -> Text {
   var machine = Machine.start(program, edit recorder)
   machine.run(edit recorder, until: 1000)
   if machine.fault is some(fault) { fail fault }
-  recorder.listener.text.trim()
+  (recorder.listener.line else "").trim()
 }
 
 fn call_of(body: Str, callee: Str = "return") -> Text {
