@@ -9,6 +9,7 @@ pub data CallLog { program: Program, function: Size, line: Text? = none }
 pub CallLog is Listener {
   fn started(edit self, _function: Size, _step: Size) {}
   fn stack_bytes(self) -> Int { 0 }
+  fn is_full(self) -> Bool { @line is not none }
 
   fn finished(edit self, summary: Summary) {
     if summary.function != @function { return }

@@ -37,6 +37,9 @@ pub trait Watcher: Owned {
 
   // Returns about how much memory it holds for the calls that are under way.
   stack_bytes(self) -> Int
+
+  // Whether the machine has to pause before another call finishes.
+  is_full(self) -> Bool { false }
 }
 
 pub data Unwatched {}
@@ -111,9 +114,10 @@ pub fn Machine.has_returned(self) -> Bool { @frames.is_empty() and @fault is non
 
 pub fn Machine.has_stopped(self) -> Bool { @frames.is_empty() or @fault is not none }
 
-// Runs until main returns, the program faults or `steps` reaches `until`. It can be called again.
+// Runs until main returns, the program faults, `steps` reaches `until` or the watcher is full. It
+// can be called again.
 pub fn Machine.run(edit self, edit watcher: any Watcher, until: Size) {
-  while not @has_stopped() and @steps < until {
+  while not @has_stopped() and @steps < until and not watcher.is_full() {
     @run_frame(edit watcher, until) catch problem {
       @fault = Fault { line: @program.lines[@frames[@frames.size - 1].next], problem }
     }

@@ -37,10 +37,8 @@ Command is cli.Cli
 Job is cli.Cli { program as "PROGRAM", input as "-i --input FILE" }
 Analysis is cli.Cli
 
-// Input and output are passed on between slices of steps, so that they don't pile up. One step can
-// end a call with a very long summary, so the slices are shorter when those are printed.
-const long_slice = 1 << 16
-const short_slice = 1 << 6
+// Input and output are passed on between slices of steps, so that they don't pile up.
+const steps_per_slice = 1 << 16
 
 fn main() -> u8 {
   command = cli.read<Command>("spotter") catch e { return cli.report(e) }
@@ -73,7 +71,7 @@ fn print_report(job: Job, analysis: Analysis) -> Fault? {
   budget_bytes = analysis.memory << 20
   max_stack_bytes = max(budget_bytes, default_stack_bytes)
   var recorder = Recorder.new(Spotter.new(program, budget_bytes))
-  ending = execute(job, program, edit recorder, long_slice, (_, edit _) => {}, max_stack_bytes)
+  ending = execute(job, program, edit recorder, (_, edit _) => {}, max_stack_bytes)
   report = Report {
     program,
     findings: recorder.listener.into_findings(),
@@ -96,7 +94,7 @@ fn print_calls(job: Job, name: Str) -> Fault? {
   var recorder = Recorder.new(CallLog { program, function })
   var fault: Fault? = none
   io.with_stdout(print => {
-    ending = execute(job, program, edit recorder, short_slice, (_, edit watcher) => {
+    ending = execute(job, program, edit recorder, (_, edit watcher) => {
       if watcher.listener.line.take() is some(line) { print(line) }
     })
 
@@ -108,13 +106,7 @@ fn print_calls(job: Job, name: Str) -> Fault? {
 
 fn run(job: Job) -> Fault? {
   var watcher = Unwatched {}
-  execute(
-    job,
-    load(job),
-    edit watcher,
-    long_slice,
-    (output, edit _) => io.write_stdout(output),
-  ).fault
+  execute(job, load(job), edit watcher, (output, edit _) => io.write_stdout(output)).fault
 }
 
 // A byte that isn't UTF-8 is left for the assembler to refuse, since it can name the line.
@@ -127,7 +119,6 @@ fn execute<W: Watcher>(
   job: Job,
   program: Program,
   edit watcher: W,
-  steps_per_slice: Size,
   after_slice: fn([u8], edit W) fails io.Error,
   max_stack_bytes: Size = default_stack_bytes,
 ) -> Ending {

@@ -78,7 +78,9 @@ pub trait Listener: Owned {
   finished(edit self, summary: Summary)
     proved require summary.is_in_order()
 
-  stack_bytes(self) -> Int  // This is as for a Watcher.
+  // These are as for a Watcher.
+  stack_bytes(self) -> Int
+  is_full(self) -> Bool { false }
 }
 
 data Call { first_scratch_word: Size, io_count_at_start: Size }
@@ -194,6 +196,7 @@ pub Recorder<L: Listener> is Watcher {
   }
 
   fn stack_bytes(self) -> Int { @touches.held_bytes() + @listener.stack_bytes() }
+  fn is_full(self) -> Bool { @listener.is_full() }
 }
 
 // A claim can't name a trait's member, so it names this.

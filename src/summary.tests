@@ -3,15 +3,20 @@ import ./call_log { CallLog }
 import ./machine { Machine }
 import ./model { Hazard, Record, Stop, random_sketch }
 
-// Runs a program whose lines have semicolons between them, and describes the one call of its first
+// Runs a program whose lines have semicolons between them, and describes the calls of its first
 // function.
 fn calls(source: Str) -> Text {
   program = assemble(source.replace("; ", "\n"))
   var recorder = Recorder.new(CallLog { program, function: 0 })
   var machine = Machine.start(program, edit recorder)
-  machine.run(edit recorder, until: 1000)
+  var text = ""
+  while not machine.has_stopped() and machine.steps < 1000 {
+    machine.run(edit recorder, until: 1000)
+    if recorder.listener.line.take() is some(line) { text.add(line) }
+  }
+
   if machine.fault is some(fault) { fail fault }
-  (recorder.listener.line else "").trim()
+  text.trim()
 }
 
 fn call_of(body: Str, callee: Str = "return") -> Text {
