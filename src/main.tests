@@ -1,6 +1,6 @@
 // These tests run the real main on a simulated computer.
 import random
-import server/scenarios { CommandResult, run_command, start_command, write_file }
+import server/scenarios { CommandResult, becomes_true, run_command, start_command, write_file }
 import ./model { Hazard, function_count, random_sketch }
 
 const echo = """
@@ -57,6 +57,16 @@ test "run gives a program its input and prints its output" with scenarios {
     expect run_command("run echo.asm -i -", input: "piped") == CommandResult { stdout: "piped" }
     expect run_command("run echo.asm") == CommandResult {}
     expect run_command("run echo.asm -i in --max-steps 7") == CommandResult { stdout: "he" }
+  })
+}
+
+test "a program answers a line while its input is still open" with scenarios {
+  with_files(() => {
+    process = start_command("run echo.asm -i -")
+    process.type_text("hello\n")
+    expect becomes_true(1s, () => process.stdout() == "hello\n")
+    process.close_input()
+    expect process.wait_for_exit(1s) == 0
   })
 }
 
