@@ -1,7 +1,7 @@
 // These tests run the real main on a simulated computer.
 import random
 import server/scenarios { CommandResult, becomes_true, run_command, start_command, write_file }
-import ./model { Hazard, function_count, random_sketch }
+import ./model { Hazard, Sketch, function_count, random_sketch }
 
 const echo = """
   fn main()
@@ -67,6 +67,26 @@ test "a program answers a line while its input is still open" with scenarios {
     expect becomes_true(1s, () => process.stdout() == "hello\n")
     process.close_input()
     expect process.wait_for_exit(1s) == 0
+  })
+}
+
+test "it waits only for input that the program asks for" (seed: u64) with scenarios {
+  drawn = random_sketch(seed, each(Hazard.all))
+  sketch = Sketch { ..drawn, input: List.filled_by(1000, at => drawn.input.get(at) else 1) }
+  plain = sketch.run(remembered: [])
+  command = "{each("run", "report", "calls f0")} p.asm --max-steps {sketch.max_steps}"
+  with_files(() => {
+    write_file("p.asm", sketch.source())
+    write_file("job", sketch.input)
+    expected = run_command("{command} -i job")
+    process = start_command("{command} -i -")
+    for byte in sketch.input[..plain.bytes_read] {
+      expect process.wait_for_exit(10ms) is none
+      process.type_bytes([byte])
+    }
+
+    expect process.wait_for_exit(1s) == expected.exit_code
+    expect (process.stdout(), process.stderr()) == (expected.stdout, expected.stderr)
   })
 }
 
