@@ -36,5 +36,6 @@
 - A call that's a near miss of two earlier calls, for different inputs, is counted under both.
 - After a function's calls have been forgotten, its cache size counts a call again when it's seen again.
 - Functions with no finished call aren't listed. Ties in the ranking go by name.
+- Input is read only when the program asks for it, and `run` prints its output before it waits.
 - An instruction that faults isn't counted as a step.
 - A comment can hold any bytes, even ones that aren't UTF-8.

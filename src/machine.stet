@@ -90,7 +90,8 @@ pub type Machine {
   memory: List<u32>,
   registers: List<i32> = [],
   frames: List<Frame> = [],
-  pub input: Deque<u8> = Deque(),  // If the program finds this empty, its input has ended.
+  pub input: Deque<u8> = Deque(),
+  pub is_input_open: Bool = false,  // If more may come, the program waits when `input` is empty.
   pub output: List<u8> = [],
   pub readonly steps: Size = 0,
   pub readonly fault: Fault? = none,
@@ -114,18 +115,25 @@ pub fn Machine.has_returned(self) -> Bool { @frames.is_empty() and @fault is non
 
 pub fn Machine.has_stopped(self) -> Bool { @frames.is_empty() or @fault is not none }
 
-// Runs until main returns, the program faults, `steps` reaches `until` or the watcher is full. It
-// can be called again.
+pub fn Machine.needs_input(self) -> Bool {
+  @is_input_open
+    and @input.is_empty()
+    and @frames.last() is some(frame)
+    and @program.code[frame.next].op is :input
+}
+
+// Runs until main returns, the program faults or needs input, `steps` reaches `until` or the
+// watcher is full. It can be called again.
 pub fn Machine.run(edit self, edit watcher: any Watcher, until: Size) {
-  while not @has_stopped() and @steps < until and not watcher.is_full() {
+  while not @has_stopped() and not @needs_input() and @steps < until and not watcher.is_full() {
     @run_frame(edit watcher, until) catch problem {
       @fault = Fault { line: @program.lines[@frames[@frames.size - 1].next], problem }
     }
   }
 }
 
-// Runs the innermost call until it calls or returns. This is the hot loop, so what changes at each
-// step is kept in locals.
+// Runs the innermost call until it calls, returns or needs input. This is the hot loop, so what
+// changes at each step is kept in locals.
 fn Machine.run_frame(edit self, edit watcher: any Watcher, until: Size) {
   edit frame = @frames[@frames.size - 1]
   edit registers = @registers[frame.first_register..]
@@ -176,6 +184,7 @@ fn Machine.run_frame(edit self, edit watcher: any Watcher, until: Size) {
         :if_less => if a < b { following = target }
         :if_at_most => if a <= b { following = target }
         :input => {
+          if @input.is_empty() and @is_input_open { break }
           watcher.input_or_output()
           registers[target] = if @input.pop_front() is some(byte) { i32(byte) } else { -1 }
         }
@@ -203,7 +212,7 @@ fn Machine.run_frame(edit self, edit watcher: any Watcher, until: Size) {
   if instruction.op is :call {
     @call(@program.call_sites[instruction.target], edit watcher)
     @steps += 1  // This comes afterward, since an instruction that faults isn't a step.
-  } else {
+  } else if instruction.op is :leave {
     @steps += 1
     @leave(value(registers, instruction.a), edit watcher)
   }

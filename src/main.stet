@@ -37,7 +37,7 @@ Command is cli.Cli
 Job is cli.Cli { program as "PROGRAM", input as "-i --input FILE" }
 Analysis is cli.Cli
 
-// Input and output are passed on between slices of steps, so that they don't pile up.
+// Output is passed on between slices of steps, so that it doesn't pile up.
 const steps_per_slice = 1 << 16
 
 fn main() -> u8 {
@@ -124,9 +124,9 @@ fn execute<W: Watcher>(
 ) -> Ending {
   var reader = job.input.map(file => io.reader_or_stdin(file.path()))
   var machine = Machine.start(program, edit watcher, max_stack_bytes)
+  machine.is_input_open = reader is not none
   while not machine.has_stopped() and machine.steps != job.max_steps {
-    // A step reads at most one byte, so this is enough for the slice.
-    top_up(edit machine.input, edit reader, steps_per_slice)
+    if machine.needs_input() and edit reader is some(source) { feed(edit machine, edit source) }
     slice_end = machine.steps + steps_per_slice
     machine.run(edit watcher, until: min(slice_end, job.max_steps else slice_end))
     after_slice(machine.output, edit watcher)
@@ -136,15 +136,11 @@ fn execute<W: Watcher>(
   Ending { steps: machine.steps, is_complete: machine.has_returned(), fault: machine.fault }
 }
 
-// Reads until `wanted` bytes are waiting. It drops the reader at the end of the input.
-fn top_up(edit waiting: Deque<u8>, edit reader: io.Reader?, wanted: Size) {
-  while waiting.size < wanted {
-    edit source = reader else return
-    chunk = source.next() else {
-      reader = none
-      return
-    }
-
-    for byte in chunk { waiting.push_back(byte) }
+// Waits for the next piece of input, or for its end.
+fn feed(edit machine: Machine, edit reader: io.Reader) {
+  if reader.next() is some(chunk) {
+    for byte in chunk { machine.input.push_back(byte) }
+  } else {
+    machine.is_input_open = false
   }
 }
