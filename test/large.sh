@@ -53,3 +53,13 @@ grep -q 'would skip 40,000 steps' out
 # With too little memory for them, the warning names only a few.
 "$PROGRAM" report many.asm --memory 1 --top 2 > out
 grep -Eq 'earlier calls of f[0-9]+, f[0-9]+ and [0-9,]+ others were forgotten' out
+
+# A full budget doesn't slow each call down. This takes under a second.
+awk 'BEGIN {
+  for (i = 0; i < 50000; i++) print "fn f" i "(a)\nreturn a\nend"
+  print "fn main()\nnext:"
+  for (i = 0; i < 50000; i++) print "f" i "(round)"
+  print "round = round + 1\nif round < 20 goto next\nend"
+}' > crowded.asm
+timeout 20 "$PROGRAM" report crowded.asm --memory 4 > out
+grep -q '1,000,001 finished calls' out
