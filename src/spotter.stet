@@ -6,11 +6,13 @@ import ./near_misses { NearMisses, Spoiler }
 import ./program { Program }
 import ./savings { Savings, Tally }
 import ./summary { Listener, Summary }
+import ./tournament { Tournament }
 
 pub type Spotter {
   histories: List<History>,  // There's one for each function.
   budget_bytes: Size,
   held_bytes: Int = 0,
+  held_by_each: Tournament,
   forgotten: Set<Size> = Set(),
   savings: Savings,
   near_misses: NearMisses,
@@ -25,6 +27,7 @@ pub fn Spotter.new(program: Program, budget_bytes: Size) -> Spotter {
   Spotter {
     histories: List.filled(count, History.new()),
     budget_bytes,
+    held_by_each: Tournament.new(count),
     savings: Savings.new(count),
     near_misses: NearMisses.new(program.variables),
   }
@@ -65,6 +68,7 @@ pub Spotter is Listener {
     }
 
     @held_bytes += history.held_bytes() - held_before
+    @held_by_each.set(summary.function, history.held_bytes())
     @savings.finish(summary, verdict)
     while @held_bytes > @budget_bytes { @forget_largest() }
   }
@@ -75,8 +79,9 @@ pub Spotter is Listener {
 fn Spotter.forget_largest(edit self) {
   proved require @held_bytes > @budget_bytes
 
-  largest = @histories.find_max_by(history => history.held_bytes()) else panic("there's a main")
+  largest = @held_by_each.find_largest()
   @held_bytes -= replace(edit @histories[largest], History.new()).held_bytes()
+  @held_by_each.set(largest, 0)
   @forgotten.add(largest)
 }
 
