@@ -52,6 +52,15 @@ done
 endless "$turns" "$functions"
 stays_level "functions in turn" 12 1000000 report --memory 1
 
+# Each round spoils every function's calls with one more variable.
+round='at = 4 * i' declarations=''
+for n in $(seq 600); do
+  round="$round; word[at] = 0; f$n(at); word[at] = 1; f$n(at)"
+  declarations="$declarations; var v$n[4]; fn f$n(p); x = word[p]; end"
+done
+endless "$round" "$declarations"
+stays_level "many spoiling inputs" 12 250000 report --memory 1
+
 head -c 67108864 /dev/zero > long.in
 endless 'f()' 'fn f(); c = input; output c; end'
 stays_level "input and output" 12 5000000 report -i long.in
