@@ -31,12 +31,18 @@ data Share { fingerprint: Fingerprint = 0, is_read: Bool = false, is_written: Bo
 
 pub type NearMisses {
   variables: List<Variable>,
+  max_spoilers: Size,
   shares: Layers<Share> = Layers.new(Share {}),  // Its one layer is reused for each call.
   spoilers: Map<(Size, Size), Spoiler> = Map(),  // The key is a function and an input's number.
   comparer: Comparer = Comparer.new(),
 }
+  claim @spoilers.size <= @max_spoilers
 
-pub fn NearMisses.new(variables: [Variable]) -> NearMisses { NearMisses { variables } }
+// A spoiler takes about half a KiB by the time it's in the report, so they can add about half to
+// the budget.
+pub fn NearMisses.new(variables: [Variable], budget_bytes: Size) -> NearMisses {
+  NearMisses { variables, max_spoilers: budget_bytes / 1024 }
+}
 
 pub fn NearMisses.list(self) -> List<Spoiler> { @spoilers.values() }
 

@@ -29,7 +29,7 @@ pub fn Spotter.new(program: Program, budget_bytes: Size) -> Spotter {
     budget_bytes,
     held_by_each: Tournament.new(count),
     savings: Savings.new(count),
-    near_misses: NearMisses.new(program.variables),
+    near_misses: NearMisses.new(program.variables, budget_bytes),
   }
 }
 
