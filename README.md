@@ -84,8 +84,10 @@ about 1.3 million calls a second. Each return takes time in proportion to the ca
 Earlier calls' summaries are kept within `--memory` MiB, 256 by default. Past that, the function that
 holds the most starts afresh, and the report says so. Growing a table briefly takes more. Calls that
 are under way also take 16 bytes for each outside word that they've touched, which isn't in the budget.
-A call faults if those and their registers already take 1 GiB, or `--memory` if that's more. The
-counts of near misses, one for each function and input, aren't in the budget either.
+A call faults if those and their registers already take 1 GiB, or `--memory` if that's more.
+
+Near misses are counted for up to 1,024 pairs of a function and an input for each MiB of `--memory`,
+which can add half to it. Later pairs are left out, and the report says so.
 
 ## What's proved, and what's tested
 The proofs begin with what the machine reports of each call and access, and end with the figures

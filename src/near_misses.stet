@@ -35,6 +35,7 @@ pub type NearMisses {
   shares: Layers<Share> = Layers.new(Share {}),  // Its one layer is reused for each call.
   spoilers: Map<(Size, Size), Spoiler> = Map(),  // The key is a function and an input's number.
   comparer: Comparer = Comparer.new(),
+  pub readonly has_left_out: Bool = false,  // There was no room for some spoiler.
 }
   claim @spoilers.size <= @max_spoilers
 
@@ -55,6 +56,8 @@ pub fn NearMisses.check(edit self, summary: Summary, edit history: History) -> B
   var is_steady = true
   whole = @divide(summary)
   for entry in @shares.top() {
+    invariant @spoilers.size <= @max_spoilers
+
     share = entry.value
     if not share.is_read { continue }
     number = Int(entry.key)
@@ -71,8 +74,14 @@ pub fn NearMisses.check(edit self, summary: Summary, edit history: History) -> B
       continue
     }
 
+    key = (summary.function, number)
+    if @spoilers.size == @max_spoilers and not @spoilers.has(key) {
+      @has_left_out = true
+      continue
+    }
+
     has_same_result = @comparer.has_same_result(earlier, later)
-    edit spoiler = @spoilers.get_or_insert_by((summary.function, number), () => {
+    edit spoiler = @spoilers.get_or_insert_by(key, () => {
       Spoiler { function: summary.function, input: input_numbered(number), example }
     })
 

@@ -21,9 +21,12 @@ pub fn Report.text(self) -> Text {
   "The run {verb} {counted(@steps, "step")} and {counted(calls, "finished call")}.\n"
     + "Remembering results would skip {counted(saved, "step")} ({percent(saved, @steps)}).\n"
     + @memory_warning()
+    + (if @findings.has_more_spoilers { spoilers_warning } else { "" })
     + @ranking()
     + @near_misses()
 }
+
+const spoilers_warning = "More inputs spoil near misses than could be counted within --memory.\n"
 
 fn Report.memory_warning(self) -> Text {
   forgotten = @findings.forgotten[..]

@@ -19,8 +19,12 @@ pub type Spotter {
 }
   claim @held_bytes == @histories.sum(history => history.held_bytes())
 
-// `forgotten` lists the functions whose earlier calls were dropped to stay within the budget.
-pub data Findings { tallies: List<Tally>, spoilers: List<Spoiler>, forgotten: List<Size> }
+pub data Findings {
+  tallies: List<Tally>,
+  spoilers: List<Spoiler>,
+  forgotten: List<Size>,  // These functions' earlier calls were dropped to stay within the budget.
+  has_more_spoilers: Bool,  // Some were left out to stay within it.
+}
 
 pub fn Spotter.new(program: Program, budget_bytes: Size) -> Spotter {
   count = program.functions.size
@@ -93,6 +97,7 @@ pub fn Spotter.into_findings(take self) -> Findings {
     tallies: @savings.into_tallies(),
     spoilers: @near_misses.list(),
     forgotten: @forgotten.keys(),
+    has_more_spoilers: @near_misses.has_left_out,
   }
 }
 

@@ -279,6 +279,15 @@ test "a small budget can miss repeats, but says so, and invents none" (seed: u64
   }
 }
 
+test "spoilers that don't fit are left out and noted, and the rest are counted in full" {
+  source = "var v0[4]; var v1[4]; var v2[4]; fn f(p); x = word[p]; end; "
+    + "fn main(); next:; p = i % 3; p = p * 4; word[p] = i; f(p); i = i + 1; if i < 9 goto next; end"
+  room = each(2, 3)
+  findings = spot(source, budget_bytes: room * 1024)
+  expect findings.forgotten.is_empty() and findings.has_more_spoilers == (room == 2)
+  expect findings.spoilers.map(spoiler => spoiler.near_misses) == List.filled(room, 2)
+}
+
 test "a function that rearranges an array doesn't have the same result on another array" {
   swap = "fn swap(); a = word[v]; b = word[v + 4]; word[v] = b; word[v + 4] = a; end"
   spoilers = spot("var v = 1, 2; {swap}; fn main(); swap(); swap(); end").spoilers

@@ -60,6 +60,8 @@ for n in $(seq 600); do
 done
 endless "$round" "$declarations"
 stays_level "many spoiling inputs" 12 250000 report --memory 1
+"$PROGRAM" report program.asm --max-steps 250000 --memory 1 > out
+grep -q '^More inputs spoil near misses than could be counted' out
 
 head -c 67108864 /dev/zero > long.in
 endless 'f()' 'fn f(); c = input; output c; end'
