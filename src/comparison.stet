@@ -17,6 +17,15 @@ pub fn Comparer.new() -> Comparer { Comparer {} }
 // Returns the first thing that both calls read, and saw different values in. Calls only part ways
 // at such a read, so there is one, unless a scratch address steered them.
 pub fn Comparer.find_change(edit self, earlier: [Fact], later: [Fact]) -> Change? {
+  // An input that didn't change is never blamed.
+  claim if result is not none {
+    any was in earlier {
+      any now in later {
+        was.kind == now.kind and was.place == now.place and was.value != now.value
+      }
+    }
+  }
+
   @note_positions(earlier)
   for now in later {
     was = @find(earlier, like: now) else continue
@@ -46,6 +55,15 @@ pub fn Comparer.find_change(edit self, earlier: [Fact], later: [Fact]) -> Change
 // Whether both calls returned and wrote the same, apart from one counter. That's a word to which
 // each of them added the same amount.
 pub fn Comparer.has_same_result(edit self, earlier: CallFacts, later: CallFacts) -> Bool {
+  // Whatever a call returned, or wrote without reading it first, the earlier call did too.
+  claim if result {
+    every now in later.results {
+      earlier.results.has(now)
+        or (now.kind is not :returned
+          and any fact in later.inputs { fact.kind is :read and fact.place == now.place })
+    }
+  }
+
   if earlier.results.size != later.results.size { return false }
   @note_positions(earlier.results)
   var has_counter = false

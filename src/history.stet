@@ -85,6 +85,13 @@ pub fn History.record(edit self, summary: Summary, fingerprint: Fingerprint) -> 
   // No repeat is missed, unless a different call has had its fingerprint since.
   claim (result is :repeat) == (not summary.did_io and latest(old @calls, call.key) == call)
 
+  // A call that does something else with the latest call's inputs is never overlooked.
+  claim (result is :unsteady)
+    == (not summary.did_io
+      and latest(old @calls, call.key) is some(earlier)
+      and earlier != call
+      and earlier.facts[..earlier.input_count] == summary.inputs())
+
   // Only calls without I/O are kept.
   claim @calls == if summary.did_io { old @calls } else { old @calls + [call] }
   claim @facts == if result is :did_io | :repeat { old @facts } else { old @facts + summary.facts }

@@ -163,6 +163,10 @@ fn Tally.count(edit self, summary: Summary, verdict: Verdict, at_start: Estimate
 
   claim @repeats == old @repeats + Int(verdict is :repeat)
 
+  // The advice rests on these.
+  claim @calls == old @calls + 1 and @io_calls == old @io_calls + Int(verdict is :did_io)
+  claim @unsteady_calls == old @unsteady_calls + Int(verdict is :unsteady)
+
   @calls += 1
   match verdict {
     :did_io => @io_calls += 1

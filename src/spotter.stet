@@ -61,7 +61,7 @@ pub Spotter is Listener {
     }
 
     claim every function in old @forgotten { @forgotten.has(function) }
-    claim @held_bytes <= old @budget_bytes
+    claim @held_bytes <= @budget_bytes and @budget_bytes == old @budget_bytes
 
     edit history = @histories[summary.function]
     held_before = history.held_bytes()
@@ -92,6 +92,7 @@ fn Spotter.forget_largest(edit self) {
 pub fn Spotter.into_findings(take self) -> Findings {
   // The overall total is the steps that lie inside at least one repeat.
   claim result.total_steps_saved() == steps_covered(@savings.repeats, @savings.now, :all)
+  claim every function in @forgotten { result.forgotten.has(function) }
 
   Findings {
     tallies: @savings.into_tallies(),
