@@ -85,6 +85,8 @@ Earlier calls' summaries are kept within `--memory` MiB, 256 by default. Past th
 holds the most starts afresh, and the report says so. Growing a table briefly takes more. Calls that
 are under way also take 16 bytes for each outside word that they've touched, which isn't in the budget.
 A call faults if those and their registers already take 1 GiB, or `--memory` if that's more.
+Nor is the room to work on one summary: a call that reads all 64 MiB takes about 1.4 GiB in `report`,
+and 2.5 GiB in `calls`.
 
 Near misses are counted for up to 1,024 pairs of a function and an input for each MiB of `--memory`,
 which can add half to it. Later pairs are left out, and the report says so.
@@ -111,20 +113,29 @@ Proved:
   and a function's `steps` is the same for its own repeats, even if the run stops early. That calls
   start and end in order is checked on every call. The step numbers that the machine gives, and how
   `in total` is shared among functions, are only tested.
-- **Advice.** Given its counts, a function is recommended just if it has repeats, not all of its calls
-  did I/O, equal inputs always gave equal results, and it would skip more steps than its lookups cost.
+- **Advice.** A function is recommended just if it has repeats, not all of its calls did I/O, none was
+  seen to depend on a scratch address, and it would skip more steps than its lookups cost. That is
+  always seen if the latest call with its inputs' hash had the same inputs but other results or steps,
+  and hasn't been forgotten. Other leaks can be missed, as NOTES.md says. The lookups' cost is only
+  tested.
+- **Comparing a near miss.** A change is found only if both calls read some place and saw different
+  things there. They have the same result only if the earlier call also returned the later one's value,
+  and made each of its writes to words that it hadn't read. Finding the earlier call, the example
+  that's shown and the rule for counters are only tested.
 - **The budget.** By the command's own count, the stored summaries are within the budget after every
-  call. Its real memory is only tested.
+  call, and the counts of near misses are within their limit. Its real memory is only tested.
 
-Everything else is only tested. That includes the assembler, the machine, near misses, the other
-columns and the report's text.
+Everything else is only tested. That includes the assembler, the machine, the other columns and the
+report's text.
 - Random programs, which may read input, fault or be stopped, are compared with a plain interpreter
   that folds nothing. That covers every summary, how the run ends, the counts, the cache sizes and
-  the near misses. The savings are also compared with a real cache that skips calls.
+  the near misses. The savings are also compared with a real cache that skips calls, and the commands are
+  also given their input a byte at a time.
 - Drawn programs, damaged copies of the planner and arbitrary bytes go through all three commands.
   Each has to run, or get one message with its line.
 - test/memory.sh measures the built command's peak memory on runs of several kinds, and again when
   they're ten times as long, and on a runaway recursion. It's skipped without GNU time.
+- test/scale.sh limits each command's time on sources with 100,000 functions.
 
 Near misses are matched by 64-bit hashes, so a count there could very rarely be off. Two calls' step
 counts are compared by their low 32 bits.
