@@ -56,8 +56,6 @@ pub fn NearMisses.check(edit self, summary: Summary, edit history: History) -> B
   var is_steady = true
   whole = @divide(summary)
   for entry in @shares.top() {
-    invariant @spoilers.size <= @max_spoilers
-
     share = entry.value
     if not share.is_read { continue }
     number = Int(entry.key)
