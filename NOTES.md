@@ -1,28 +1,7 @@
 # Notes
 
 ## Open questions about the spec
-- **Is a function ruled out if only some of its calls do input or output?** The spec speaks of a
-  call, so only those calls are left out. Its other calls can still be repeats.
-- **What is a near miss?** The spec doesn't say. Here it's a call that matches an earlier one in all
-  but one input: one argument, one variable, or its callers' scratch memory. So an index or a flag that
-  changes what else is read is never blamed, since two inputs then differ. The alternative is to blame
-  the first read at which two calls part ways, even though a later input may have changed too.
-- **Is the address of a call's scratch memory an input?** Here it isn't, or calls from different depths
-  wouldn't repeat. But a function that lets the address leak can then be recommended, though a cache
-  would be wrong: if the address picks which variable it reads, or if the call that would have shown
-  the leak was forgotten. The alternative is to count it as an input, which is safe but finds fewer
-  repeats.
-- **Can a call repeat one that was made inside a repeat?** Here it can. A real cache would have skipped
-  that earlier call, so it may save much less than the overall total: half, in the worst case that was
-  tried. This only arises when a function lends its scratch memory to a callee from more than one
-  depth. The alternative is not to keep such calls, which understates the callee's own figure.
-- **How small is small?** Live summaries fold away, but spotting a repeat needs the earlier call's
-  summary. Those are kept within a budget that the user can set. Past it, repeats may be missed, and
-  the report says so.
-- **What if the calls under way won't fit?** They can't be forgotten, and a runaway recursion over an
-  array could take all of the computer's memory. So a call faults if they already take 1 GiB, or
-  `--memory` if that's more. That can stop a right program too, such as one that reads 64 KiB at each
-  of 5,000 levels, and only `report` has the option.
+None.
 
 ## Rules that must always hold
 1. Two calls are repeats only if every argument and every outside byte that they read matches.
@@ -30,17 +9,33 @@
    a byte that it wrote first, or the byte next to one that it read.
 3. A call that does input or output, itself or through a callee, is never recommended.
 4. No step is saved twice. The overall total is the steps that lie inside at least one repeat.
-5. An input is blamed for a near miss only if it alone differed from an earlier call.
+5. An input is blamed for a near miss only if it changed, and nothing else that both calls read did.
 6. Watching a longer run doesn't take ever more memory.
 7. A wrong program gets a message with its line, and never crashes the command.
+8. A function that never lets a scratch address affect what it does is never said to depend on one.
+9. If forgetting hid a repeat or a near miss, the warning covers that function.
 
 ## Other rules
+- Only the calls that do input or output are ruled out. Their function's other calls can be repeats.
+- A scratch address isn't an input, so calls from different depths can repeat.
+- A call can repeat one that was made inside a repeat. A real cache would have skipped that one, so it
+  may save much less than the overall total when scratch memory is lent from several depths.
+- Summaries are kept within the budget, even if repeats are then missed.
+- A call faults if those under way already take 1 GiB, even in a right program. Only `report` can
+  raise that, by `--memory`.
 - Any instruction that runs with an argument as an operand reads it, even if nothing uses the result.
   Passing it to a callee reads it only if the callee does.
 - If a scratch address is seen to leak, so that equal inputs give different results, take different
   steps or lead to another part of one variable, that call isn't a repeat and its function is never
   recommended.
 - The overall total counts every repeat, recommended or not, and takes nothing off for lookups.
+- A call is *new* if it did no input or output, and no kept earlier call of its function had the same
+  inputs. It's a near miss of the latest such call that matches it in all but one input.
+- A new call is also compared with the latest kept new call of its function that read the same
+  arguments, with the same values, or none. It's a near miss if the outside bytes that both read differ
+  in just one variable, or just in the callers' scratch memory.
+- A call that both comparisons blame on one input counts once, with the first one's earlier call. A
+  row's example comes from its first near miss.
 - A call whose only input is one argument is never a near miss.
 - A call that's a near miss of two earlier calls, for different inputs, is counted under both.
 - After a function's calls have been forgotten, its cache size counts a call again when it's seen again.
