@@ -1,6 +1,7 @@
 // Compares a near miss with the earlier call that it almost repeated.
+import ./inputs { input_number }
 import ./machine { whole_word }
-import ./program { max_parameters }
+import ./program { Variable, max_parameters }
 import ./summary { Fact, keep_bytes }
 
 pub data CallFacts { inputs: [Fact], results: [Fact] }
@@ -8,48 +9,75 @@ pub data CallFacts { inputs: [Fact], results: [Fact] }
 // One argument, word or byte that differed. An argument has no address.
 pub data Change { address: Int?, was: Int, now: Int }
 
+// What changed, of all that two calls both read. The example is the later call's first change.
+pub type Difference = nothing | one_input(number: Size, example: Change) | several_inputs
+
 // Two calls needn't list their facts in the same order, so `positions` says where the earlier one
 // has each place. It's never cleared, since a stale position leads to a fact about another place.
 pub type Comparer { positions: List<u32> = [] }
 
 pub fn Comparer.new() -> Comparer { Comparer {} }
 
-// Returns the first thing that both calls read, and saw different values in. Calls only part ways
-// at such a read, so there is one, unless a scratch address steered them.
-pub fn Comparer.find_change(edit self, earlier: [Fact], later: [Fact]) -> Change? {
+// Compares only what both calls read. Calls only part ways at such a read, so something differs,
+// unless a scratch address steered them.
+pub fn Comparer.find_difference(
+  edit self,
+  earlier: [Fact],
+  later: [Fact],
+  variables: [Variable],
+) -> Difference {
   // An input that didn't change is never blamed.
-  claim if result is not none {
-    any was in earlier {
-      any now in later {
-        was.kind == now.kind and was.place == now.place and was.value != now.value
-      }
+  claim if result is :one_input(number, _) {
+    any now in later {
+      has_changed(earlier, now) and input_number(variables, now) == number
     }
   }
 
   @note_positions(earlier)
+  var found = Difference.nothing
   for now in later {
     was = @find(earlier, like: now) else continue
-    bytes = was.bytes & now.bytes
-    difference = keep_bytes(was.value ^ now.value, bytes)
-    if difference == 0 { continue }
-    address = 4 * Int(now.place)
-    if bytes == whole_word {
-      return Change {
-        address: if now.kind is :argument { none } else { address },
-        was: i32.wrap(was.value),
-        now: i32.wrap(now.value),
-      }
-    }
-
-    byte = difference.trailing_zeros() / 8
-    return Change {
-      address: address + byte,
-      was: was.value.le_bytes()[byte],
-      now: now.value.le_bytes()[byte],
+    change = change_between(was, now) else continue
+    number = input_number(variables, now)
+    if found is :one_input(blamed, _) {
+      if number != blamed { return :several_inputs }
+    } else {
+      found = :one_input(number, change)
     }
   }
 
-  none
+  found
+}
+
+// Whether the earlier call read one of these bytes too, and saw something else in it.
+spec fn has_changed(earlier: [Fact], now: Fact) -> Bool {
+  any was in earlier {
+    was.kind == now.kind
+      and was.place == now.place
+      and keep_bytes(was.value, was.bytes & now.bytes)
+        != keep_bytes(now.value, was.bytes & now.bytes)
+  }
+}
+
+fn change_between(was: Fact, now: Fact) -> Change? {
+  bytes = was.bytes & now.bytes
+  difference = keep_bytes(was.value ^ now.value, bytes)
+  if difference == 0 { return none }
+  address = 4 * Int(now.place)
+  if bytes == whole_word {
+    return Change {
+      address: if now.kind is :argument { none } else { address },
+      was: i32.wrap(was.value),
+      now: i32.wrap(now.value),
+    }
+  }
+
+  byte = difference.trailing_zeros() / 8
+  Change {
+    address: address + byte,
+    was: was.value.le_bytes()[byte],
+    now: now.value.le_bytes()[byte],
+  }
 }
 
 // Whether both calls returned and wrote the same, apart from one counter. That's a word to which

@@ -4,14 +4,12 @@
 // inputs, under the fingerprint of all the others, and a near miss is a call whose place is taken.
 import splitmix
 import ./comparison { CallFacts, Change, Comparer }
-import ./fingerprints { Fingerprint }
+import ./fingerprints { Fingerprint, Sighting }
 import ./history { History }
+import ./inputs { Input, input_number, input_numbered }
 import ./layers { Layers }
-import ./program { Variable, max_parameters, variable_at }
-import ./summary { Fact, Summary }
-
-// A variable is one input, however many of its bytes were read.
-pub type Input = argument(Size) | callers_scratch | variable(Size)
+import ./program { Variable }
+import ./summary { Summary }
 
 pub data Spoiler {
   function: Size,
@@ -55,38 +53,46 @@ pub fn NearMisses.check(edit self, summary: Summary, edit history: History) -> B
 
   var is_steady = true
   whole = @divide(summary)
-  for entry in @shares.top() {
-    share = entry.value
-    if not share.is_read { continue }
-    number = Int(entry.key)
-    other_inputs = (whole -% share.fingerprint) +% splitmix.mix(u64(number + 1))
+  for at in 0..@shares.top().size {
+    entry = @shares.top()[at]
+    if not entry.value.is_read { continue }
+    other_inputs = (whole -% entry.value.fingerprint) +% splitmix.mix(u64(entry.key) + 1)
     sighting = history.file_latest(other_inputs) else continue
-    earlier = CallFacts {
-      inputs: history.inputs_of(sighting),
-      results: history.results_of(sighting),
-    }
-
-    later = CallFacts { inputs: summary.inputs(), results: summary.results() }
-    example = @comparer.find_change(earlier.inputs, later.inputs) else {
-      is_steady = false
-      continue
-    }
-
-    key = (summary.function, number)
-    if @spoilers.size == @max_spoilers and not @spoilers.has(key) {
-      @has_left_out = true
-      continue
-    }
-
-    has_same_result = @comparer.has_same_result(earlier, later)
-    edit spoiler = @spoilers.get_or_insert_by(key, () => {
-      Spoiler { function: summary.function, input: input_numbered(number), example }
-    })
-
-    spoiler.count(summary.steps, share.is_written, has_same_result)
+    if not @compare(summary, history, sighting) { is_steady = false }
   }
 
   is_steady
+}
+
+// Counts the call if it's a near miss of the earlier one. Returns whether any input had changed.
+fn NearMisses.compare(edit self, summary: Summary, history: History, sighting: Sighting) -> Bool {
+  earlier = CallFacts { inputs: history.inputs_of(sighting), results: history.results_of(sighting) }
+  difference = @comparer.find_difference(earlier.inputs, summary.inputs(), @variables)
+  if difference is :one_input(number, example) { @blame(number, example, summary, earlier) }
+  difference is not :nothing
+}
+
+fn NearMisses.blame(
+  edit self,
+  number: Size,
+  example: Change,
+  summary: Summary,
+  earlier: CallFacts,
+) {
+  share = @shares.get_top(number) else panic("the call read the input that changed")
+  key = (summary.function, number)
+  if @spoilers.size == @max_spoilers and not @spoilers.has(key) {
+    @has_left_out = true
+    return
+  }
+
+  later = CallFacts { inputs: summary.inputs(), results: summary.results() }
+  has_same_result = @comparer.has_same_result(earlier, later)
+  edit spoiler = @spoilers.get_or_insert_by(key, () => {
+    Spoiler { function: summary.function, input: input_numbered(number), example }
+  })
+
+  spoiler.count(summary.steps, share.is_written, has_same_result)
 }
 
 fn Spoiler.count(edit self, steps: Size, is_written: Bool, has_same_result: Bool) {
@@ -117,17 +123,4 @@ fn NearMisses.divide(edit self, summary: Summary) -> Fingerprint {
   }
 
   whole
-}
-
-// Inputs are numbered so that they can be keys: the arguments, the callers' scratch memory and then
-// the variables.
-fn input_number(variables: [Variable], fact: Fact) -> Size {
-  if fact.kind is :argument { return fact.place }
-  variable = variable_at(variables, fact.place) else return max_parameters
-  max_parameters + 1 + variable
-}
-
-fn input_numbered(number: Size) -> Input {
-  if number < max_parameters { return :argument(number) }
-  if number == max_parameters { :callers_scratch } else { :variable(number - max_parameters - 1) }
 }
