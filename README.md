@@ -55,9 +55,18 @@ inputs and results, and neither did input or output. A *step* is one instruction
 | advice | `remember` if the net saving is positive and the function is safe to remember |
 
 A *near miss* matches an earlier call in every input but one: an argument, a variable or its callers'
-scratch memory. `same result` counts those that returned and wrote what the latest such call did, so
-that the change made no difference. One counter is overlooked: a word to which both calls added the
-same amount. Those inputs are listed first.
+scratch memory. The latest such call is the one that it's compared with.
+
+An index or a flag also changes what else is read, so there's a second way to be a near miss. A call is
+*new* if it did no input or output, and no kept earlier call of its function had the same inputs. Each
+new call is compared with the latest kept new call that read the same arguments, with the same values.
+If the outside bytes that both read differ in just one variable, or just in the callers' scratch memory,
+that input is blamed. Only that one earlier call is tried, and an argument that picks what else is read
+is never blamed. A call that both ways blame on the same input counts once, by the first.
+
+`same result` counts the near misses that returned and wrote what the earlier call did, so that the
+change made no difference. One counter is overlooked: a word to which both calls added the same
+amount. Those inputs are listed first.
 
 ## The machine
 Values are 32-bit integers that wrap, and compare as signed. Memory is up to 64 MiB, little-endian,

@@ -16,6 +16,7 @@ pub type History {
   by_inputs: Table = Table.new(),
   by_some_inputs: Table = Table.new(),
   latest_start: u32 = 0,
+  is_latest_new: Bool = false,  // No earlier call had its inputs, even in another order.
   // all those without I/O, in order
   pub readonly calls: ProofOnly<List<SeenCall>> = proof_only([]),
 }
@@ -113,7 +114,7 @@ pub fn History.record(edit self, summary: Summary, fingerprint: Fingerprint) -> 
   }
 
   @latest_start = u32(@facts.size)
-  @by_inputs.put(fingerprint, Sighting { start: @latest_start, outcome })
+  @is_latest_new = @by_inputs.put(fingerprint, Sighting { start: @latest_start, outcome }) is none
   @facts.extend(summary.facts)
   @calls = proof_only(@calls + [call])
   verdict
@@ -123,6 +124,22 @@ pub fn History.record(edit self, summary: Summary, fingerprint: Fingerprint) -> 
 // Returns the one that was filed there before.
 pub fn History.file_latest(edit self, fingerprint: Fingerprint) -> Sighting? {
   @by_some_inputs.put(fingerprint, Sighting { start: @latest_start, outcome: 0 })
+}
+
+// Takes the summary that was stored last. If it's new, files it under its arguments, and returns
+// the latest new call before it that read just those.
+pub fn History.file_by_arguments(edit self, summary: Summary) -> Sighting? {
+  if not @is_latest_new { return none }
+  arguments = summary.arguments()
+  fingerprint = fingerprints.of_facts(arguments)
+
+  // `by_inputs` already has a call that read nothing else under this fingerprint. Not filing it
+  // twice lets more calls of a function that never reads memory fit in the budget.
+  if arguments.size == summary.input_count and @by_some_inputs.get(fingerprint) is none {
+    return none
+  }
+
+  @file_latest(fingerprint) else @by_inputs.get(fingerprint)
 }
 
 pub fn History.inputs_of(self, sighting: Sighting) -> [Fact] {

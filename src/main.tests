@@ -169,6 +169,179 @@ test "a report says when it covers only a part" with scenarios {
   })
 }
 
+fn expect_report(source: Str, expected: Str, options: Str = "") {
+  scenarios.run(main, autostart: false, files: [("p.asm", source.bytes)], () => {
+    expect run_command("report p.asm {options}") == CommandResult { stdout: expected }
+  })
+}
+
+test "an index into a table is blamed" with scenarios {
+  source = """
+    var heat = 0
+    var powers = 90, 90, 90, 80
+    fn feed_rate()
+      at = word[heat]
+      at = at * 4
+      power = word[powers + at]
+      return power
+    end
+    fn main()
+    next:
+      word[heat] = i
+      feed_rate()
+      i = i + 1
+      if i < 4 goto next
+    end
+    """
+
+  expected = """
+    The run took 33 steps and 5 finished calls.
+    Remembering results would skip 0 steps (0.0%).
+
+    Functions, by repeated work
+    function   calls  repeats  steps  alone  in total  net saving  cache  advice
+    feed_rate      4        0      0   0.0%      0.0%           -      -  no repeats
+    main           1        0      0   0.0%      0.0%           -      -  no repeats
+
+    Near misses, by the one input that changed
+    function   spoiled by     calls  steps each  same result  for example
+    feed_rate  variable heat      3           4            2  heat: 0 -> 1
+
+    """
+
+  expect_report(source, expected)
+}
+
+test "a flag is blamed once for each call, among calls with the same arguments" with scenarios {
+  source = """
+    var hot = 0
+    var cool_power = 90
+    var hot_power = 80
+    fn speed(depth)
+      flag = word[hot]
+      if flag != 0 goto warm
+      power = word[cool_power]
+      goto done
+    warm:
+      power = word[hot_power]
+    done:
+      power = power / depth
+      return power
+    end
+    fn main()
+      speed(2)
+      speed(50)
+      word[hot] = 1
+      speed(2)
+      speed(50)
+      word[hot] = 2
+      speed(2)
+    end
+    """
+
+  expected = """
+    The run took 35 steps and 6 finished calls.
+    Remembering results would skip 0 steps (0.0%).
+
+    Functions, by repeated work
+    function  calls  repeats  steps  alone  in total  net saving  cache  advice
+    main          1        0      0   0.0%      0.0%           -      -  no repeats
+    speed         5        0      0   0.0%      0.0%           -      -  no repeats
+
+    Near misses, by the one input that changed
+    function  spoiled by      calls  steps each  same result  for example
+    speed     variable hot        3           5            2  hot: 0 -> 1
+    speed     argument depth      2           5            0  2 -> 50
+
+    """
+
+  expect_report(source, expected)
+}
+
+test "a call is compared with neither a repeat nor a call with I/O" with scenarios {
+  source = """
+    var heat = 0
+    var powers = 90, 80, 0, 80
+    fn feed_rate()
+      at = word[heat]
+      at = at * 4
+      power = word[powers + at]
+      if power != 0 goto done
+      output 33
+    done:
+      return power
+    end
+    fn main()
+      feed_rate()
+      word[heat] = 1
+      feed_rate()
+      word[heat] = 0
+      feed_rate()
+      word[heat] = 2
+      feed_rate()
+      word[heat] = 3
+      feed_rate()
+    end
+    """
+
+  expected = """
+    The run took 36 steps and 6 finished calls.
+    Remembering results would skip 5 steps (13.9%).
+
+    Functions, by repeated work
+    function   calls  repeats  steps  alone  in total  net saving  cache  advice
+    feed_rate      5        1      5  13.9%     13.9%         -25   36 B  too little to gain
+    main           1        0      0   0.0%      0.0%           -      -  never: does I/O
+
+    Near misses, by the one input that changed
+    function   spoiled by     calls  steps each  same result  for example
+    feed_rate  variable heat      2           5            1  heat: 0 -> 1
+
+    """
+
+  expect_report(source, expected)
+}
+
+test "an index isn't blamed if it's an argument, or if another input changed too" with scenarios {
+  source = """
+    var heat = 0
+    var depth = 2
+    var powers = 90, 80
+    fn speed()
+      at = word[heat]
+      power = power_at(at)
+      d = word[depth]
+      power = power / d
+      return power
+    end
+    fn power_at(index)
+      at = index * 4
+      power = word[powers + at]
+      return power
+    end
+    fn main()
+      speed()
+      word[heat] = 1
+      word[depth] = 3
+      speed()
+    end
+    """
+
+  expected = """
+    The run took 21 steps and 5 finished calls.
+    Remembering results would skip 0 steps (0.0%).
+
+    Functions, by repeated work
+    function  calls  repeats  steps  alone  in total  net saving  cache  advice
+    main          1        0      0   0.0%      0.0%           -      -  no repeats
+    power_at      2        0      0   0.0%      0.0%           -      -  no repeats
+    speed         2        0      0   0.0%      0.0%           -      -  no repeats
+
+    """
+
+  expect_report(source, expected)
+}
+
 const planner: [u8] = embed "../examples/planner.asm"
 const bracket: [u8] = embed "../examples/bracket.job"
 

@@ -7,11 +7,13 @@ pub type Value = number(Int) | depth | a | x
 pub type Pointer = variables(Int) | p | own_scratch
 pub data Access { pointer: Pointer, offset: Int, width: Int }
 
-// Each is one instruction, apart from `recurse` and `refuse`. Every function is f(depth, a, p).
+// Each is one instruction, apart from `look_up`, `recurse` and `refuse`. Every function is
+// f(depth, a, p).
 pub type Statement =
   | set(Value)
   | toggle(Value)
   | load(Access)
+  | look_up(Int)  // It loads the word at this address if x is even, and else the next.
   | store(Access, Value)
   | call(Int, Value, Value, Pointer)
   | recurse(Int, Value, Pointer)
@@ -71,7 +73,7 @@ fn random_statement(edit rng: random.Rng, function: Int) -> Statement {
     return :call(rng.below(function_count), :number(rng.below(2)), value, pointer)
   }
 
-  match rng.below(26) {
+  match rng.below(29) {
     0 => :output
     1..=2 => :set(value)
     3..=5 => :toggle(value)
@@ -80,7 +82,8 @@ fn random_statement(edit rng: random.Rng, function: Int) -> Statement {
     10..=13 if function > 0 => :call(rng.below(function), :depth, value, pointer)
     14..=16 => :store(access, value)
     17 => :input
-    18 => :refuse(value)
+    18..=19 => :refuse(value)
+    20..=21 => :look_up(4 * rng.below(5))
     else => :load(access)
   }
 }
@@ -112,6 +115,7 @@ fn Statement.source(self) -> Text {
     :set(value) => "x = {value.source()}"
     :toggle(value) => "x = x ^ {value.source()}"
     :load(access) => "x = {access.source()}"
+    :look_up(address) => "x = x & 1\nx = x * 4\nx = word[{address} + x]"
     :store(access, value) => "{access.source()} = {value.source()}"
     :call(f, levels, value, pointer) =>
       "x = f{f}({levels.source()}, {value.source()}, {pointer.source()})"
@@ -241,8 +245,12 @@ fn Interpreter.execute(edit self, statement: Statement) -> Bool {
     :toggle(value) => x ^= @use(@value(value))
     :load(access) => {
       address = @address(access)
-      x = 0
-      for i in 0..access.width { x += Int(@read(address + i)) << (8 * i) }
+      x = @load(address, access.width)
+    }
+    :look_up(address) => {
+      @step()
+      @step()
+      x = @load(address + 4 * (x % 2), 4)
     }
     :store(access, value) => {
       address = @address(access)
@@ -306,6 +314,12 @@ fn Interpreter.use(edit self, passed: Passed) -> Int {
   passed.number
 }
 
+fn Interpreter.load(edit self, address: Int, width: Int) -> Int {
+  var number = 0
+  for i in 0..width { number += Int(@read(address + i)) << (8 * i) }
+  number
+}
+
 fn Interpreter.read(edit self, address: Int) -> u8 {
   byte = @run.memory[address]
   for edit frame in @frames {
@@ -348,6 +362,11 @@ pub fn Run.repeats(self) -> List<Record> {
   List.filled_by(@finished.size, at => at).filter(at => @is_repeat(at)).map(at => @finished[at])
 }
 
+pub fn Run.new_calls(self) -> List<Record> {
+  repeats = @repeats()
+  @finished.filter(call => not call.did_io and not repeats.has(call))
+}
+
 // Counts the steps that lie inside at least one of the calls.
 pub fn steps_covered(calls: [Record]) -> Int {
   var covered = Set<Int>()
@@ -383,6 +402,19 @@ pub fn Record.without(self, input: Str) -> Record {
   rest.arguments.retain((position, _) => "argument({position})" != input)
   rest.reads.retain((address, _) => input_at(address) != input)
   rest
+}
+
+pub fn Record.latest_with_same_arguments(self, earlier: [Record]) -> Record? {
+  earlier.last_where(other => (other.function, other.arguments) == (@function, @arguments))
+}
+
+// Names the inputs with a byte that both calls read, and saw different values in.
+pub fn Record.changed_inputs(self, other: Record) -> List<Text> {
+  changed = @reads.keys().filter(address => {
+    other.reads.has(address) and other.reads.get(address) != @reads.get(address)
+  })
+
+  Set.of(changed.map(input_at)).keys()
 }
 
 // Whether doing what one call did would do for the other: return its value and make its writes, of

@@ -2,6 +2,9 @@
 //
 // Comparing a call with each earlier one would take too long. So it's filed once for each of its
 // inputs, under the fingerprint of all the others, and a near miss is a call whose place is taken.
+//
+// That misses an index or a flag, which changes what else is read. So a call is also compared with
+// the latest one that had its arguments, in just the bytes that both read.
 import splitmix
 import ./comparison { CallFacts, Change, Comparer }
 import ./fingerprints { Fingerprint, Sighting }
@@ -25,7 +28,12 @@ pub data Spoiler {
 }
 
 // What a call did with one input, and that input's part in the call's fingerprint.
-data Share { fingerprint: Fingerprint = 0, is_read: Bool = false, is_written: Bool = false }
+data Share {
+  fingerprint: Fingerprint = 0,
+  is_read: Bool = false,
+  is_written: Bool = false,
+  is_blamed: Bool = false,
+}
 
 pub type NearMisses {
   variables: List<Variable>,
@@ -48,17 +56,21 @@ pub fn NearMisses.list(self) -> List<Spoiler> { @spoilers.values() }
 // Takes the call that the history has just stored as new. Returns false if it parted ways with an
 // earlier call though no input had changed, since only a scratch address can cause that.
 pub fn NearMisses.check(edit self, summary: Summary, edit history: History) -> Bool {
-  // With nothing else to match, a different argument is just a different question.
-  if summary.input_count == 1 and summary.facts[0].kind is :argument { return true }
-
   var is_steady = true
   whole = @divide(summary)
   for at in 0..@shares.top().size {
     entry = @shares.top()[at]
     if not entry.value.is_read { continue }
+
+    // With nothing else to match, a different argument is just a different question.
+    if summary.input_count == 1 and summary.facts[0].kind is :argument { continue }
     other_inputs = (whole -% entry.value.fingerprint) +% splitmix.mix(u64(entry.key) + 1)
     sighting = history.file_latest(other_inputs) else continue
     if not @compare(summary, history, sighting) { is_steady = false }
+  }
+
+  if history.file_by_arguments(summary) is some(sighting) {
+    _ = @compare(summary, history, sighting)
   }
 
   is_steady
@@ -72,6 +84,7 @@ fn NearMisses.compare(edit self, summary: Summary, history: History, sighting: S
   difference is not :nothing
 }
 
+// A call counts once under each input, with the first earlier call that shows it.
 fn NearMisses.blame(
   edit self,
   number: Size,
@@ -79,7 +92,10 @@ fn NearMisses.blame(
   summary: Summary,
   earlier: CallFacts,
 ) {
-  share = @shares.get_top(number) else panic("the call read the input that changed")
+  edit share = @shares.get_or_insert(number, Share {})
+  if share.is_blamed { return }
+  share.is_blamed = true
+
   key = (summary.function, number)
   if @spoilers.size == @max_spoilers and not @spoilers.has(key) {
     @has_left_out = true

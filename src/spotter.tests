@@ -180,6 +180,36 @@ test "a repeat isn't a near miss, and nor is a call with two changed inputs" {
   expect spoilers_across(each("word[v] = 1", "a = 2; word[v + 4] = 1")).is_empty()
 }
 
+test "an index in a caller's scratch memory is blamed, and is noted if the function writes it" {
+  spoilers = spot(
+    "var v = 7, 7; fn next(p); at = word[p]; x = word[v + at]; at = at + 4; word[p] = at; return x; "
+      + "end; fn main(); scratch s[4]; next(s); next(s); end"
+  ).spoilers
+  expect spoilers.map(each => (each.input, each.near_misses, each.same_results, each.is_written))
+    == [(:callers_scratch, 1, 1, true)]
+}
+
+// The third call has the result of the first, which differs only in `flag`, and not the second's.
+test "a near miss that both comparisons find counts once, with the call that read the same" {
+  spoilers = spot(
+    "var flag = 1; var other = 9; fn f(); x = word[flag]; if x == 0 goto off; return 5; off:; "
+      + "x = word[other]; return x; end; fn main(); f(); word[flag] = 0; f(); word[flag] = 2; f(); end"
+  ).spoilers
+  expect spoilers.map(each => (each.near_misses, each.same_results, each.example))
+    == [(2, 1, Change { address: 0, was: 1, now: 0 })]
+}
+
+// A scratch address makes the third call read what the first did, but in another order.
+test "a call with an earlier one's inputs isn't new, whichever it read first" {
+  spoilers = spot(
+    "var a[8]; var index = 0; var row = 1, 2; fn f(); scratch s[4]; at = s & 4; x = word[a + at]; "
+      + "at = at ^ 4; x = word[a + at]; at = word[index]; x = word[row + at]; end; "
+      + "fn deeper(); scratch pad[4]; f(); end; "
+      + "fn main(); f(); word[index] = 4; f(); word[index] = 0; deeper(); end"
+  ).spoilers
+  expect spoilers.map(each => (each.input, each.near_misses)) == [(:variable(1), 1)]
+}
+
 test "a variable isn't blamed when it was a scratch address that picked another word of it" {
   findings = spot(
     "var v = 1, 2; fn f(); scratch s[4]; at = s - 8; x = word[v + at]; return x; end; "
@@ -233,11 +263,11 @@ test "a counter that a function updates is blamed, and its result is otherwise t
 test "the near misses are those that comparing every two calls finds" (seed: u64) {
   sketch = random_sketch(seed, each(Hazard.all))
   plain = sketch.run(remembered: [])
-  repeats = plain.repeats()
-  new_calls = plain.finished.filter(call => not call.did_io and not repeats.has(call))
+  new_calls = plain.new_calls()
   var expected = Map<(Int, Text), (Int, Int, Int)>()
   for at, call in new_calls {
     if call.arguments.size == 1 and call.reads.is_empty() { continue }
+    var blamed = Map<Text, model.Record>()
     for input in call.input_names() {
       rest = call.without(input)
       latest = new_calls[..at].last_where(earlier => {
@@ -246,6 +276,15 @@ test "the near misses are those that comparing every two calls finds" (seed: u64
           == (rest.function, rest.arguments, rest.reads)
       }) else continue
 
+      blamed[input] = latest
+    }
+
+    if call.latest_with_same_arguments(new_calls[..at]) is some(latest) {
+      changed = call.changed_inputs(latest)
+      if changed is [input] and not blamed.has(input) { blamed[input] = latest }
+    }
+
+    for input, latest in blamed {
       is_same = call.has_same_result(latest)
       edit counts = expected.get_or_insert((call.function, input), (0, 0, 0))
       counts = (counts.0 + 1, counts.1 + call.steps, counts.2 + Int(is_same))

@@ -19,6 +19,11 @@ pub data Summary { function: Size, facts: [Fact], input_count: Size, steps: Size
 pub fn Summary.inputs(self) -> [Fact] { @facts[..@input_count] }
 pub fn Summary.results(self) -> [Fact] { @facts[@input_count..] }
 
+// The arguments are the first of the inputs.
+pub fn Summary.arguments(self) -> [Fact] {
+  @facts[..@facts.partition_point(fact => fact.kind is :argument)]
+}
+
 pub spec fn Summary.is_in_order(self) -> Bool { are_in_order(@facts, @input_count) }
 
 // Only the last fact is a returned value, so no summary is just the start of another.
