@@ -342,6 +342,49 @@ test "an index isn't blamed if it's an argument, or if another input changed too
   expect_report(source, expected)
 }
 
+test "a function whose scratch address picks a variable isn't recommended" with scenarios {
+  source = """
+    var a = 1
+    var b = 2
+    fn pick()
+      scratch s[4]
+    top:
+      i = i + 1
+      if i < 50 goto top
+      t = s & 4
+      x = word[a + t]
+      return x
+    end
+    fn deep()
+      scratch s[4]
+      x = pick()
+      return x
+    end
+    fn main()
+      x = pick()
+      output x
+      x = pick()
+      output x
+      x = deep()
+      output x
+    end
+    """
+
+  expected = """
+    The run took 318 steps and 5 finished calls.
+    Remembering results would skip 103 steps (32.4%).
+
+    Functions, by repeated work
+    function  calls  repeats  steps  alone  in total  net saving  cache  advice
+    pick          3        1    103  32.4%     32.4%          91    8 B  never: depends on a scratch address
+    deep          1        0      0   0.0%      0.0%           -      -  no repeats
+    main          1        0      0   0.0%      0.0%           -      -  never: does I/O
+
+    """
+
+  expect_report(source, expected)
+}
+
 const planner: [u8] = embed "../examples/planner.asm"
 const bracket: [u8] = embed "../examples/bracket.job"
 
