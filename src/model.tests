@@ -7,13 +7,14 @@ pub type Value = number(Int) | depth | a | x
 pub type Pointer = variables(Int) | p | own_scratch
 pub data Access { pointer: Pointer, offset: Int, width: Int }
 
-// Each is one instruction, apart from `look_up`, `recurse` and `refuse`. Every function is
+// Each is one instruction, apart from `look_up`, `leak`, `recurse` and `refuse`. Every function is
 // f(depth, a, p).
 pub type Statement =
   | set(Value)
   | toggle(Value)
   | load(Access)
   | look_up(Int)  // It loads the word at this address if x is even, and else the next.
+  | leak          // It sets x to 0 or 1, by where the call's scratch memory lies.
   | store(Access, Value)
   | call(Int, Value, Value, Pointer)
   | recurse(Int, Value, Pointer)
@@ -51,6 +52,20 @@ pub fn random_sketch(seed: u64, hazard: Hazard) -> Sketch {
     input: List.filled_by(rng.below(12), _ => u8(rng.below(2))),
     max_steps: if hazard is :may_stop_early { 1 + rng.below(200) } else { 100_000 },
   }
+}
+
+// One function lets a scratch address pick which word it reads, whether it goes on, or just x.
+pub fn leaky_sketch(seed: u64) -> Sketch {
+  var sketch = random_sketch(seed, :safe), rng = random.new(~seed)
+  function = rng.below(function_count - 1)
+  use = [Statement.look_up(4 * rng.below(5)), :return_if_zero(:x), :toggle(:a)][rng.below(3)]
+  at = rng.below(sketch.functions[function].size)
+  sketch.functions[function].insert(at, use)
+  sketch.functions[function].insert(at, :leak)
+
+  // This has it called from more than one depth.
+  sketch.functions[function + 1].insert(0, :call(function, :depth, :a, :p))
+  sketch
 }
 
 // A bad argument may be passed down through several calls before one of them faults on it.
@@ -116,6 +131,7 @@ fn Statement.source(self) -> Text {
     :toggle(value) => "x = x ^ {value.source()}"
     :load(access) => "x = {access.source()}"
     :look_up(address) => "x = x & 1\nx = x * 4\nx = word[{address} + x]"
+    :leak => "x = own_scratch / 8\nx = x & 1"
     :store(access, value) => "{access.source()} = {value.source()}"
     :call(f, levels, value, pointer) =>
       "x = f{f}({levels.source()}, {value.source()}, {pointer.source()})"
@@ -152,6 +168,7 @@ pub data Record {
   started_at: Int = 0,
   steps: Int = 0,
   did_io: Bool = false,
+  has_leaked: Bool = false,  // It or a callee used a scratch address as a number.
 }
 
 // `sources` names each call and parameter that this number was passed down through.
@@ -252,6 +269,11 @@ fn Interpreter.execute(edit self, statement: Statement) -> Bool {
       @step()
       x = @load(address + 4 * (x % 2), 4)
     }
+    :leak => {
+      @step()
+      x = (@frames[top].scratch / 8) % 2
+      for edit frame in @frames { frame.record.has_leaked = true }
+    }
     :store(access, value) => {
       address = @address(access)
       number = @use(@value(value))
@@ -338,12 +360,13 @@ fn Interpreter.write(edit self, address: Int, byte: u8) {
   }
 }
 
-// Whether the call at `at` had the same inputs as one that finished before it.
+// Whether the call at `at` had the same inputs as one that finished before it, and neither did I/O.
 pub fn Run.is_repeat(self, at: Int) -> Bool {
   call = @finished[at]
   not call.did_io and @finished[..at].any(earlier => {
-    (earlier.function, earlier.arguments, earlier.reads)
-      == (call.function, call.arguments, call.reads)
+    not earlier.did_io
+      and (earlier.function, earlier.arguments, earlier.reads)
+        == (call.function, call.arguments, call.reads)
   })
 }
 

@@ -1,7 +1,7 @@
 import ./assembler { assemble }
 import ./comparison { Change }
 import ./machine { Machine, Problem }
-import ./model { Hazard, Sketch, function_count, random_sketch }
+import ./model { Hazard, Sketch, function_count, leaky_sketch, random_sketch }
 import ./summary { Recorder }
 
 // The program's lines have semicolons between them.
@@ -249,6 +249,23 @@ test "whatever a scratch address steers, only an input that changed is blamed" (
 
   for spoiler in findings.spoilers.filter(each => each.function == 0) {
     expect spoiler.input == :variable(2) and Set.of(calls.map(call => call.1)).size == 2
+  }
+}
+
+test "calls that part ways with nothing changed show a leak, and only a leak does" (seed: u64) {
+  sketch = leaky_sketch(seed)
+  plain = sketch.run(remembered: [])
+  for function, tally in spot_sketch(sketch).tallies {
+    new_calls = plain.new_calls().filter(call => call.function == function)
+    var shown = 0
+    for at, call in new_calls {
+      latest = call.latest_with_same_arguments(new_calls[..at]) else continue
+      if call.changed_inputs(latest).is_empty() { shown += 1 }
+    }
+
+    leaks = plain.finished.count(call => call.function == function and call.has_leaked)
+    expect shown <= tally.unsteady_calls <= leaks
+    expect (tally.advice() is :unsteady) == (tally.unsteady_calls > 0)
   }
 }
 
