@@ -25,9 +25,9 @@ None.
   raise that, by `--memory`.
 - Any instruction that runs with an argument as an operand reads it, even if nothing uses the result.
   Passing it to a callee reads it only if the callee does.
-- If a scratch address is seen to leak, so that equal inputs give different results, take different
-  steps or lead to another part of one variable, that call isn't a repeat and its function is never
-  recommended.
+- A call is seen to depend on a scratch address if equal inputs give different results or take
+  different steps, or if a comparison for near misses finds no change in what both calls read. It isn't
+  a repeat and adds nothing to `cache`, and its function is never recommended.
 - The overall total counts every repeat, recommended or not, and takes nothing off for lookups.
 - A call is *new* if it did no input or output, and no kept earlier call of its function had the same
   inputs. It's a near miss of the latest such call that matches it in all but one input.

@@ -68,6 +68,10 @@ is never blamed. A call that both ways blame on the same input counts once, by t
 change made no difference. One counter is overlooked: a word to which both calls added the same
 amount. Those inputs are listed first.
 
+The address of a call's scratch memory isn't an input. So if two calls that are compared did different
+things, though nothing that both read had changed, the advice is `never: depends on a scratch address`.
+A leak that no comparison shows may be missed, and the function can then be wrongly recommended.
+
 ## The machine
 Values are 32-bit integers that wrap, and compare as signed. Memory is up to 64 MiB, little-endian,
 and holds the variables and then each call's scratch memory. Calls nest up to 10,000 deep. A program
@@ -125,8 +129,8 @@ Proved:
 - **Advice.** A function is recommended just if it has repeats, not all of its calls did I/O, none was
   seen to depend on a scratch address, and it would skip more steps than its lookups cost. That is
   always seen if the latest call with its inputs' hash had the same inputs but other results or steps,
-  and hasn't been forgotten. Other leaks can be missed, as NOTES.md says. The lookups' cost is only
-  tested.
+  and hasn't been forgotten. Seeing a leak while looking for near misses is only tested, and so is the
+  lookups' cost.
 - **Comparing a near miss.** A change is found only if both calls read some place and saw different
   things there. They have the same result only if the earlier call also returned the later one's value,
   and made each of its writes to words that it hadn't read. Finding the earlier call, the example

@@ -70,7 +70,7 @@ pub fn NearMisses.check(edit self, summary: Summary, edit history: History) -> B
   }
 
   if history.file_by_arguments(summary) is some(sighting) {
-    _ = @compare(summary, history, sighting)
+    if not @compare(summary, history, sighting) { is_steady = false }
   }
 
   is_steady
