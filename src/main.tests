@@ -385,6 +385,76 @@ test "a function whose scratch address picks a variable isn't recommended" with 
   expect_report(source, expected)
 }
 
+test "there's no warning if nothing is called after it's forgotten" with scenarios {
+  source = """
+    var sheet[2000000]
+    fn clear()
+    next:
+      word[sheet + at] = at
+      at = at + 4
+      if at < 2000000 goto next
+    end
+    fn kerf()
+      return 2
+    end
+    fn main()
+      kerf()
+      kerf()
+      clear()
+    end
+    """
+
+  expected = """
+    The run took 1,500,007 steps and 4 finished calls.
+    Remembering results would skip 1 step (0.0%).
+
+    Functions, by repeated work
+    function  calls  repeats  steps  alone  in total  net saving  cache  advice
+    kerf          2        1      1   0.0%      0.0%          -3    4 B  too little to gain
+    clear         1        0      0   0.0%      0.0%           -      -  no repeats
+    main          1        0      0   0.0%      0.0%           -      -  no repeats
+
+    """
+
+  expect_report(source, expected, "--memory 1")
+}
+
+test "the warning names only what is called after it's forgotten" with scenarios {
+  source = """
+    var sheet[2000000]
+    fn clear()
+    next:
+      word[sheet + at] = at
+      at = at + 4
+      if at < 2000000 goto next
+    end
+    fn kerf()
+      return 2
+    end
+    fn main()
+      kerf()
+      kerf()
+      clear()
+      clear()
+    end
+    """
+
+  expected = """
+    The run took 3,000,009 steps and 5 finished calls.
+    Remembering results would skip 1 step (0.0%).
+    There may be more: earlier calls of clear were forgotten to stay within --memory.
+
+    Functions, by repeated work
+    function  calls  repeats  steps  alone  in total  net saving  cache  advice
+    kerf          2        1      1   0.0%      0.0%          -3    4 B  too little to gain
+    clear         2        0      0   0.0%      0.0%           -      -  no repeats
+    main          1        0      0   0.0%      0.0%           -      -  no repeats
+
+    """
+
+  expect_report(source, expected, "--memory 1")
+}
+
 const planner: [u8] = embed "../examples/planner.asm"
 const bracket: [u8] = embed "../examples/bracket.job"
 
