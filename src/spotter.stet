@@ -19,6 +19,9 @@ pub type Spotter {
 }
   claim @held_bytes == @histories.sum(history => history.held_bytes())
 
+// Whether the report would warn that this function may have more repeats and near misses.
+spec fn Spotter.warns_of(self, function: Size) -> Bool { @forgotten.has(function) }
+
 pub data Findings {
   tallies: List<Tally>,
   spoilers: List<Spoiler>,
@@ -27,6 +30,10 @@ pub data Findings {
 }
 
 pub fn Spotter.new(program: Program, budget_bytes: Size) -> Spotter {
+  claim every function: Size {
+    not result.warns_of(function) and not result.forgotten.has(function)
+  }
+
   count = program.functions.size
   Spotter {
     histories: List.filled(count, History.new()),
@@ -52,7 +59,7 @@ pub Spotter is Listener {
       @savings.repeats != old @savings.repeats
     }
 
-    // A function's history has only its own calls. If they're dropped, the findings say so.
+    // A function's history has only its own calls. If they're dropped, that's noted.
     claim every function, history in @histories {
       had = (old @histories)[function].calls
       history.calls
@@ -61,6 +68,22 @@ pub Spotter is Listener {
     }
 
     claim every function in old @forgotten { @forgotten.has(function) }
+    claim every function, history in @histories {
+      if @forgotten.has(function) and not (old @forgotten).has(function) {
+        history.calls.is_empty()
+      }
+    }
+
+    // The warning is for just the functions that have finished a call without I/O since then. Any
+    // other function's calls were each judged against all of its earlier ones.
+    claim every function: Size {
+      @warns_of(function)
+        == ((old self).warns_of(function)
+          or (function == summary.function
+            and not summary.did_io
+            and (old @forgotten).has(function)))
+    }
+
     claim @held_bytes <= @budget_bytes and @budget_bytes == old @budget_bytes
 
     edit history = @histories[summary.function]
@@ -92,7 +115,7 @@ fn Spotter.forget_largest(edit self) {
 pub fn Spotter.into_findings(take self) -> Findings {
   // The overall total is the steps that lie inside at least one repeat.
   claim result.total_steps_saved() == steps_covered(@savings.repeats, @savings.now, :all)
-  claim every function in @forgotten { result.forgotten.has(function) }
+  claim every function: Size { result.forgotten.has(function) == @warns_of(function) }
 
   Findings {
     tallies: @savings.into_tallies(),

@@ -332,6 +332,14 @@ test "a small budget can miss repeats, but says so, and invents none" (seed: u64
   for function, tally in limited.tallies {
     repeats = full.tallies[function].repeats
     expect tally.repeats == repeats or (tally.repeats < repeats and limited.forgotten.has(function))
+    if limited.forgotten.has(function) { expect tally.calls - tally.io_calls >= 2 }
+  }
+
+  for spoiler in full.spoilers.filter(each => not limited.forgotten.has(each.function)) {
+    found = limited.spoilers.first_where(
+      each => (each.function, each.input) == (spoiler.function, spoiler.input)
+    )
+    expect found == spoiler or (found is none and limited.has_more_spoilers)
   }
 }
 
