@@ -38,6 +38,8 @@ None.
   row's example comes from its first near miss.
 - A call whose only input is one argument is never a near miss.
 - A call that's a near miss of two earlier calls, for different inputs, is counted under both.
+- "There may be more" names a function just if one of its calls without input or output finished after
+  earlier ones had been forgotten. The line is left out if there's none to name.
 - After a function's calls have been forgotten, its cache size counts a call again when it's seen again.
 - Functions with no finished call aren't listed. Ties in the ranking go by name.
 - Input is read only when the program asks for it, and `run` prints its output before it waits.

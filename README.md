@@ -95,8 +95,9 @@ billion steps in 38 seconds and 264 MiB. A program of tiny calls that never repe
 about 1.3 million calls a second. Each return takes time in proportion to the call's summary.
 
 Earlier calls' summaries are kept within `--memory` MiB, 256 by default. Past that, the function that
-holds the most starts afresh, and the report says so. Growing a table briefly takes more. Calls that
-are under way also take 16 bytes for each outside word that they've touched, which isn't in the budget.
+holds the most starts afresh. If it then finishes another call without input or output, the report warns
+that it may have more repeats or near misses. Growing a table briefly takes more. Calls that are under
+way also take 16 bytes for each outside word that they've touched, which isn't in the budget.
 A call faults if those and their registers already take 1 GiB, or `--memory` if that's more.
 Nor is the room to work on one summary: a call that reads all 64 MiB takes about 1.4 GiB in `report`,
 and 2.5 GiB in `calls`.

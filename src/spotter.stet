@@ -14,18 +14,23 @@ pub type Spotter {
   held_bytes: Int = 0,
   held_by_each: Tournament,
   forgotten: Set<Size> = Set(),
+  called_again: Set<Size> = Set(),  // These have finished a call without I/O since being forgotten.
   savings: Savings,
   near_misses: NearMisses,
 }
   claim @held_bytes == @histories.sum(history => history.held_bytes())
+  claim every function in @called_again { @forgotten.has(function) }
+  claim every function, history in @histories {
+    if @forgotten.has(function) { history.calls.is_empty() or @called_again.has(function) }
+  }
 
 // Whether the report would warn that this function may have more repeats and near misses.
-spec fn Spotter.warns_of(self, function: Size) -> Bool { @forgotten.has(function) }
+spec fn Spotter.warns_of(self, function: Size) -> Bool { @called_again.has(function) }
 
 pub data Findings {
   tallies: List<Tally>,
   spoilers: List<Spoiler>,
-  forgotten: List<Size>,  // These functions' earlier calls were dropped to stay within the budget.
+  forgotten: List<Size>,  // These were called again after being dropped to stay within the budget.
   has_more_spoilers: Bool,  // Some were left out to stay within it.
 }
 
@@ -90,6 +95,7 @@ pub Spotter is Listener {
     held_before = history.held_bytes()
     var verdict = history.record(summary, fingerprints.of_facts(summary.inputs()))
     if verdict is :first {
+      if @forgotten.has(summary.function) { @called_again.add(summary.function) }
       is_steady = @near_misses.check(summary, edit history)
       if not is_steady { verdict = :unsteady }
     }
@@ -120,7 +126,7 @@ pub fn Spotter.into_findings(take self) -> Findings {
   Findings {
     tallies: @savings.into_tallies(),
     spoilers: @near_misses.list(),
-    forgotten: @forgotten.keys(),
+    forgotten: @forgotten.keys().filter(function => @called_again.has(function)),
     has_more_spoilers: @near_misses.has_left_out,
   }
 }
