@@ -130,12 +130,16 @@ Proved:
 - **Advice.** A function is recommended just if it has repeats, not all of its calls did I/O, none was
   seen to depend on a scratch address, and it would skip more steps than its lookups cost. That is
   always seen if the latest call with its inputs' hash had the same inputs but other results or steps,
-  and hasn't been forgotten. Seeing a leak while looking for near misses is only tested, and so is the
-  lookups' cost.
-- **Comparing a near miss.** A change is found only if both calls read some place and saw different
-  things there. They have the same result only if the earlier call also returned the later one's value,
-  and made each of its writes to words that it hadn't read. Finding the earlier call, the example
-  that's shown and the rule for counters are only tested.
+  and hasn't been forgotten. That a leak which a comparison shows reaches the advice is only tested, and
+  so is the lookups' cost.
+- **Comparing a near miss.** A comparison blames an input just if both calls read some part of it and
+  saw different things there, and nothing else that both read differed. It shows a leak just if nothing
+  did. The calls have the same result only if the earlier one also returned the later one's value, and
+  made each of its writes to words that it hadn't read. These are only tested: finding the earlier call,
+  that its stored inputs have one value for each place, which variable a byte belongs to, counting a call
+  once, the example that's shown and the rule for counters.
+- **Forgetting.** The warning's list has just the functions that finished a call without I/O after they
+  had been forgotten. Any other function's calls were each judged with none of its earlier ones dropped.
 - **The budget.** By the command's own count, the stored summaries are within the budget after every
   call, and the counts of near misses are within their limit. Its real memory is only tested.
 
@@ -145,6 +149,7 @@ report's text.
   that folds nothing. That covers every summary, how the run ends, the counts, the cache sizes and
   the near misses. The savings are also compared with a real cache that skips calls, and the commands are
   also given their input a byte at a time.
+- Random programs that leak a scratch address are checked for which functions are ruled out.
 - Drawn programs, damaged copies of the planner and arbitrary bytes go through all three commands.
   Each has to run, or get one message with its line.
 - test/memory.sh measures the built command's peak memory on runs of several kinds, and again when

@@ -33,9 +33,39 @@ pub fn Comparer.find_difference(
     }
   }
 
+  // Nothing else that both calls read has changed, and no change is taken for a leak.
+  claim if has_one_fact_per_place(earlier) and result is not :several_inputs {
+    every now in later {
+      if has_changed(earlier, now) { result.blames(input_number(variables, now)) }
+    }
+  }
+
+  // A lone change is always blamed.
+  claim if result is :several_inputs {
+    any a in later {
+      any b in later {
+        has_changed(earlier, a)
+          and has_changed(earlier, b)
+          and input_number(variables, a) != input_number(variables, b)
+      }
+    }
+  }
+
   @note_positions(earlier)
   var found = Difference.nothing
-  for now in later {
+  for done, now in later {
+    invariant if found is :one_input(number, _) {
+      any at in 0..done {
+        has_changed(earlier, later[at]) and input_number(variables, later[at]) == number
+      }
+    }
+
+    invariant if has_one_fact_per_place(earlier) {
+      every at in 0..done {
+        if has_changed(earlier, later[at]) { found.blames(input_number(variables, later[at])) }
+      }
+    }
+
     was = @find(earlier, like: now) else continue
     change = change_between(was, now) else continue
     number = input_number(variables, now)
@@ -49,6 +79,17 @@ pub fn Comparer.find_difference(
   found
 }
 
+spec fn Difference.blames(self, number: Int) -> Bool {
+  self is :one_input(blamed, _) and blamed == number
+}
+
+// This holds of any summary's inputs.
+spec fn has_one_fact_per_place(facts: [Fact]) -> Bool {
+  every a in facts {
+    every b in facts { key_of(a) != key_of(b) or a == b }
+  }
+}
+
 // Whether the earlier call read one of these bytes too, and saw something else in it.
 spec fn has_changed(earlier: [Fact], now: Fact) -> Bool {
   any was in earlier {
@@ -60,8 +101,11 @@ spec fn has_changed(earlier: [Fact], now: Fact) -> Bool {
 }
 
 fn change_between(was: Fact, now: Fact) -> Change? {
+  spec both = was.bytes & now.bytes
+  claim (result is none) == (keep_bytes(was.value, both) == keep_bytes(now.value, both))
+
   bytes = was.bytes & now.bytes
-  difference = keep_bytes(was.value ^ now.value, bytes)
+  difference = keep_bytes(was.value, bytes) ^ keep_bytes(now.value, bytes)
   if difference == 0 { return none }
   address = 4 * Int(now.place)
   if bytes == whole_word {
@@ -116,10 +160,18 @@ fn amount_added(inputs: [Fact], write: Fact) -> u32? {
 
 // Takes a call's inputs or its results, but not both.
 fn Comparer.note_positions(edit self, facts: [Fact]) {
+  claim every fact in facts { leads_to(@positions, facts, key_of(fact)) }
+
   for at, fact in facts {
+    invariant every done in 0..at { leads_to(@positions, facts, key_of(facts[done])) }
+
     @positions.grow_to(key_of(fact) + 1, 0)
     @positions[key_of(fact)] = u32(at)
   }
+}
+
+spec fn leads_to(positions: [u32], facts: [Fact], key: Int) -> Bool {
+  positions.get(key) is some(at) and facts.get(at) is some(fact) and key_of(fact) == key
 }
 
 // Returns the fact of the same kind and place, from those whose positions were noted last.
