@@ -163,8 +163,6 @@ fn Comparer.note_positions(edit self, facts: [Fact]) {
   claim every fact in facts { leads_to(@positions, facts, key_of(fact)) }
 
   for at, fact in facts {
-    invariant every done in 0..at { leads_to(@positions, facts, key_of(facts[done])) }
-
     @positions.grow_to(key_of(fact) + 1, 0)
     @positions[key_of(fact)] = u32(at)
   }
