@@ -14,6 +14,9 @@ None.
 7. A wrong program gets a message with its line, and never crashes the command.
 8. A function that never lets a scratch address affect what it does is never said to depend on one.
 9. If forgetting hid a repeat or a near miss, the warning covers that function.
+10. `try` gives the figures of real caches: a call inside a hit leaves no trace in any cache or any row.
+11. `try` skips no step twice, and no input or output.
+12. No cache exceeds its size, and rule 6 holds whichever functions are named.
 
 ## Other rules
 - Only the calls that do input or output are ruled out. Their function's other calls can be repeats.
@@ -45,3 +48,7 @@ None.
 - Input is read only when the program asks for it, and `run` prints its output before it waits.
 - An instruction that faults isn't counted as a step.
 - A comment can hold any bytes, even ones that aren't UTF-8.
+- In `try`, the order in which a call read or wrote memory doesn't matter.
+- An entry that's replaced by a call with its inputs doesn't count as dropped.
+- A miss that's too large to store can still make its function unsafe. One inside a hit can't.
+- A size is decimal digits with no sign, and its `K` or `M` is a capital.
