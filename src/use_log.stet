@@ -1,0 +1,87 @@
+// A log of the calls that a cache has stored or hit, oldest first, which can be searched as it was
+// at any earlier size.
+import ./fingerprints { Fingerprint }
+import ./summary { Fact, Summary }
+
+// A finished call. Its facts are sorted, since a scratch address can change the order of its reads
+// and writes, and nothing else.
+pub type Call {
+  pub readonly facts: List<Fact>,
+  pub readonly steps: Size,
+  pub readonly did_io: Bool,
+  input_count: Size,
+  fingerprint: Fingerprint,
+} where input_count <= facts.size
+
+pub fn Call.of(summary: Summary) -> Call {
+  var facts = copy summary.facts
+  facts.sort_by_int(fact => (Int(fact.kind) << 32) + fact.place)
+  Call {
+    fingerprint: fingerprints.of_facts(facts[..summary.input_count]),
+    facts,
+    steps: summary.steps,
+    did_io: summary.did_io,
+    input_count: summary.input_count,
+  }
+}
+
+pub fn Call.inputs(self) -> [Fact] { @facts[..@input_count] }
+
+data Use {
+  call: Frozen<Call>,
+  earlier: Size?,  // This is the use before it with the same fingerprint.
+  next: Size?,     // This is the use after it with the same inputs.
+}
+
+pub type UseLog { uses: List<Use> = [], latest: Map<Fingerprint, Size> = Map() }
+
+pub fn UseLog.new() -> UseLog { UseLog {} }
+
+pub fn UseLog.call_at(self, at: Size) -> read Frozen<Call> { @uses[at].call }
+
+// Whether a later use before `end` has the same inputs.
+pub fn UseLog.is_superseded(self, at: Size, end: Size) -> Bool {
+  @uses[at].next is some(next) and next < end
+}
+
+// Finds the last use before `end` that has the call's inputs.
+pub fn UseLog.find(self, call: Call, end: Size) -> Size? {
+  search(@uses, @latest.get(call.fingerprint), call, end)
+}
+
+fn search(uses: [Use], latest: Size?, call: Call, end: Size) -> Size? {
+  var candidate = latest
+  while candidate is some(at) {
+    if at < end and uses[at].call.inputs() == call.inputs() { return at }
+    candidate = uses[at].earlier
+  }
+
+  none
+}
+
+// Returns the use that this one supersedes.
+pub fn UseLog.push(edit self, take call: Frozen<Call>) -> ignorable Size? {
+  at = @uses.size
+  earlier = @latest.put(call.fingerprint, at)
+  superseded = search(@uses, earlier, call.value, at)
+  if superseded is some(found) { @uses[found].next = at }
+  @uses.push(Use { call, earlier, next: none })
+  superseded
+}
+
+pub fn UseLog.truncate(edit self, size: Size) {
+  while @uses.size > size { @pop() }
+}
+
+fn UseLog.pop(edit self) {
+  last = @uses.pop() else panic("only a use that was pushed is popped")
+  if search(@uses, last.earlier, last.call.value, @uses.size) is some(found) {
+    @uses[found].next = none
+  }
+
+  if last.earlier is some(earlier) {
+    @latest[last.call.fingerprint] = earlier
+  } else {
+    @latest.swap_remove(last.call.fingerprint)
+  }
+}
