@@ -8,8 +8,8 @@ import ./layers { Layers }
 import ./summary { Summary }
 
 // A cache has to load and then compare or store each input and result, on a hit or a miss.
-const steps_per_value = 2
-const bytes_per_value = 4
+pub const steps_per_value = 2
+pub const bytes_per_value = 4
 
 // What would change if this function alone were remembered.
 pub data Estimate { skipped_steps: Size = 0, lookup_steps: Size = 0 }
