@@ -1,0 +1,55 @@
+// Tries a list of caches, and also that list without each one, to find what it's worth. They all
+// watch the same run, since its input may be a pipe that can't be read again.
+import ./call_cache { Figures }
+import ./summary { Listener, Summary }
+import ./trial { Plan, Trial }
+import ./use_log { Call }
+
+pub type Trials {
+  is_named: List<Bool>,  // There's one for each function.
+  whole: Trial,
+  without_each: List<Trial>,
+  finished_calls: Size = 0,
+}
+
+pub data Row { figures: Figures, worth: Int }
+pub data Outcome { finished_calls: Size, net_saving: Int, rows: List<Row> }
+
+pub fn Trials.new(plans: [Plan], function_count: Size) -> Trials {
+  Trials {
+    is_named: List.filled_by(
+      function_count,
+      function => plans.any(plan => plan.function == function),
+    ),
+    whole: Trial.new(plans),
+    without_each: plans.map(left_out => Trial.new(plans.filter(plan => plan != left_out))),
+  }
+}
+
+pub Trials is Listener {
+  fn started(edit self, function: Size, step: Size) {
+    if not @is_named[function] { return }
+    @whole.start(function, step)
+    for edit other in @without_each { other.start(function, step) }
+  }
+
+  fn finished(edit self, summary: Summary) {
+    @finished_calls += 1
+    if not @is_named[summary.function] { return }
+    call = Frozen.of(Call.of(summary))
+    @whole.finish(summary.function, call)
+    for edit other in @without_each { other.finish(summary.function, call) }
+  }
+
+  fn stack_bytes(self) -> Int { 0 }
+}
+
+pub fn Trials.outcome(self) -> Outcome {
+  net_saving = @whole.net_saving()
+  figures = @whole.figures()
+  rows = List.filled_by(figures.size, at => {
+    Row { figures: figures[at], worth: net_saving - @without_each[at].net_saving() }
+  })
+
+  Outcome { finished_calls: @finished_calls, net_saving, rows }
+}

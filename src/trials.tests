@@ -1,0 +1,55 @@
+import random
+import ./assembler { assemble }
+import ./cache_model { steps_with, try_caches }
+import ./machine { Machine }
+import ./model { Hazard, Sketch, function_count, leaky_sketch, random_sketch }
+import ./summary { Recorder }
+
+fn try_sketch(sketch: Sketch, sizes: [(Int, Int)]) -> Outcome {
+  program = assemble(sketch.source())
+  plans = sizes.map(((function, size)) => Plan { function, size })
+  var recorder = Recorder.new(Trials.new(plans, program.functions.size))
+  var machine = Machine.start(program, edit recorder)
+  for byte in sketch.input { machine.input.push_back(byte) }
+  machine.run(edit recorder, until: sketch.max_steps)
+  recorder.listener.outcome()
+}
+
+// Some of the functions, which may include main, in any order. Most caches hold only a few calls.
+fn draw_sizes(seed: u64) -> List<(Int, Int)> {
+  var rng = random.new(seed +% 1)
+  var functions = List.filled_by(function_count + 1, function => Int(function))
+  rng.shuffle(edit functions)
+  List.filled_by(1 + rng.below(functions.size), at => {
+    (functions[at], 1 + rng.below([20, 60, 1000][rng.below(3)]))
+  })
+}
+
+fn expect_the_model(sketch: Sketch, sizes: [(Int, Int)]) {
+  plain = sketch.run(remembered: [])
+  outcome = try_sketch(sketch, sizes)
+  expect outcome.finished_calls == plain.finished.size
+  expect outcome.rows.map(row => row.figures) == try_caches(plain, sizes)
+  steps = steps_with(plain, sizes)
+  expect plain.steps - outcome.net_saving == steps
+  for at, row in outcome.rows {
+    expect row.worth == steps_with(plain, sizes[..at] + sizes[at + 1..]) - steps
+  }
+}
+
+test "every figure agrees with plain caches" (seed: u64) {
+  expect_the_model(random_sketch(seed, each(Hazard.all)), draw_sizes(seed))
+}
+
+test "they also agree when a scratch address leaks" (seed: u64) {
+  expect_the_model(leaky_sketch(seed), draw_sizes(seed))
+}
+
+test "the drawn caches hit, drop entries, are unsafe and change each other's worth" {
+  rows = List
+    .filled_by(60, seed => u64(seed))
+    .flat_map(seed => try_sketch(leaky_sketch(seed), draw_sizes(seed)).rows)
+  expect rows.any(row => row.figures.hits > 0 and row.figures.dropped > 0)
+  expect rows.any(row => row.figures.is_unsafe)
+  expect rows.any(row => row.worth != row.figures.skipped_steps - row.figures.lookup_steps)
+}
