@@ -4,16 +4,20 @@ import io
 import system
 import ./assembler
 import ./call_log { CallLog }
+import ./choices { ListError }
 import ./machine { Fault, Machine, Unwatched, Watcher, default_stack_bytes }
 import ./program { Program }
-import ./report { Report }
+import ./report { Report, caches_text }
 import ./spotter { Spotter }
 import ./summary { Recorder }
 import ./tokens { SourceError }
+import ./trial { Plan }
+import ./trials { Trials }
 
 // Finds functions that are called again with the same effective inputs.
 type Command =
   | report(Job, Analysis)       // rank a program's functions by repeated work
+  | try(caches: Text, Job)      // try caches together, listed as NAME=SIZE,NAME
   | calls(function: Text, Job)  // print the summary of each call to one function
   | run(Job)                    // run a program unwatched, and print its output
 
@@ -43,16 +47,18 @@ const steps_per_slice = 1 << 16
 fn main() -> u8 {
   command = cli.read<Command>("spotter") catch e { return cli.report(e) }
   job = match command {
-    :report(job, _) | :calls(_, job) | :run(job) => job
+    :report(job, _) | :try(_, job) | :calls(_, job) | :run(job) => job
   }
 
   fault = match command {
     :report(_, analysis) => print_report(job, analysis)
+    :try(list, _) => try_caches(job, list)
     :calls(function, _) => print_calls(job, function)
     :run(_) => run(job)
   } catch e {
     return match e {
       UnknownFunction(error) => io.report(2, "spotter: there's no function {error.name}")
+      ListError(error) => io.report(2, "spotter: {system.unquoted_line(error.message)}")
       SourceError(error) => report_at(2, job, error.line, error.message)
       io.Error { reason: :closed, .. } => 141  // The reader has gone, as after `| head`.
       io.Error(error) => io.report(2, "spotter: {error}")
@@ -84,13 +90,27 @@ fn print_report(job: Job, analysis: Analysis) -> Fault? {
   ending.fault
 }
 
+fn try_caches(job: Job, list: Str) -> Fault? {
+  chosen = choices.parse(list)
+  program = load(job)
+  plans =
+    chosen.map(choice => Plan { function: find_function(program, choice.name), size: choice.size })
+  var recorder = Recorder.new(Trials.new(plans, program.functions.size))
+  ending = execute(job, program, edit recorder, (_, edit _) => {})
+  names = chosen.map(choice => choice.name)
+  io.write_stdout(caches_text(names, recorder.listener.outcome(), ending.steps, ending.is_complete))
+  ending.fault
+}
+
 data UnknownFunction { name: Text }
+
+fn find_function(program: Program, name: Str) -> Size {
+  program.functions.find_where(each => each.name == name) else fail UnknownFunction { name }
+}
 
 fn print_calls(job: Job, name: Str) -> Fault? {
   program = load(job)
-  function = program.functions.find_where(each => each.name == name)
-    else fail UnknownFunction { name }
-
+  function = find_function(program, name)
   var recorder = Recorder.new(CallLog { program, function })
   var fault: Fault? = none
   io.with_stdout(print => {

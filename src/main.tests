@@ -74,7 +74,8 @@ test "it waits only for input that the program asks for" (seed: u64) with scenar
   drawn = random_sketch(seed, each(Hazard.all))
   sketch = Sketch { ..drawn, input: List.filled_by(1000, at => drawn.input.get(at) else 1) }
   plain = sketch.run(remembered: [])
-  command = "{each("run", "report", "calls f0")} p.asm --max-steps {sketch.max_steps}"
+  command =
+    "{each("run", "report", "calls f0", "try f0,f3=16")} p.asm --max-steps {sketch.max_steps}"
   with_files(() => {
     write_file("p.asm", sketch.source())
     write_file("job", sketch.input)
@@ -455,6 +456,267 @@ test "the warning names only what is called after it's forgotten" with scenarios
   expect_report(source, expected, "--memory 1")
 }
 
+// The sources that call it begin with this.
+const slow = """
+  fn slow(n)
+  next:
+    sum = sum + n
+    i = i + 1
+    if i < 10 goto next
+    return sum
+  end
+
+  """
+
+const nested = slow + """
+  fn outer(n)
+    x = slow(n)
+    x = x + 1
+    return x
+  end
+  fn main()
+    outer(1)
+    outer(2)
+    outer(1)
+    outer(2)
+    outer(1)
+    outer(2)
+  end
+  """
+
+fn try_list(list: Str, source: Str) -> CommandResult {
+  var result = CommandResult {}
+  scenarios.run(main, autostart: false, files: [("p.asm", source.bytes)], () => {
+    result = run_command("try {list} p.asm")
+  })
+
+  result
+}
+
+test "a cache's worth depends on the others" with scenarios {
+  expected = """
+    The run took 211 steps and 13 finished calls.
+    With these caches it would take 107 steps (50.7%).
+
+    Caches
+    function  lookups  hits  skipped  lookup cost  dropped  peak  worth
+    slow            2     0        0            8        0  16 B     -8
+    outer           6     4      136           24        0  16 B      4
+
+    """
+
+  expect try_list("slow,outer", nested) == CommandResult { stdout: expected }
+}
+
+test "a full cache drops its least recently used entry" with scenarios {
+  source = """
+    fn main()
+      slow(1)
+      slow(2)
+      slow(1)
+      slow(3)
+      slow(1)
+      slow(2)
+    end
+    """
+
+  expected = """
+    The run took 193 steps and 7 finished calls.
+    With these caches it would take 155 steps (80.3%).
+
+    Caches
+    function  lookups  hits  skipped  lookup cost  dropped  peak  worth
+    slow            6     2       62           24        2  16 B     38
+
+    """
+
+  expect try_list("slow=16", slow + source) == CommandResult { stdout: expected }
+}
+
+test "a call inside a hit doesn't push an entry out" with scenarios {
+  source = """
+    fn outer(n)
+      x = slow(n)
+      x = x + 1
+      return x
+    end
+    fn main()
+      outer(1)
+      slow(2)
+      outer(1)
+      slow(2)
+      slow(1)
+    end
+    """
+
+  expected = """
+    The run took 167 steps and 8 finished calls.
+    With these caches it would take 126 steps (75.4%).
+
+    Caches
+    function  lookups  hits  skipped  lookup cost  dropped  peak  worth
+    outer           2     1       34            8        0   8 B     61
+    slow            4     1       31           16        2   8 B     15
+
+    """
+
+  expect try_list("outer=1K,slow=8", slow + source) == CommandResult { stdout: expected }
+}
+
+test "a recursive call is judged by what its cache held when it started" with scenarios {
+  source = """
+    fn fib(n)
+      if n < 2 goto small
+      a = n - 1
+      a = fib(a)
+      b = n - 2
+      b = fib(b)
+      a = a + b
+      return a
+    small:
+      return n
+    end
+    fn main()
+      fib(3)
+      fib(3)
+    end
+    """
+
+  expected = """
+    The run took 43 steps and 11 finished calls.
+    With these caches it would take 47 steps (109.3%).
+
+    Caches
+    function  lookups  hits  skipped  lookup cost  dropped  peak  worth
+    fib             6     1       20           24        4   8 B     -4
+
+    """
+
+  expect try_list("fib=8", source) == CommandResult { stdout: expected }
+}
+
+test "try handles large calls, calls with I/O and a function that's never called" with scenarios {
+  source = """
+    var list = 1, 2, 3, 4, 5, 6
+    fn total(bytes)
+    next:
+      if at >= bytes goto done
+      x = word[list + at]
+      sum = sum + x
+      at = at + 4
+      goto next
+    done:
+      return sum
+    end
+    fn show(c)
+      if c == 0 goto done
+      output c
+    done:
+    end
+    fn unused()
+    end
+    fn main()
+      total(0)
+      total(4)
+      total(24)
+      total(4)
+      total(16)
+      total(16)
+      show(65)
+      show(65)
+      show(0)
+      show(0)
+    end
+    """
+
+  expected = """
+    The run took 113 steps and 11 finished calls.
+    With these caches it would take 154 steps (136.3%).
+
+    Caches
+    function  lookups  hits  skipped  lookup cost  dropped  peak  worth
+    total           6     2       29           56        2  24 B    -27
+    show            4     1        2           16        0   8 B    -14
+    unused          0     0        0            0        0   0 B      0
+
+    """
+
+  expect try_list("total=24,show,unused", source) == CommandResult { stdout: expected }
+}
+
+test "try says which functions are unsafe" with scenarios {
+  source = """
+    fn where()
+      scratch s[4]
+      return s
+    end
+    fn deeper()
+      scratch t[8]
+      where()
+      where()
+    end
+    fn main()
+      where()
+      deeper()
+    end
+    """
+
+  expected = """
+    The run took 9 steps and 5 finished calls.
+    With these caches it would take 14 steps (155.6%).
+    Unsafe: where depends on a scratch address.
+
+    Caches
+    function  lookups  hits  skipped  lookup cost  dropped  peak  worth
+    where           3     1        1            6        0   4 B     -5
+
+    """
+
+  expect try_list("where", source) == CommandResult { stdout: expected }
+}
+
+test "try counts the finished calls inside one that faults" with scenarios {
+  source = """
+    fn job(d)
+      slow(1)
+      slow(1)
+      x = 1 / d
+    end
+    fn main()
+      job(1)
+      job(1)
+      job(0)
+    end
+    """
+
+  expected = """
+    The run stopped early, after 199 steps and 8 finished calls.
+    With these caches it would take 64 steps (32.2%).
+
+    Caches
+    function  lookups  hits  skipped  lookup cost  dropped  peak  worth
+    job             2     1       66            8        0   8 B      4
+    slow            4     3       93           16        0   8 B     77
+
+    """
+
+  expect try_list("job,slow", slow + source) == CommandResult {
+    exit_code: 1,
+    stdout: expected,
+    stderr: "spotter: p.asm:11: division by zero\n",
+  }
+}
+
+test "a wrong list is refused" with scenarios {
+  (list, message) = each(
+    ("slow=8,outer,slow", "slow is named twice"),
+    ("slow,other", "there's no function other"),
+    ("slow=0", "slow=0: a size is a whole number of bytes, K or M, from 1 to 1024M"),
+  )
+
+  expect try_list(list, nested) == CommandResult { exit_code: 2, stderr: "spotter: {message}\n" }
+}
+
 const planner: [u8] = embed "../examples/planner.asm"
 const bracket: [u8] = embed "../examples/bracket.job"
 
@@ -474,9 +736,30 @@ test "it finds the waste that was planted in the path planner" with scenarios {
   })
 }
 
+test "it tries three caches on the path planner" with scenarios {
+  expected = """
+    The run took 5,092,112 steps and 148,538 finished calls.
+    With these caches it would take 1,090,272 steps (21.4%).
+
+    Caches
+    function        lookups    hits    skipped  lookup cost  dropped     peak      worth
+    distance         23,299  21,650  2,125,866      326,186    1,576  2.0 KiB  1,799,680
+    tour_length       2,025   1,012  2,448,416      299,700    1,010    888 B    194,352
+    outline_length       24      20     53,540           96        0     32 B     53,444
+
+    """
+
+  seven = "distance,between,square_root,tour_length,outline_length,corner,sine"
+  scenarios.run(main, autostart: false, files: [("planner.asm", planner), ("job", bracket)], () => {
+    expect run_command("try distance=2K,tour_length=1K,outline_length planner.asm -i job")
+      == CommandResult { stdout: expected }
+    expect row(run_command("try {seven} planner.asm -i job").stdout, "between").ends_with(" -6,608")
+  })
+}
+
 test "a reader that goes away ends the command with 141" with scenarios {
   with_files(() => {
-    process = start_command("{each("report", "run", "calls main")} echo.asm -i in")
+    process = start_command("{each("report", "run", "calls main", "try main")} echo.asm -i in")
     process.close_output()
     expect process.wait_for_exit(1m) == 141
   })
@@ -490,12 +773,12 @@ test "the largest limits are accepted" with scenarios {
   })
 }
 
-// Gives any source to all three commands, which have to end alike: quietly, or with one message
+// Gives any source to all four commands, which have to end alike: quietly, or with one message
 // that names a line of code. Returns the exit code and that line.
 fn try_source(source: [u8]) -> (Int, Int?) {
   write_file("p.asm", source)
   write_file("job", "30 3 10 20 15 47 26 40 10 6 15")
-  results = ["run", "report", "calls main"].map(command => {
+  results = ["run", "report", "calls main", "try main"].map(command => {
     run_command("{command} p.asm -i job --max-steps 5000")
   })
 
@@ -503,6 +786,7 @@ fn try_source(source: [u8]) -> (Int, Int?) {
   expect results.all(other => (other.exit_code, other.stderr) == (code, errors))
   expect code is 0..=2 and errors.lines().size == Int(code != 0)
   expect results[1].stdout.starts_with("The run") == (code != 2)
+  expect results[3].stdout.cut('\n').0 == results[1].stdout.cut('\n').0
   if code == 0 { return (0, none) }
 
   (number, message) = errors.trim_prefix("spotter: p.asm:").cut_text(": ")

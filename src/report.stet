@@ -5,6 +5,7 @@ import ./near_misses { Spoiler }
 import ./program { Program }
 import ./savings { Tally }
 import ./spotter { Findings }
+import ./trials { Outcome }
 
 pub data Report {
   program: Program,
@@ -17,13 +18,17 @@ pub data Report {
 pub fn Report.text(self) -> Text {
   calls = @findings.tallies.sum(tally => tally.calls)
   saved = @findings.total_steps_saved()
-  verb = if @is_complete { "took" } else { "stopped early, after" }
-  "The run {verb} {counted(@steps, "step")} and {counted(calls, "finished call")}.\n"
+  first_line(@steps, calls, @is_complete)
     + "Remembering results would skip {counted(saved, "step")} ({percent(saved, @steps)}).\n"
     + @memory_warning()
     + (if @findings.has_more_spoilers { spoilers_warning } else { "" })
     + @ranking()
     + @near_misses()
+}
+
+fn first_line(steps: Size, calls: Int, is_complete: Bool) -> Text {
+  verb = if is_complete { "took" } else { "stopped early, after" }
+  "The run {verb} {counted(steps, "step")} and {counted(calls, "finished call")}.\n"
 }
 
 const spoilers_warning = "More inputs spoil near misses than could be counted within --memory.\n"
@@ -119,6 +124,36 @@ fn Report.section(self, title: Str, headings: [Str], sides: [Align], rows: [List
   }
 
   text
+}
+
+// The answer of `try`. There's a name for each row.
+pub fn caches_text(names: [Text], outcome: Outcome, steps: Size, is_complete: Bool) -> Text {
+  cached = steps - outcome.net_saving
+  var text = first_line(steps, outcome.finished_calls, is_complete)
+    + "With these caches it would take {counted(cached, "step")} ({percent(cached, steps)}).\n"
+  var rows: List<List<Text>> = [
+    ["function", "lookups", "hits", "skipped", "lookup cost", "dropped", "peak", "worth"],
+  ]
+  for at, row in outcome.rows {
+    figures = row.figures
+    if figures.is_unsafe {
+      text.add("Unsafe: {names[at]} depends on a scratch address.\n")
+    }
+
+    rows.push([
+      names[at],
+      figures.lookups.with_commas(),
+      figures.hits.with_commas(),
+      figures.skipped_steps.with_commas(),
+      figures.lookup_steps.with_commas(),
+      figures.dropped.with_commas(),
+      printf.format_size(figures.peak_bytes, :binary),
+      row.worth.with_commas(),
+    ])
+  }
+
+  sides = [Align.left, :right, :right, :right, :right, :right, :right, :right]
+  text + "\nCaches\n{unicode.format_table(rows, sides)}"
 }
 
 fn counted(count: Int, noun: Str) -> Text {
