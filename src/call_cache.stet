@@ -29,6 +29,7 @@ pub type Cache {
 
   // These are the states as the calls under way started. It's filled in only before a change.
   saved: List<State> = [],
+  bytes_until_compaction: Int = 0,
 }
 
 pub fn Cache.new(size: CacheSize) -> Cache { Cache { size } }
@@ -66,6 +67,7 @@ pub fn Cache.look_up(edit self, call: Frozen<Call>, level: Size) -> Bool {
   }
 
   if not call.did_io and entry_bytes(call.value) <= @size { @use(call) }
+  if @bytes_until_compaction < 0 { @compact() }
   is_hit
 }
 
@@ -81,6 +83,7 @@ fn Cache.use(edit self, call: Frozen<Call>) {
     @now.held_bytes -= entry_bytes(@log.call_at(replaced).value)
   }
 
+  @bytes_until_compaction -= entry_bytes(call.value)
   @now.end += 1
   @now.held_bytes += entry_bytes(call.value)
   while @now.held_bytes > @size {
@@ -93,6 +96,37 @@ fn Cache.use(edit self, call: Frozen<Call>) {
   }
 
   @now.figures.peak_bytes = max(@now.figures.peak_bytes, @now.held_bytes)
+}
+
+// This saves a tiny cache from being compacted at every call.
+const spare_bytes = 128
+
+// Shortens the log to the uses that are entries now, or were when a call under way started.
+fn Cache.compact(edit self) {
+  var kept = UseLog.new(), kept_bytes = 0, level = 0
+  var moved_to: List<Size> = [0]
+  for at in 0..@now.end {
+    // A use that's an entry in any state is one in the first state that has seen it.
+    while @state_at(level).end <= at { level += 1 }
+    state = @state_at(level)
+    if at >= state.oldest and not @log.is_superseded(at, state.end) {
+      kept.push(@log.call_at(at))
+      kept_bytes += entry_bytes(@log.call_at(at).value)
+    }
+
+    moved_to.push(kept.size())
+  }
+
+  @log = kept
+  @saved = @saved.map(state => state.moved(moved_to))
+  @now = @now.moved(moved_to)
+
+  // The next compaction waits for as much work as this one took.
+  @bytes_until_compaction = kept_bytes + bytes_per_value * @saved.size + spare_bytes
+}
+
+fn State.moved(self, moved_to: [Size]) -> State {
+  State { ..self, oldest: moved_to[@oldest], end: moved_to[@end] }
 }
 
 fn entry_bytes(call: Call) -> Int { bytes_per_value * call.facts.size }

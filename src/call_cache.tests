@@ -78,3 +78,15 @@ test "calls that are undone leave no trace" (seed: u64) {
     expect cache.figures() == undisturbed.figures()
   }
 }
+
+test "the log stays short inside a long call, which can still be a hit" {
+  var cache = Cache.new(16)
+  different_calls = each(1, 3, 1000)
+  expect cache.hits([0]).is_empty()
+  for count in 0..1000 {
+    _ = cache.look_up(call_with(1 + count % different_calls), 1)
+    expect cache.log.size() <= 30
+  }
+
+  expect cache.hits([0]) == [0] and cache.figures().lookups == 2
+}

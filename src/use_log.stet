@@ -37,6 +37,8 @@ pub type UseLog { uses: List<Use> = [], latest: Map<Fingerprint, Size> = Map() }
 
 pub fn UseLog.new() -> UseLog { UseLog {} }
 
+pub fn UseLog.size(self) -> Size { @uses.size }
+
 pub fn UseLog.call_at(self, at: Size) -> read Frozen<Call> { @uses[at].call }
 
 // Whether a later use before `end` has the same inputs.

@@ -67,6 +67,16 @@ stays_level "many spoiling inputs" 12 250000 report --memory 1
 "$PROGRAM" report program.asm --max-steps 250000 --memory 1 > out
 grep -q '^More inputs spoil near misses than could be counted' out
 
+# The caches are always full, and main never returns.
+endless 'g(i); g(0)' 'fn f(n); return n; end; fn g(n); f(n); end'
+stays_level "small caches" 12 1000000 try main,f=1K,g=1K
+stays_level "a cache of 1M" 100 8000000 try f
+
+# Each call of `long` is twice as long as the last, and is made again as a hit.
+endless 'n = 1 << i; long(n); long(n)' 'fn f(n); return n; end
+  fn long(n); more:; f(i); i = i + 1; if i < n goto more; end'
+stays_level "long hits" 12 1000000 try long,f=1K
+
 head -c 67108864 /dev/zero > long.in
 endless 'f()' 'fn f(); c = input; output c; end'
 stays_level "input and output" 12 5000000 report -i long.in
