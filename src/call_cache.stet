@@ -103,7 +103,7 @@ const spare_bytes = 128
 
 // Shortens the log to the uses that are entries now, or were when a call under way started.
 fn Cache.compact(edit self) {
-  var kept = UseLog.new(), kept_bytes = 0, level = 0
+  var kept = List<Frozen<Call>>(), kept_bytes = 0, level = 0
   var moved_to: List<Size> = [0]
   for at in 0..@now.end {
     // A use that's an entry in any state is one in the first state that has seen it.
@@ -114,10 +114,10 @@ fn Cache.compact(edit self) {
       kept_bytes += entry_bytes(@log.call_at(at).value)
     }
 
-    moved_to.push(kept.size())
+    moved_to.push(kept.size)
   }
 
-  @log = kept
+  @log.refill(kept)
   @saved = @saved.map(state => state.moved(moved_to))
   @now = @now.moved(moved_to)
 

@@ -1,6 +1,6 @@
 // A log of the calls that a cache has stored or hit, oldest first, which can be searched as it was
 // at any earlier size.
-import ./fingerprints { Fingerprint }
+import ./fingerprints
 import ./summary { Fact, Summary }
 
 // A finished call. Its facts are sorted, since a scratch address can change the order of its reads
@@ -10,14 +10,14 @@ pub type Call {
   pub readonly steps: Size,
   pub readonly did_io: Bool,
   input_count: Size,
-  fingerprint: Fingerprint,
+  fingerprint: u32,  // It only says where to look, so half of one is enough.
 } where input_count <= facts.size
 
 pub fn Call.of(summary: Summary) -> Call {
   var facts = copy summary.facts
   facts.sort_by_int(fact => (Int(fact.kind) << 32) + fact.place)
   Call {
-    fingerprint: fingerprints.of_facts(facts[..summary.input_count]),
+    fingerprint: u32.wrap(fingerprints.of_facts(facts[..summary.input_count])),
     facts,
     steps: summary.steps,
     did_io: summary.did_io,
@@ -29,11 +29,11 @@ pub fn Call.inputs(self) -> [Fact] { @facts[..@input_count] }
 
 data Use {
   call: Frozen<Call>,
-  earlier: Size?,  // This is the use before it with the same fingerprint.
-  next: Size?,     // This is the use after it with the same inputs.
+  earlier: u32?,  // This is the use before it with the same fingerprint.
+  next: u32?,     // This is the use after it with the same inputs.
 }
 
-pub type UseLog { uses: List<Use> = [], latest: Map<Fingerprint, Size> = Map() }
+pub type UseLog { uses: List<Use> = [], latest: Map<u32, u32> = Map() }
 
 pub fn UseLog.new() -> UseLog { UseLog {} }
 
@@ -51,7 +51,7 @@ pub fn UseLog.find(self, call: Call, end: Size) -> Size? {
   search(@uses, @latest.get(call.fingerprint), call, end)
 }
 
-fn search(uses: [Use], latest: Size?, call: Call, end: Size) -> Size? {
+fn search(uses: [Use], latest: u32?, call: Call, end: Size) -> Size? {
   var candidate = latest
   while candidate is some(at) {
     if at < end and uses[at].call.inputs() == call.inputs() { return at }
@@ -63,12 +63,19 @@ fn search(uses: [Use], latest: Size?, call: Call, end: Size) -> Size? {
 
 // Returns the use that this one supersedes.
 pub fn UseLog.push(edit self, take call: Frozen<Call>) -> ignorable Size? {
-  at = @uses.size
+  at = u32(@uses.size)
   earlier = @latest.put(call.fingerprint, at)
   superseded = search(@uses, earlier, call.value, at)
   if superseded is some(found) { @uses[found].next = at }
   @uses.push(Use { call, earlier, next: none })
   superseded
+}
+
+// Starts again with just these calls, in the memory that it already has.
+pub fn UseLog.refill(edit self, calls: [Frozen<Call>]) {
+  @uses.clear()
+  @latest.clear()
+  for call in calls { @push(call) }
 }
 
 pub fn UseLog.truncate(edit self, size: Size) {

@@ -70,7 +70,7 @@ grep -q '^More inputs spoil near misses than could be counted' out
 # The caches are always full, and main never returns.
 endless 'g(i); g(0)' 'fn f(n); return n; end; fn g(n); f(n); end'
 stays_level "small caches" 12 1000000 try main,f=1K,g=1K
-stays_level "a cache of 1M" 100 8000000 try f
+stays_level "a cache of 1M" 64 2000000 try f
 
 # Each call of `long` is twice as long as the last, and is made again as a hit.
 endless 'n = 1 << i; long(n); long(n)' 'fn f(n); return n; end
