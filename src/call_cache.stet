@@ -20,7 +20,13 @@ pub data Figures {
 }
 
 // The entries are in `oldest..end` of the log.
-data State { figures: Figures = Figures {}, oldest: Size = 0, end: Size = 0, held_bytes: Size = 0 }
+data State {
+  figures: Figures = Figures {},
+  oldest: Size = 0,
+  end: Size = 0,
+  held_bytes: Size = 0,
+  most_steps: Size = 0,  // No entry has ever had more.
+}
 
 pub type Cache {
   size: CacheSize,
@@ -30,6 +36,10 @@ pub type Cache {
   // These are the states as the calls under way started. It's filled in only before a change.
   saved: List<State> = [],
   bytes_until_compaction: Int = 0,
+
+  // This is about how much memory the saved states needed at the last compaction, past the first
+  // full one. Only deep nesting can make it large.
+  pub readonly stack_bytes: Int = 0,
 }
 
 pub fn Cache.new(size: CacheSize) -> Cache { Cache { size } }
@@ -37,6 +47,9 @@ pub fn Cache.new(size: CacheSize) -> Cache { Cache { size } }
 pub fn Cache.figures(self) -> Figures { @now.figures }
 
 fn Cache.state_at(self, level: Size) -> State { @saved.get(level) else @now }
+
+// Whether the call at this level could be a hit, now that it has taken this many steps.
+pub fn Cache.may_hit(self, level: Size, steps: Int) -> Bool { steps <= @state_at(level).most_steps }
 
 // Takes back all that has happened since the call at this level started.
 pub fn Cache.undo(edit self, level: Size) {
@@ -48,6 +61,11 @@ pub fn Cache.undo(edit self, level: Size) {
 
 // Lets it stand instead, unless an outer call is undone.
 pub fn Cache.keep(edit self, level: Size) { @saved.truncate(level) }
+
+// Gives up the state of a call that's still under way, so that compaction can free its entries.
+pub fn Cache.forget(edit self, level: Size) {
+  if level < @saved.size { @saved[level] = @state_at(level + 1) }
+}
 
 // Judges a call that has just finished by what the cache held when it started. Returns whether it's
 // a hit.
@@ -67,7 +85,6 @@ pub fn Cache.look_up(edit self, call: Frozen<Call>, level: Size) -> Bool {
   }
 
   if not call.did_io and entry_bytes(call.value) <= @size { @use(call) }
-  if @bytes_until_compaction < 0 { @compact() }
   is_hit
 }
 
@@ -85,6 +102,7 @@ fn Cache.use(edit self, call: Frozen<Call>) {
 
   @bytes_until_compaction -= entry_bytes(call.value)
   @now.end += 1
+  @now.most_steps = max(@now.most_steps, call.steps)
   @now.held_bytes += entry_bytes(call.value)
   while @now.held_bytes > @size {
     if not @log.is_superseded(@now.oldest, @now.end) {
@@ -101,17 +119,23 @@ fn Cache.use(edit self, call: Frozen<Call>) {
 // This saves a tiny cache from being compacted at every call.
 const spare_bytes = 128
 
+pub fn Cache.needs_compaction(self) -> Bool { @bytes_until_compaction < 0 }
+
 // Shortens the log to the uses that are entries now, or were when a call under way started.
-fn Cache.compact(edit self) {
+// `sharers` is how many caches are given the same calls.
+pub fn Cache.compact(edit self, sharers: Size) {
   var kept = List<Frozen<Call>>(), kept_bytes = 0, level = 0
   var moved_to: List<Size> = [0]
+  @stack_bytes = 0
   for at in 0..@now.end {
     // A use that's an entry in any state is one in the first state that has seen it.
     while @state_at(level).end <= at { level += 1 }
     state = @state_at(level)
     if at >= state.oldest and not @log.is_superseded(at, state.end) {
-      kept.push(@log.call_at(at))
-      kept_bytes += entry_bytes(@log.call_at(at).value)
+      call = @log.call_at(at)
+      kept.push(call)
+      kept_bytes += entry_bytes(call.value)
+      if kept_bytes > 2 * @size { @stack_bytes += call.value.footprint(sharers) }
     }
 
     moved_to.push(kept.size)

@@ -18,6 +18,7 @@ fn Cache.hits(edit self, arguments: [Int], level: Size = 0) -> List<Int> {
   var hits = List<Int>()
   for argument in arguments {
     if @look_up(call_with(argument), level) { hits.push(argument) }
+    if @needs_compaction() { @compact(sharers: 1) }
   }
 
   hits
@@ -84,7 +85,7 @@ test "the log stays short inside a long call, which can still be a hit" {
   different_calls = each(1, 3, 1000)
   expect cache.hits([0]).is_empty()
   for count in 0..1000 {
-    _ = cache.look_up(call_with(1 + count % different_calls), 1)
+    _ = cache.hits([1 + count % different_calls], level: 1)
     expect cache.log.size() <= 30
   }
 

@@ -11,12 +11,19 @@ pub data Plan { function: Size, size: CacheSize }
 // A call that's under way. `position` says which cache is its function's.
 data Start { position: Size, step: Size }
 
-pub type Trial { functions: List<Size>, caches: List<Cache>, starts: List<Start> = [] }
+pub type Trial {
+  functions: List<Size>,
+  caches: List<Cache>,
+  sharers: Size,  // This many trials have a cache for each function.
+  starts: List<Start> = [],
+  pub readonly stack_bytes: Int = 0,
+}
 
-pub fn Trial.new(plans: [Plan]) -> Trial {
+pub fn Trial.new(plans: [Plan], sharers: Size) -> Trial {
   Trial {
     functions: plans.map(plan => plan.function),
     caches: plans.map(plan => Cache.new(plan.size)),
+    sharers,
   }
 }
 
@@ -33,6 +40,22 @@ pub fn Trial.finish(edit self, function: Size, call: Frozen<Call>) {
   for edit cache in @caches {
     if is_hit { cache.undo(level) } else { cache.keep(level) }
   }
+
+  if @caches[start.position].needs_compaction() {
+    @compact(start.position, start.step + call.steps)
+  }
+}
+
+fn Trial.compact(edit self, position: Size, now: Size) {
+  // A call that has outlasted all that its cache held will never be undone, so the other caches can
+  // forget how they were when it started. Its own cache still has to tell whether it's unsafe.
+  for level, start in reverse @starts {
+    may_hit = @caches[start.position].may_hit(level, now - start.step)
+    if start.position != position and not may_hit { @caches[position].forget(level) }
+  }
+
+  @caches[position].compact(@sharers)
+  @stack_bytes = @caches.sum(cache => cache.stack_bytes)
 }
 
 // A call that never returned isn't counted, but those inside it are.

@@ -21,8 +21,10 @@ pub fn Trials.new(plans: [Plan], function_count: Size) -> Trials {
       function_count,
       function => plans.any(plan => plan.function == function),
     ),
-    whole: Trial.new(plans),
-    without_each: plans.map(left_out => Trial.new(plans.filter(plan => plan != left_out))),
+    whole: Trial.new(plans, plans.size),
+    without_each: plans.map(
+      left_out => Trial.new(plans.filter(plan => plan != left_out), plans.size)
+    ),
   }
 }
 
@@ -41,7 +43,9 @@ pub Trials is Listener {
     for edit other in @without_each { other.finish(summary.function, call) }
   }
 
-  fn stack_bytes(self) -> Int { 0 }
+  fn stack_bytes(self) -> Int {
+    @whole.stack_bytes + @without_each.sum(other => other.stack_bytes)
+  }
 }
 
 pub fn Trials.outcome(self) -> Outcome {

@@ -2,7 +2,7 @@ import random
 import ./assembler { assemble }
 import ./cache_model { steps_with, try_caches }
 import ./machine { Machine }
-import ./model { Hazard, Sketch, function_count, leaky_sketch, random_sketch }
+import ./model { Hazard, Sketch, Statement, function_count, leaky_sketch, random_sketch }
 import ./summary { Recorder }
 
 fn try_sketch(sketch: Sketch, sizes: [(Int, Int)]) -> Outcome {
@@ -52,4 +52,19 @@ test "the drawn caches hit, drop entries, are unsafe and change each other's wor
   expect rows.any(row => row.figures.hits > 0 and row.figures.dropped > 0)
   expect rows.any(row => row.figures.is_unsafe)
   expect rows.any(row => row.worth != row.figures.skipped_steps - row.figures.lookup_steps)
+}
+
+test "they agree over a long run, in which the logs are compacted many times" (seed: u64) {
+  var sketch = leaky_sketch(seed), rng = random.new(seed)
+
+  // The last function makes many calls, though how many depends on its argument.
+  outer = function_count - 1
+  calls = sketch.functions[function_count].filter(each => each is :call(f, _, _, _) and f != outer)
+  sketch.functions[outer] =
+    calls + [Statement.return_if_zero(:a)] + calls + [Statement.recurse(outer, :a, :p)]
+  sketch.functions[function_count] = List.filled_by(8, _ => {
+    Statement.call(outer, :number(rng.below(2)), :number(rng.below(2)), :variables(0))
+  })
+
+  expect_the_model(sketch, draw_sizes(seed).filter(each => each.0 != outer) + [(outer, 200)])
 }

@@ -33,6 +33,9 @@ data Use {
   next: u32?,     // This is the use after it with the same inputs.
 }
 
+// Returns about how much memory one use of the call takes, if this many logs share the call itself.
+pub fn Call.footprint(self, sharers: Size) -> Int { 40 + (80 + 12 * @facts.size) / sharers }
+
 pub type UseLog { uses: List<Use> = [], latest: Map<u32, u32> = Map() }
 
 pub fn UseLog.new() -> UseLog { UseLog {} }

@@ -70,12 +70,20 @@ grep -q '^More inputs spoil near misses than could be counted' out
 # The caches are always full, and main never returns.
 endless 'g(i); g(0)' 'fn f(n); return n; end; fn g(n); f(n); end'
 stays_level "small caches" 12 1000000 try main,f=1K,g=1K
-stays_level "a cache of 1M" 64 2000000 try f
+stays_level "a larger cache" 12 2000000 try f=128K
+
+# A full 1M cache takes 44 to 51 MiB from one run to the next, so this only checks the limit.
+test "$(peak_kib try f --max-steps 20000000)" -le $((56 * 1024))
 
 # Each call of `long` is twice as long as the last, and is made again as a hit.
 endless 'n = 1 << i; long(n); long(n)' 'fn f(n); return n; end
   fn long(n); more:; f(i); i = i + 1; if i < n goto more; end'
 stays_level "long hits" 12 1000000 try long,f=1K
+
+# Each of 9,000 levels replaces all that f's cache holds. Keeping that for each would take 200 MiB.
+endless 'down(0)' 'fn f(n); return n; end
+  fn down(n); more:; m = n + i; f(m); i = i + 1; if i < 200 goto more; down(m); end'
+test "$(peak_kib try down,f=1K --max-steps 9000000)" -le $((12 * 1024))
 
 head -c 67108864 /dev/zero > long.in
 endless 'f()' 'fn f(); c = input; output c; end'
@@ -104,3 +112,9 @@ is_stopped_at() {
 is_stopped_at 1,024 1100 report
 is_stopped_at 1,024 1100 calls main
 is_stopped_at 1,200 1280 report --memory 1200
+
+# Each level of this one replaces all that its own cache held, and may yet be compared with that.
+endless 'down(0)' 'var v[4096]; fn down(n); if n < 0 goto sum; more:; m = n + i; k = -1 - m; down(k)
+  i = i + 1; if i < 100 goto more; down(m); return
+  sum:; x = word[at]; word[at] = x; at = at + 4; if at < 4096 goto sum; end'
+is_stopped_at 1,024 2200 try down
