@@ -23,6 +23,8 @@ END
 "$PROGRAM" report wide.asm --memory 512 > out
 grep -q 'would skip 67,108,865 steps' out
 grep -q 'all+67108860: 0 -> 16777216' out
+"$PROGRAM" try sum=1024M wide.asm > out
+grep -Eq '^sum +3 +1 +67,108,865 .* 128.0 MiB' out
 
 # Calls nest as deep as they can, twice.
 cat > deep.asm <<'END'
@@ -39,6 +41,19 @@ end
 END
 "$PROGRAM" report deep.asm > out
 grep -q 'would skip 39,994 steps' out
+"$PROGRAM" try down=8,main deep.asm > out
+grep -Eq '^down +10,000 +1 +39,994 ' out
+
+# So do the calls of as many functions as can be named, three times, and then they're hit.
+awk 'BEGIN {
+  for (i = 0; i < 16; i++) {
+    print "fn f" i "(n, round)\nif n == 0 goto done\nless = n - 1"
+    print "f" (i + 1) % 16 "(less, round)\ndone:\nreturn round\nend"
+  }
+  print "fn main()\nf0(9998, 1)\nf0(9998, 2)\nf0(9998, 3)\nf0(9998, 1)\nend"
+}' > ring.asm
+timeout 20 "$PROGRAM" try "$(seq -s , -f f%g=1024M 0 15)" ring.asm > out
+grep -Eq '^f0 +1,876 +1 +39,994 ' out
 
 # A source of 20,000 functions, which are each called twice.
 awk 'BEGIN {

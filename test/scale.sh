@@ -25,7 +25,7 @@ wide() {
 
 is_quick() {
   wide "$2" "$3"
-  for command in run 'calls f0' report 'report --memory 1'; do
+  for command in run 'calls f0' report 'report --memory 1' 'try f0,f1=8,main'; do
     echo "$1: $command"
     timeout 20 "$PROGRAM" $command program.asm --max-steps 3000000 > /dev/null
   done
