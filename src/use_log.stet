@@ -27,6 +27,10 @@ pub fn Call.of(summary: Summary) -> Call {
 
 pub fn Call.inputs(self) -> [Fact] { @facts[..@input_count] }
 
+pub spec fn same_inputs(a: Call, b: Call) -> Bool {
+  a.fingerprint == b.fingerprint and a.inputs() == b.inputs()
+}
+
 data Use {
   call: Frozen<Call>,
   earlier: u32?,  // This is the use before it with the same fingerprint.
@@ -36,27 +40,94 @@ data Use {
 // Returns about how much memory one use of the call takes, if this many logs share the call itself.
 pub fn Call.footprint(self, sharers: Size) -> Int { 40 + (80 + 12 * @facts.size) / sharers }
 
-pub type UseLog { uses: List<Use> = [], latest: Map<u32, u32> = Map() }
+pub type UseLog {
+  uses: List<Use> = [],
+  latest: Map<u32, u32> = Map(),  // This has the last use with each fingerprint.
+  pub readonly calls: ProofOnly<List<Call>> = proof_only([]),
+}
+  claim are_chained(@uses, @calls)
+  claim every key: u32 { is_last_with(@latest.get(key), key, @calls, @calls.size) }
+  claim every at, use in @uses {
+    if use.next is some(next) {
+      at < next < @calls.size and same_inputs(@calls[next], @calls[at])
+    }
+  }
+  claim every later in 0..@calls.size {
+    every at in 0..later {
+      if same_inputs(@calls[later], @calls[at]) { @uses[at].next is some(next) and next <= later }
+    }
+  }
 
-pub fn UseLog.new() -> UseLog { UseLog {} }
+spec fn are_chained(uses: [Use], calls: [Call]) -> Bool {
+  uses.size == calls.size and every at, use in uses {
+    use.call.value == calls[at] and is_last_with(use.earlier, calls[at].fingerprint, calls, at)
+  }
+}
+
+spec fn is_last_with(link: u32?, fingerprint: u32, calls: [Call], end: Int) -> Bool {
+  (if link is some(at) {
+    at < end <= calls.size and calls[at].fingerprint == fingerprint
+  })
+    and every other, call in calls {
+      if other < end and call.fingerprint == fingerprint { link is some(at) and other <= at }
+    }
+}
+
+// Whether a call in `from..end` has this one's inputs.
+pub spec fn has_inputs(calls: [Call], from: Int, end: Int, call: Call) -> Bool {
+  any at, other in calls { from <= at < end and same_inputs(other, call) }
+}
+
+pub spec fn is_last_use(found: Size?, call: Call, calls: [Call], end: Int) -> Bool {
+  at = found else return not has_inputs(calls, 0, end, call)
+  at < end
+    and at < calls.size
+    and same_inputs(calls[at], call)
+    and not has_inputs(calls, at + 1, end, call)
+}
+
+pub fn UseLog.new() -> UseLog {
+  claim result.calls.is_empty()
+
+  UseLog {}
+}
 
 pub fn UseLog.size(self) -> Size { @uses.size }
 
-pub fn UseLog.call_at(self, at: Size) -> read Frozen<Call> { @uses[at].call }
+pub fn UseLog.call_at(self, at: Size) -> read Frozen<Call> {
+  claim at < @calls.size and result.value == @calls[at]
+
+  @uses[at].call
+}
 
 // Whether a later use before `end` has the same inputs.
 pub fn UseLog.is_superseded(self, at: Size, end: Size) -> Bool {
+  claim at < @calls.size and result == has_inputs(@calls, at + 1, end, @calls[at])
+
   @uses[at].next is some(next) and next < end
 }
 
 // Finds the last use before `end` that has the call's inputs.
 pub fn UseLog.find(self, call: Call, end: Size) -> Size? {
-  search(@uses, @latest.get(call.fingerprint), call, end)
+  claim is_last_use(result, call, @calls, end)
+
+  search(@uses, @latest.get(call.fingerprint), call, end, @calls)
 }
 
-fn search(uses: [Use], latest: u32?, call: Call, end: Size) -> Size? {
+fn search(uses: [Use], latest: u32?, call: Call, end: Size, calls: ProofOnly<List<Call>>) -> Size? {
+  proved require are_chained(uses, calls), is_last_with(latest, call.fingerprint, calls, calls.size)
+  claim is_last_use(result, call, calls, end)
+
   var candidate = latest
   while candidate is some(at) {
+    invariant if candidate is some(next) {
+      next < calls.size and calls[next].fingerprint == call.fingerprint
+    }
+
+    invariant every other in 0..min(end, calls.size) {
+      if same_inputs(calls[other], call) { candidate is some(next) and other <= next }
+    }
+
     if at < end and uses[at].call.inputs() == call.inputs() { return at }
     candidate = uses[at].earlier
   }
@@ -66,28 +137,40 @@ fn search(uses: [Use], latest: u32?, call: Call, end: Size) -> Size? {
 
 // Returns the use that this one supersedes.
 pub fn UseLog.push(edit self, take call: Frozen<Call>) -> ignorable Size? {
+  claim @calls == old @calls + [old call.value]
+  claim is_last_use(result, old call.value, old @calls, old @calls.size)
+
   at = u32(@uses.size)
   earlier = @latest.put(call.fingerprint, at)
-  superseded = search(@uses, earlier, call.value, at)
+  superseded = search(@uses, earlier, call.value, at, @calls)
   if superseded is some(found) { @uses[found].next = at }
+  @calls = proof_only(@calls + [call.value])
   @uses.push(Use { call, earlier, next: none })
   superseded
 }
 
 // Starts again with just these calls, in the memory that it already has.
 pub fn UseLog.refill(edit self, calls: [Frozen<Call>]) {
+  claim @calls.size == calls.size and every at, call in calls { @calls[at] == call.value }
+
+  @calls = proof_only([])
   @uses.clear()
   @latest.clear()
   for call in calls { @push(call) }
 }
 
 pub fn UseLog.truncate(edit self, size: Size) {
+  claim @calls == (old @calls)[..min(size, old @calls.size)]
+
   while @uses.size > size { @pop() }
 }
 
 fn UseLog.pop(edit self) {
+  claim old @calls.size > 0 and @calls == (old @calls)[..old @calls.size - 1]
+
   last = @uses.pop() else panic("only a use that was pushed is popped")
-  if search(@uses, last.earlier, last.call.value, @uses.size) is some(found) {
+  @calls = proof_only(@calls[..@uses.size])
+  if search(@uses, last.earlier, last.call.value, @uses.size, @calls) is some(found) {
     @uses[found].next = none
   }
 
