@@ -5,9 +5,13 @@
 // enough to save the whole cache.
 //
 // A call's `level` is how many calls of named functions were under way when it started.
+import ./cache_rules { bytes_of, entries_in, fitted, with_newest }
+import ./cache_rules {
+  entries_are_last_uses, earlier_states_stay, one_more_use, only_entries_matter, is_selection,
+}
 import ./choices { CacheSize }
 import ./savings { bytes_per_value, steps_per_value }
-import ./use_log { Call, UseLog }
+import ./use_log { Call, UseLog, has_inputs, same_inputs }
 
 pub data Figures {
   lookups: Size = 0,
@@ -29,7 +33,7 @@ data State {
 }
 
 pub type Cache {
-  size: CacheSize,
+  pub readonly size: CacheSize,
   log: UseLog = UseLog.new(),
   now: State = State {},
 
@@ -41,36 +45,138 @@ pub type Cache {
   // full one. Only deep nesting can make it large.
   pub readonly stack_bytes: Int = 0,
 }
+  claim @now.end == @log.calls.size and @now.is_sound(@log.calls, @size)
+  claim every state in @saved { state.is_sound(@log.calls, @size) and state.is_before(@now) }
+  claim every inner in 0..@saved.size {
+    every outer in 0..inner { @saved[outer].is_before(@saved[inner]) }
+  }
 
-pub fn Cache.new(size: CacheSize) -> Cache { Cache { size } }
+// No cache exceeds its size.
+spec fn State.is_sound(self, log: [Call], size: Int) -> Bool {
+  entries = entries_in(log, @oldest, @end)
+  @oldest <= @end <= log.size
+    and bytes_of(entries) == @held_bytes
+    and @held_bytes <= @figures.peak_bytes <= size
+    and every entry in entries { entry.steps <= @most_steps }
+}
 
-pub fn Cache.figures(self) -> Figures { @now.figures }
+spec fn State.is_before(self, later: State) -> Bool {
+  @oldest <= later.oldest and @end <= later.end
+}
+
+// A cache as its user would see it.
+pub spec data View { entries: List<Call>, figures: Figures }
+
+spec fn View.is_untouched(self, had: View) -> Bool {
+  @entries == had.entries
+    and @figures.dropped == had.figures.dropped
+    and @figures.peak_bytes == had.figures.peak_bytes
+}
+
+spec fn View.has_stored(self, call: Call, had: View, size: Int) -> Bool {
+  all = with_newest(had.entries, call)
+  @entries == fitted(all, size)
+    and @figures.dropped == had.figures.dropped + all.size - @entries.size
+    and @figures.peak_bytes == max(had.figures.peak_bytes, bytes_of(@entries))
+}
+
+spec fn State.view(self, log: [Call]) -> View {
+  View { entries: entries_in(log, @oldest, @end), figures: @figures }
+}
+
+pub spec fn Cache.view(self) -> View { @now.view(@log.calls) }
+
+// How it was when the call at this level started. Past the innermost, it's how it is now.
+pub spec fn Cache.view_at(self, level: Int) -> View {
+  (@saved.get(level) else @now).view(@log.calls)
+}
+
+// Whether it has saved just what `earlier` had for the calls outside this level.
+pub spec fn Cache.is_back_at(self, level: Int, earlier: Cache) -> Bool {
+  @size == earlier.size and every other: Size {
+    @view_at(other) == if other < level { earlier.view_at(other) } else { @view() }
+  }
+}
+
+pub fn Cache.new(size: CacheSize) -> Cache {
+  claim result.size == size and result.view() == View { entries: [], figures: Figures {} }
+  claim every level: Size { result.view_at(level) == result.view() }
+
+  Cache { size }
+}
+
+pub fn Cache.figures(self) -> Figures {
+  claim result == @view().figures
+
+  @now.figures
+}
 
 fn Cache.state_at(self, level: Size) -> State { @saved.get(level) else @now }
 
 // Whether the call at this level could be a hit, now that it has taken this many steps.
-pub fn Cache.may_hit(self, level: Size, steps: Int) -> Bool { steps <= @state_at(level).most_steps }
+pub fn Cache.may_hit(self, level: Size, steps: Int) -> Bool {
+  claim result or every entry in @view_at(level).entries { entry.steps < steps }
+
+  steps <= @state_at(level).most_steps
+}
 
 // Takes back all that has happened since the call at this level started.
 pub fn Cache.undo(edit self, level: Size) {
+  claim @view() == (old self).view_at(level) and @is_back_at(level, old self)
+
   if level >= @saved.size { return }
   @now = @saved[level]
   @saved.truncate(level)
   @log.truncate(@now.end)
+  proof earlier_states_stay(@log.calls, old @log.calls)
 }
 
 // Lets it stand instead, unless an outer call is undone.
-pub fn Cache.keep(edit self, level: Size) { @saved.truncate(level) }
+pub fn Cache.keep(edit self, level: Size) {
+  claim @view() == (old self).view() and @is_back_at(level, old self)
+
+  @saved.truncate(level)
+}
 
 // Gives up the state of a call that's still under way, so that compaction can free its entries.
 pub fn Cache.forget(edit self, level: Size) {
+  claim @view() == (old self).view() and @size == old @size
+  claim every other: Size {
+    @view_at(other) == (old self).view_at(if other == level { level + 1 } else { other })
+  }
+
   if level < @saved.size { @saved[level] = @state_at(level + 1) }
 }
 
 // Judges a call that has just finished by what the cache held when it started. Returns whether it's
 // a hit.
 pub fn Cache.look_up(edit self, call: Frozen<Call>, level: Size) -> Bool {
-  found = if call.did_io { none } else { @find(call.value, @state_at(level)) }
+  spec at_start = (old self).view_at(level)
+  claim result == (not call.did_io and at_start.entries.has(call.value))
+  claim @is_back_at(level, old self)
+
+  // A hit carries on from how the cache was when it started, so the calls inside it leave no trace.
+  spec had = if result { at_start } else { (old self).view() }
+  claim if call.did_io or 4 * call.facts.size > @size {
+    @view().is_untouched(had)
+  } else {
+    @view().has_stored(call.value, had, @size)
+  }
+
+  claim @view().figures.lookups == had.figures.lookups + 1
+    and @view().figures.hits == had.figures.hits + Int(result)
+  claim @view().figures.lookup_steps == had.figures.lookup_steps + 2 * call.facts.size
+  claim @view().figures.skipped_steps
+    == had.figures.skipped_steps + (if result { call.steps } else { 0 })
+  claim @view().figures.is_unsafe
+    == (had.figures.is_unsafe
+      or (not result
+        and not call.did_io
+        and at_start.entries.any(entry => same_inputs(entry, call.value))))
+
+  start = @state_at(level)
+  proof entries_are_last_uses(@log.calls, start.oldest, start.end, call.value)
+  found = if call.did_io { none } else { @find(call.value, start) }
   is_hit = found is some(at) and @log.call_at(at).value == call.value
   if is_hit { @undo(level) } else { @keep(level) }
   @saved.grow_to(level, @now)
@@ -96,7 +202,19 @@ fn Cache.find(self, call: Call, state: State) -> Size? {
 
 // Makes the call the most recently used entry, in place of any with its inputs.
 fn Cache.use(edit self, call: Frozen<Call>) {
-  if @log.push(call) is some(replaced) and replaced >= @now.oldest {
+  claim @view().has_stored(call.value, (old self).view(), @size)
+  claim @now.figures == Figures {
+    ..old @now.figures,
+    dropped: @now.figures.dropped,
+    peak_bytes: @now.figures.peak_bytes,
+  }
+
+  claim @saved == old @saved and @is_back_at(@saved.size, old self)
+
+  superseded = @log.push(call)
+  proof one_more_use(old @log.calls, @now.oldest, call.value, superseded)
+  proof earlier_states_stay(old @log.calls, @log.calls)
+  if superseded is some(replaced) and replaced >= @now.oldest {
     @now.held_bytes -= entry_bytes(@log.call_at(replaced).value)
   }
 
@@ -104,7 +222,17 @@ fn Cache.use(edit self, call: Frozen<Call>) {
   @now.end += 1
   @now.most_steps = max(@now.most_steps, call.steps)
   @now.held_bytes += entry_bytes(call.value)
+  spec all = entries_in(@log.calls, @now.oldest, @now.end)
   while @now.held_bytes > @size {
+    invariant old @now.oldest <= @now.oldest <= @now.end
+    invariant {
+      left = entries_in(@log.calls, @now.oldest, @now.end)
+      @now.held_bytes == bytes_of(left)
+        and fitted(left, @size) == fitted(all, @size)
+        and @now.figures.dropped == old @now.figures.dropped + all.size - left.size
+        and every entry in left { entry.steps <= @now.most_steps }
+    }
+
     if not @log.is_superseded(@now.oldest, @now.end) {
       @now.held_bytes -= entry_bytes(@log.call_at(@now.oldest).value)
       @now.figures.dropped += 1
@@ -124,12 +252,27 @@ pub fn Cache.needs_compaction(self) -> Bool { @bytes_until_compaction < 0 }
 // Shortens the log to the uses that are entries now, or were when a call under way started.
 // `sharers` is how many caches are given the same calls.
 pub fn Cache.compact(edit self, sharers: Size) {
+  claim @view() == (old self).view() and @size == old @size
+  claim every level: Size { @view_at(level) == (old self).view_at(level) }
+
+  spec log = @log.calls
   var kept = List<Frozen<Call>>(), kept_bytes = 0, level = 0
   var moved_to: List<Size> = [0]
   @stack_bytes = 0
   for at in 0..@now.end {
+    invariant moved_to.size == at + 1 and moved_to[at] == kept.size
+    invariant is_selection(kept.map(call => call.value), log, moved_to)
+    invariant 0 <= level <= @saved.size and every outer in 0..level { @saved[outer].end <= at }
+    invariant @now.survives(log, moved_to)
+      and every state in @saved { state.survives(log, moved_to) }
+
     // A use that's an entry in any state is one in the first state that has seen it.
-    while @state_at(level).end <= at { level += 1 }
+    while @state_at(level).end <= at {
+      invariant 0 <= level <= @saved.size and every outer in 0..level { @saved[outer].end <= at }
+
+      level += 1
+    }
+
     state = @state_at(level)
     if at >= state.oldest and not @log.is_superseded(at, state.end) {
       call = @log.call_at(at)
@@ -142,11 +285,29 @@ pub fn Cache.compact(edit self, sharers: Size) {
   }
 
   @log.refill(kept)
+  prove is_selection(@log.calls, log, moved_to)
+  proof only_entries_matter(log, @log.calls, moved_to, @now.oldest, @now.end)
+  prove every state in @saved {
+    entries_in(@log.calls, moved_to[state.oldest], moved_to[state.end])
+      == entries_in(log, state.oldest, state.end)
+  } by {
+    only_entries_matter(log, @log.calls, moved_to, state.oldest, state.end)
+  }
+
   @saved = @saved.map(state => state.moved(moved_to))
   @now = @now.moved(moved_to)
 
   // The next compaction waits for as much work as this one took.
   @bytes_until_compaction = kept_bytes + bytes_per_value * @saved.size + spare_bytes
+}
+
+// Whether each of its entries so far has been kept.
+spec fn State.survives(self, log: [Call], moved_to: [Size]) -> Bool {
+  every at, call in log {
+    if @oldest <= at < min(@end, moved_to.size - 1) {
+      moved_to[at + 1] > moved_to[at] or has_inputs(log, at + 1, @end, call)
+    }
+  }
 }
 
 fn State.moved(self, moved_to: [Size]) -> State {
