@@ -106,7 +106,7 @@ pub fn Cache.new(size: CacheSize) -> Cache {
 }
 
 pub fn Cache.figures(self) -> Figures {
-  claim result == @view().figures
+  claim result == @view().figures and bytes_of(@view().entries) <= result.peak_bytes <= @size
 
   @now.figures
 }

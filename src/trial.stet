@@ -2,8 +2,9 @@
 //
 // A call is only known to be a hit once it returns. So the calls inside it use the caches as if it
 // were a miss, and that's undone if it wasn't.
-import ./call_cache { Cache, Figures }
+import ./call_cache { Cache, Figures, View }
 import ./choices { CacheSize }
+import ./coverage { Repeat, later_steps_add_nothing, one_more_repeat, steps_covered }
 import ./use_log { Call }
 
 pub data Plan { function: Size, size: CacheSize }
@@ -16,7 +17,43 @@ pub type Trial {
   caches: List<Cache>,
   sharers: Size,  // This many trials have a cache for each function.
   starts: List<Start> = [],
+  now: Size = 0,  // This is the step at which a call last started or finished.
   pub readonly stack_bytes: Int = 0,
+
+  // For each call under way, this has a copy of every cache as it started.
+  copies: ProofOnly<List<List<View>>> = proof_only([]),
+  hits: ProofOnly<List<Repeat>> = proof_only([]),
+}
+  claim @functions.size == @caches.size
+  claim @copies.size == @starts.size and every hit in @hits { hit.end <= @now }
+  claim every cache in @caches {
+    every level: Size { level < @starts.size or cache.view_at(level) == cache.view() }
+  }
+  claim every inner in 0..@starts.size {
+    every outer in 0..inner { @starts[outer].step <= @starts[inner].step }
+  }
+  // A cache only forgets how it was for another function's call, which can't be a hit.
+  claim every level, start in @starts {
+    start.position < @caches.size == @copies[level].size
+      and start.step <= @now
+      and every position, cache in @caches {
+        cache.view_at(level) == @copies[level][position]
+          or (position != start.position
+            and has_outlasted(@now - start.step, @copies[level][start.position]))
+      }
+  }
+  // No step is skipped twice: the rows add up to the steps that lie inside at least one hit.
+  claim skipped(views(@caches)) == steps_covered(@hits, @now, :all)
+  claim every level, start in @starts {
+    skipped(@copies[level]) == steps_covered(@hits, start.step, :all)
+  }
+
+spec fn views(caches: [Cache]) -> [View] { caches.map(cache => cache.view()) }
+
+spec fn skipped(views: [View]) -> Int { views.sum(view => view.figures.skipped_steps) }
+
+spec fn has_outlasted(steps: Int, view: View) -> Bool {
+  every entry in view.entries { entry.steps < steps }
 }
 
 pub fn Trial.new(plans: [Plan], sharers: Size) -> Trial {
@@ -28,29 +65,88 @@ pub fn Trial.new(plans: [Plan], sharers: Size) -> Trial {
 }
 
 pub fn Trial.start(edit self, function: Size, step: Size) {
+  claim views(@caches) == views(old @caches) and @hits == old @hits
+  claim @copies
+    == if @functions.has(function) { old @copies + [views(@caches)] } else { old @copies }
+
   position = @functions.find(function) else return
+  @advance_to(step)
   @starts.push(Start { position, step })
+  @copies = proof_only(@copies + [views(@caches)])
+}
+
+inline fn Trial.advance_to(edit self, step: Size) {
+  require step >= @now
+  claim @now == step
+
+  proof later_steps_add_nothing(@hits, @now, step, :all)
+  @now = step
 }
 
 pub fn Trial.finish(edit self, function: Size, call: Frozen<Call>) {
-  if not @functions.has(function) { return }
-  start = @starts.pop() else panic("a call starts before it finishes")
-  level = @starts.size
-  is_hit = @caches[start.position].look_up(call, level)
-  for edit cache in @caches {
-    if is_hit { cache.undo(level) } else { cache.keep(level) }
+  claim if not @functions.has(function) { identical(self, old self) }
+  claim if @functions.has(function) {
+    level = old @starts.size - 1
+    (start, at_start) = ((old @starts)[level], (old @copies)[level])
+    is_hit = not call.did_io and at_start[start.position].entries.has(call.value)
+    hit = Repeat { function, start: start.step, end: start.step + call.steps }
+
+    // The calls inside a hit leave no trace in the other caches, and those inside a miss all stand.
+    others = if is_hit { at_start } else { views(old @caches) }
+    @copies == (old @copies)[..level]
+      and @hits == (if is_hit { old @hits + [hit] } else { old @hits })
+      and every position, cache in @caches {
+        position == start.position or cache.view() == others[position]
+      }
   }
 
-  if @caches[start.position].needs_compaction() {
-    @compact(start.position, start.step + call.steps)
+  if not @functions.has(function) { return }
+  start = @starts.last() else panic("a call starts before it finishes")
+  if @functions[start.position] != function { panic("the innermost call finishes first") }
+  @advance_to(start.step + call.steps)
+  spec before = views(@caches)
+  _ = @starts.pop()
+  level = @starts.size
+  is_hit = @caches[start.position].look_up(call, level)
+  settle(edit @caches, level, is_hit)
+
+  spec had = if is_hit { @copies[level] } else { before }
+  spec hit = Repeat { function, start: start.step, end: @now }
+  prove views(@caches) == had.with_item_at(start.position, @caches[start.position].view())
+  prove skipped(views(@caches)) == skipped(had) + (if is_hit { call.steps } else { 0 })
+  prove every until in 0..@now + 1 {
+    steps_covered(@hits + [hit], until, :all)
+      == steps_covered(@hits, min(until, hit.start), :all) + max(until - hit.start, 0)
+  } by {
+    one_more_repeat(@hits, hit, until, :all)
+  }
+
+  @copies = proof_only(@copies[..level])
+  if is_hit { @hits = proof_only(@hits + [hit]) }
+
+  if @caches[start.position].needs_compaction() { @compact(start.position) }
+}
+
+fn settle(edit caches: List<Cache>, level: Size, is_hit: Bool) {
+  claim caches.size == old caches.size
+  claim every position, cache in caches {
+    was = (old caches)[position]
+    cache.view() == (if is_hit { was.view_at(level) } else { was.view() })
+      and cache.is_back_at(level, was)
+  }
+
+  for edit cache in caches {
+    if is_hit { cache.undo(level) } else { cache.keep(level) }
   }
 }
 
-fn Trial.compact(edit self, position: Size, now: Size) {
+fn Trial.compact(edit self, position: Size) {
+  claim views(@caches) == views(old @caches)
+
   // A call that has outlasted all that its cache held will never be undone, so the other caches can
   // forget how they were when it started. Its own cache still has to tell whether it's unsafe.
   for level, start in reverse @starts {
-    may_hit = @caches[start.position].may_hit(level, now - start.step)
+    may_hit = @caches[start.position].may_hit(level, @now - start.step)
     if start.position != position and not may_hit { @caches[position].forget(level) }
   }
 
@@ -59,7 +155,16 @@ fn Trial.compact(edit self, position: Size, now: Size) {
 }
 
 // A call that never returned isn't counted, but those inside it are.
-pub fn Trial.figures(self) -> List<Figures> { @caches.map(cache => cache.figures()) }
+pub fn Trial.figures(self) -> List<Figures> {
+  claim result.sum(row => row.skipped_steps) == steps_covered(@hits, @now, :all)
+
+  // It never promises to skip more steps than have run, or shows more than a cache's size.
+  claim result.sum(row => row.skipped_steps) <= @now
+  claim result.size == @caches.size
+    and every at, row in result { row.peak_bytes <= @caches[at].size }
+
+  @caches.map(cache => cache.figures())
+}
 
 pub fn Trial.net_saving(self) -> Int {
   @figures().sum(figures => figures.skipped_steps - figures.lookup_steps)

@@ -3,8 +3,8 @@
 import ./fingerprints
 import ./summary { Fact, Summary }
 
-// A finished call. Its facts are sorted, since a scratch address can change the order of its reads
-// and writes, and nothing else.
+// A finished call. Its facts are sorted, since a scratch address can make two like calls read and
+// write in different orders.
 pub type Call {
   pub readonly facts: List<Fact>,
   pub readonly steps: Size,
@@ -14,6 +14,9 @@ pub type Call {
 } where input_count <= facts.size
 
 pub fn Call.of(summary: Summary) -> Call {
+  claim result.did_io == summary.did_io and result.steps == summary.steps
+  claim is_permutation(result.facts, summary.facts)
+
   var facts = copy summary.facts
   facts.sort_by_int(fact => (Int(fact.kind) << 32) + fact.place)
   Call {
