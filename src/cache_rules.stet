@@ -35,20 +35,10 @@ pub proof fn entries_are_last_uses(log: [Call], from: Int, end: Int, call: Call)
   if from < end { entries_are_last_uses(log, from + 1, end, call) }
 }
 
-proof fn later_uses_change_nothing(log: [Call], longer: [Call], from: Int, end: Int) {
-  require 0 <= from <= end <= log.size, log.is_prefix_of(longer)
-  decreases end - from
-  claim entries_in(longer, from, end) == entries_in(log, from, end)
-
-  if from < end { later_uses_change_nothing(log, longer, from + 1, end) }
-}
-
 pub proof fn earlier_states_stay(log: [Call], longer: [Call]) {
   require log.is_prefix_of(longer)
   claim every end in 0..log.size + 1 {
     every from in 0..end + 1 { entries_in(longer, from, end) == entries_in(log, from, end) }
-  } by {
-    later_uses_change_nothing(log, longer, from, end)
   }
 }
 
@@ -66,7 +56,6 @@ pub proof fn one_more_use(log: [Call], from: Int, call: Call, replaced: Size?) {
 
   if from < log.size {
     one_more_use(log, from + 1, call, replaced)
-    prove (log + [call])[log.size] == call
     prove has_inputs(log + [call], from + 1, log.size + 1, log[from])
       == (has_inputs(log, from + 1, log.size, log[from]) or same_inputs(log[from], call))
   }

@@ -285,7 +285,6 @@ pub fn Cache.compact(edit self, sharers: Size) {
   }
 
   @log.refill(kept)
-  prove is_selection(@log.calls, log, moved_to)
   proof only_entries_matter(log, @log.calls, moved_to, @now.oldest, @now.end)
   prove every state in @saved {
     entries_in(@log.calls, moved_to[state.oldest], moved_to[state.end])

@@ -79,7 +79,6 @@ inline fn Trial.advance_to(edit self, step: Size) {
   require step >= @now
   claim @now == step
 
-  proof later_steps_add_nothing(@hits, @now, step, :all)
   @now = step
 }
 
