@@ -1,7 +1,9 @@
 # Notes
 
 ## Open questions about the spec
-None.
+- Should `try` be able to fault where `report` doesn't? Old entries that it keeps for nested calls count
+  toward the 1 GiB for calls under way, or a runaway recursion would crash it, against rule 7. It takes
+  nested calls of named functions that replace much of a cache at several levels.
 
 ## Rules that must always hold
 1. Two calls are repeats only if every argument and every outside byte that they read matches.

@@ -72,6 +72,54 @@ The address of a call's scratch memory isn't an input. So if two calls that are 
 things, though nothing that both read had changed, the advice is `never: depends on a scratch address`.
 A leak that no comparison shows may be missed, and the function can then be wrongly recommended.
 
+## Choosing caches
+Each row of the report assumes that its function has the only cache, and an unlimited one, so the net
+savings don't add up. `try` runs several caches together. Start with all that say `remember`:
+
+    $ tmp/spotter try distance,between,square_root,tour_length,outline_length,corner,sine \
+        examples/planner.asm -i examples/bracket.job
+    The run took 5,092,112 steps and 148,538 finished calls.
+    With these caches it would take 828,806 steps (16.3%).
+
+    Caches
+    function        lookups    hits    skipped  lookup cost  dropped       peak    worth
+    distance         17,641  17,265  1,711,638      246,974        0   10.3 KiB   98,326
+    between             472       0          0        6,608        0   12.9 KiB   -6,608
+    square_root         472     212     13,706        1,888        0    2.0 KiB   11,818
+    tour_length       2,025   1,258  3,039,818      299,700        0  221.7 KiB  315,462
+    outline_length       24      20     53,540           96        0       32 B   21,044
+    corner              192       0          0        2,304        0    4.5 KiB   -2,304
+    sine                384     353      3,710        1,536        0      248 B    2,174
+
+`worth` is how many more steps the run would take without that cache, with the others as given. Leave
+out the one that's worth least and try again, one at a time, since that changes the others' worth. With
+just `distance`, `tour_length` and `outline_length` left, the run still takes only 16.4%. Then give them
+sizes that you can afford. `peak` is the most that each held.
+
+    $ tmp/spotter try distance=2K,tour_length=1K,outline_length examples/planner.asm -i examples/bracket.job
+    The run took 5,092,112 steps and 148,538 finished calls.
+    With these caches it would take 1,090,272 steps (21.4%).
+
+    Caches
+    function        lookups    hits    skipped  lookup cost  dropped     peak      worth
+    distance         23,299  21,650  2,125,866      326,186    1,576  2.0 KiB  1,799,680
+    tour_length       2,025   1,012  2,448,416      299,700    1,010    888 B    194,352
+    outline_length       24      20     53,540           96        0     32 B     53,444
+
+Try your largest job too. With 120 holes, the first two of these are too small ever to be hit.
+
+The list has 1 to 16 different functions. A size is in bytes, `K` or `M`, from 1 to 1024M, and is 1M if
+it's omitted. Each cache starts empty.
+- A call is a *hit* if, when it starts, its cache holds a call with the same inputs, results and steps.
+  All its steps are skipped, so the calls inside it never happen.
+- Each call that does happen and finishes is a *lookup*, and costs 2 steps for each value in its summary.
+- A call with input or output neither matches nor changes any entry.
+- Any other call is a *miss*, and is stored when it returns, at 4 bytes a value, unless it's larger than
+  the whole cache. It replaces any entry with its inputs, and the least recently stored or hit entries
+  are *dropped* until it fits.
+- If the cache held a miss's inputs when it started, the answer has the line
+  `Unsafe: NAME depends on a scratch address.` The report can see leaks that this doesn't, so heed both.
+
 ## The machine
 Values are 32-bit integers that wrap, and compare as signed. Memory is up to 64 MiB, little-endian,
 and holds the variables and then each call's scratch memory. Calls nest up to 10,000 deep. A program
@@ -104,6 +152,15 @@ and 2.5 GiB in `calls`.
 
 Near misses are counted for up to 1,024 pairs of a function and an input for each MiB of `--memory`,
 which can add half to it. Later pairs are left out, and the report says so.
+
+`try` reads its input once, and runs the list and the list without each function side by side. With 120
+holes, the three caches above take 6 seconds, against 5 for `report`, and all seven take 36. Its memory
+goes by what the caches hold, and stops growing once they're full. Entries of 8 bytes take about 50 MiB
+in one full 1M cache, and 4.4 GiB in 16 of them, since each is then in 16 lists.
+
+It also keeps the entries that a named call under way may yet go back to, or be compared with. Past
+twice a cache's size, they count toward the 1 GiB for calls under way. They're only counted now and
+then, so the fault may come at twice that or more.
 
 ## What's proved, and what's tested
 The proofs begin with what the machine reports of each call and access, and end with the figures
@@ -142,6 +199,13 @@ Proved:
   had been forgotten. Any other function's calls were each judged with none of its earlier ones dropped.
 - **The budget.** By the command's own count, the stored summaries are within the budget after every
   call, and the counts of near misses are within their limit. Its real memory is only tested.
+- **A cache in `try`.** A call is a hit just if it did no I/O, and its cache held an equal call when it
+  started, whatever the hashes do. Each lookup changes the entries and the row as "Choosing caches" says,
+  and no cache exceeds its size. That sorting gives like calls equal lists of facts is only tested.
+- **Caches together.** After a hit, every cache and row is as it was when that call started, apart from
+  its own lookup. The `skipped` column adds up to exactly the steps that lie inside at least one hit. That
+  calls start and end in order is checked on every call. Reading the list, giving each function its cache,
+  `worth`, the second line's total and the real memory are only tested.
 
 Everything else is only tested. That includes the assembler, the machine, the other columns and the
 report's text.
@@ -150,7 +214,8 @@ report's text.
   the near misses. The savings are also compared with a real cache that skips calls, and the commands are
   also given their input a byte at a time.
 - Random programs that leak a scratch address are checked for which functions are ruled out.
-- Drawn programs, damaged copies of the planner and arbitrary bytes go through all three commands.
+- On both kinds, every figure of `try` is compared with plain caches that know the whole run beforehand.
+- Drawn programs, damaged copies of the planner and arbitrary bytes go through all four commands.
   Each has to run, or get one message with its line.
 - test/memory.sh measures the built command's peak memory on runs of several kinds, and again when
   they're ten times as long, and on a runaway recursion. It's skipped without GNU time.
