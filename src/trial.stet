@@ -4,7 +4,7 @@
 // were a miss, and that's undone if it wasn't.
 import ./call_cache { Cache, Figures, View }
 import ./choices { CacheSize }
-import ./coverage { Repeat, later_steps_add_nothing, one_more_repeat, steps_covered }
+import ./coverage { Repeat, one_more_repeat, steps_covered }
 import ./use_log { Call }
 
 pub data Plan { function: Size, size: CacheSize }

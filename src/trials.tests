@@ -1,7 +1,7 @@
 import random
 import ./assembler { assemble }
 import ./cache_model { steps_with, try_caches }
-import ./machine { Machine }
+import ./machine { Machine, Unwatched }
 import ./model { Hazard, Sketch, Statement, function_count, leaky_sketch, random_sketch }
 import ./summary { Recorder }
 
@@ -54,17 +54,44 @@ test "the drawn caches hit, drop entries, are unsafe and change each other's wor
   expect rows.any(row => row.worth != row.figures.skipped_steps - row.figures.lookup_steps)
 }
 
-test "they agree over a long run, in which the logs are compacted many times" (seed: u64) {
-  var sketch = leaky_sketch(seed), rng = random.new(seed)
+const outer = function_count - 1
 
-  // The last function makes many calls, though how many depends on its argument.
-  outer = function_count - 1
-  calls = sketch.functions[function_count].filter(each => each is :call(f, _, _, _) and f != outer)
+// The last function makes many calls, though how many depends on its argument. Any that's given a
+// depth above 0 may call it back, and then the recursion never ends.
+fn long_sketch(seed: u64, may_run_away: Bool) -> Sketch {
+  var sketch = leaky_sketch(seed), rng = random.new(seed), calls = List<Statement>()
+  for statement in sketch.functions[function_count] {
+    if statement is :call(f, levels, value, pointer) and f != outer {
+      calls.push(:call(f, if may_run_away { levels } else { :number(0) }, value, pointer))
+    }
+  }
+
   sketch.functions[outer] =
     calls + [Statement.return_if_zero(:a)] + calls + [Statement.recurse(outer, :a, :p)]
   sketch.functions[function_count] = List.filled_by(8, _ => {
     Statement.call(outer, :number(rng.below(2)), :number(rng.below(2)), :variables(0))
   })
 
-  expect_the_model(sketch, draw_sizes(seed).filter(each => each.0 != outer) + [(outer, 200)])
+  sketch
+}
+
+fn sizes_with_outer(seed: u64) -> List<(Int, Int)> {
+  draw_sizes(seed).filter(each => each.0 != outer) + [(outer, 200)]
+}
+
+test "they agree over a long run, in which the logs are compacted many times" (seed: u64) {
+  expect_the_model(long_sketch(seed, may_run_away: false), sizes_with_outer(seed))
+}
+
+// The model can't check this one, since it has no limit on depth.
+test "a runaway recursion stops where it does unwatched" {
+  program = assemble(long_sketch(11, may_run_away: true).source())
+  plans = sizes_with_outer(11).map(((function, size)) => Plan { function, size })
+  var recorder = Recorder.new(Trials.new(plans, program.functions.size)), nobody = Unwatched {}
+  var watched = Machine.start(program, edit recorder)
+  var unwatched = Machine.start(program, edit nobody)
+  watched.run(edit recorder, until: 100_000)
+  unwatched.run(edit nobody, until: 100_000)
+  expect watched.fault?.problem == :too_deep
+  expect (watched.fault, watched.steps) == (unwatched.fault, unwatched.steps)
 }
