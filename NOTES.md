@@ -1,9 +1,10 @@
 # Notes
 
 ## Open questions about the spec
-- Should `try` be able to fault where `report` doesn't? Old entries that it keeps for nested calls count
-  toward the 1 GiB for calls under way, or a runaway recursion would crash it, against rule 7. It takes
-  nested calls of named functions that replace much of a cache at several levels.
+- Is it right that `--overlook` counts each step once? Its ticket adds the near misses' steps to the
+  second line's, but that breaks rule 4 if a near miss holds a repeat, lies inside a repeat or another
+  overlooked call, or is counted under two listed variables. The sum can then pass 100%. So rule 4 is
+  kept, and in just those cases the figure is less than the ticket's sum.
 
 ## Rules that must always hold
 1. Two calls are repeats only if every argument and every outside byte that they read matches.
@@ -19,6 +20,10 @@
 10. `try` gives the figures of real caches: a call inside a hit leaves no trace in any cache or any row.
 11. `try` skips no step twice, and no input or output.
 12. No cache exceeds its size, and rule 6 holds whichever functions are named.
+13. `--overlook` changes nothing else in the report: an overlooked call is still a near miss, and no
+    advice changes.
+14. A near miss adds nothing of its own to `--overlook`'s figure if its result differed, or if no listed
+    variable is blamed for it.
 
 ## Other rules
 - Only the calls that do input or output are ruled out. Their function's other calls can be repeats.
@@ -28,6 +33,8 @@
 - Summaries are kept within the budget, even if repeats are then missed.
 - A call faults if those under way already take 1 GiB, even in a right program. Only `report` can
   raise that, by `--memory`.
+- `try` may fault where `report` doesn't, since old entries that it keeps for nested calls count toward
+  that 1 GiB.
 - Any instruction that runs with an argument as an operand reads it, even if nothing uses the result.
   Passing it to a callee reads it only if the callee does.
 - A call is seen to depend on a scratch address if equal inputs give different results or take
@@ -43,6 +50,9 @@
   row's example comes from its first near miss.
 - A call whose only input is one argument is never a near miss.
 - A call that's a near miss of two earlier calls, for different inputs, is counted under both.
+- A call is *overlooked* if a listed variable's row counts it under `same result`. `--overlook`'s figure
+  is the steps that lie inside at least one repeat or overlooked call.
+- A row that's left out to stay within `--memory` adds nothing to that figure.
 - "There may be more" names a function just if one of its calls without input or output finished after
   earlier ones had been forgotten. The line is left out if there's none to name.
 - After a function's calls have been forgotten, its cache size counts a call again when it's seen again.
