@@ -431,6 +431,43 @@ pub fn Record.latest_with_same_arguments(self, earlier: [Record]) -> Record? {
   earlier.last_where(other => (other.function, other.arguments) == (@function, @arguments))
 }
 
+// Takes the new calls before this one. Returns each input that's blamed, with its earlier call.
+pub fn Record.blamed_inputs(self, earlier: [Record]) -> Map<Text, Record> {
+  var blamed = Map<Text, Record>()
+  if @arguments.size == 1 and @reads.is_empty() { return blamed }
+  for input in @input_names() {
+    rest = @without(input)
+    latest = earlier.last_where(call => {
+      other = call.without(input)
+      (other.function, other.arguments, other.reads) == (rest.function, rest.arguments, rest.reads)
+    }) else continue
+
+    blamed[input] = latest
+  }
+
+  if @latest_with_same_arguments(earlier) is some(latest) {
+    changed = @changed_inputs(latest)
+    if changed is [input] and not blamed.has(input) { blamed[input] = latest }
+  }
+
+  blamed
+}
+
+// Lists a call once for each of these variables that counts it under `same result`.
+pub fn Run.overlooked_calls(self, variables: [Size]) -> List<Record> {
+  new_calls = @new_calls()
+  var overlooked = List<Record>()
+  for at, call in new_calls {
+    blamed = call.blamed_inputs(new_calls[..at])
+    for variable in variables {
+      latest = blamed.get("variable({variable})") else continue
+      if call.has_same_result(latest) { overlooked.push(call) }
+    }
+  }
+
+  overlooked
+}
+
 // Names the inputs with a byte that both calls read, and saw different values in.
 pub fn Record.changed_inputs(self, other: Record) -> List<Text> {
   changed = @reads.keys().filter(address => {

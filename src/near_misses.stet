@@ -42,6 +42,9 @@ pub type NearMisses {
   spoilers: Map<(Size, Size), Spoiler> = Map(),  // The key is a function and an input's number.
   comparer: Comparer = Comparer.new(),
   pub readonly has_left_out: Bool = false,  // There was no room for some spoiler.
+
+  // These inputs' spoilers counted the call that was checked last as having the same result.
+  pub readonly harmless: List<Input> = [],
 }
   claim @spoilers.size <= @max_spoilers
 
@@ -56,6 +59,7 @@ pub fn NearMisses.list(self) -> List<Spoiler> { @spoilers.values() }
 // Takes the call that the history has just stored as new. Returns false if it parted ways with an
 // earlier call though no input had changed, since only a scratch address can cause that.
 pub fn NearMisses.check(edit self, summary: Summary, edit history: History) -> Bool {
+  @harmless.clear()
   var is_steady = true
   whole = @divide(summary)
   for at in 0..@shares.top().size {
@@ -109,6 +113,7 @@ fn NearMisses.blame(
   })
 
   spoiler.count(summary.steps, share.is_written, has_same_result)
+  if has_same_result { @harmless.push(input_numbered(number)) }
 }
 
 fn Spoiler.count(edit self, steps: Size, is_written: Bool, has_same_result: Bool) {

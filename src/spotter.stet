@@ -3,6 +3,7 @@ import ./coverage { steps_covered }
 import ./fingerprints
 import ./history { History, call_of, latest }
 import ./near_misses { NearMisses, Spoiler }
+import ./overlook { Overlook }
 import ./program { Program }
 import ./savings { Savings, Tally }
 import ./summary { Listener, Summary }
@@ -17,6 +18,7 @@ pub type Spotter {
   called_again: Set<Size> = Set(),  // These have finished a call without I/O since being forgotten.
   savings: Savings,
   near_misses: NearMisses,
+  overlook: Overlook?,  // It's none unless some variables are overlooked.
 }
   claim @held_bytes == @histories.sum(history => history.held_bytes())
   claim every function in @called_again { @forgotten.has(function) }
@@ -32,9 +34,10 @@ pub data Findings {
   spoilers: List<Spoiler>,
   forgotten: List<Size>,  // These were called again after being dropped to stay within the budget.
   has_more_spoilers: Bool,  // Some were left out to stay within it.
+  saved_by_overlooking: Size?,  // This is the overall total with the variables overlooked, if any.
 }
 
-pub fn Spotter.new(program: Program, budget_bytes: Size) -> Spotter {
+pub fn Spotter.new(program: Program, budget_bytes: Size, overlooked: [Size] = []) -> Spotter {
   claim every function: Size {
     not result.warns_of(function) and not result.forgotten.has(function)
   }
@@ -46,11 +49,17 @@ pub fn Spotter.new(program: Program, budget_bytes: Size) -> Spotter {
     held_by_each: Tournament.new(count),
     savings: Savings.new(count),
     near_misses: NearMisses.new(program.variables, budget_bytes),
+    overlook: if overlooked.is_empty() { none } else { Overlook.new(overlooked) },
   }
 }
 
 pub Spotter is Listener {
-  fn started(edit self, function: Size, step: Size) { @savings.start(function, step) }
+  fn started(edit self, function: Size, step: Size) {
+    @savings.start(function, step)
+    if edit @overlook is some(overlook) { overlook.start(step) }
+  }
+
+  // Overlooking mustn't move a fault, so its few bytes for each call are left out.
   fn stack_bytes(self) -> Int { @savings.stack_bytes() }
 
   fn finished(edit self, summary: Summary) {
@@ -94,7 +103,8 @@ pub Spotter is Listener {
     edit history = @histories[summary.function]
     held_before = history.held_bytes()
     var verdict = history.record(summary, fingerprints.of_facts(summary.inputs()))
-    if verdict is :first {
+    is_first = verdict is :first
+    if is_first {
       if @forgotten.has(summary.function) { @called_again.add(summary.function) }
       is_steady = @near_misses.check(summary, edit history)
       if not is_steady { verdict = :unsteady }
@@ -103,6 +113,11 @@ pub Spotter is Listener {
     @held_bytes += history.held_bytes() - held_before
     @held_by_each.set(summary.function, history.held_bytes())
     @savings.finish(summary, verdict)
+    if edit @overlook is some(overlook) {
+      harmless = if is_first { @near_misses.harmless[..] } else { [] }
+      overlook.finish(summary.steps, is_repeat: verdict is :repeat, harmless)
+    }
+
     while @held_bytes > @budget_bytes { @forget_largest() }
   }
 }
@@ -128,6 +143,7 @@ pub fn Spotter.into_findings(take self) -> Findings {
     spoilers: @near_misses.list(),
     forgotten: @forgotten.keys().filter(function => @called_again.has(function)),
     has_more_spoilers: @near_misses.has_left_out,
+    saved_by_overlooking: @overlook?.skipped_steps,
   }
 }
 

@@ -5,9 +5,14 @@ import ./model { Hazard, Sketch, function_count, leaky_sketch, random_sketch }
 import ./summary { Recorder }
 
 // The program's lines have semicolons between them.
-fn spot(source: Str, until: Size = 100_000, budget_bytes: Size = 1 << 30) -> Findings {
+fn spot(
+  source: Str,
+  until: Size = 100_000,
+  budget_bytes: Size = 1 << 30,
+  overlooked: [Size] = [],
+) -> Findings {
   program = assemble(source.replace("; ", "\n"))
-  var recorder = Recorder.new(Spotter.new(program, budget_bytes))
+  var recorder = Recorder.new(Spotter.new(program, budget_bytes, overlooked))
   var machine = Machine.start(program, edit recorder)
   machine.run(edit recorder, until: until)
   if machine.fault is some(fault) { fail fault }
@@ -16,9 +21,9 @@ fn spot(source: Str, until: Size = 100_000, budget_bytes: Size = 1 << 30) -> Fin
 }
 
 // The program may fault or be stopped.
-fn spot_sketch(sketch: Sketch, budget_bytes: Size = 1 << 30) -> Findings {
+fn spot_sketch(sketch: Sketch, budget_bytes: Size = 1 << 30, overlooked: [Size] = []) -> Findings {
   program = assemble(sketch.source())
-  var recorder = Recorder.new(Spotter.new(program, budget_bytes))
+  var recorder = Recorder.new(Spotter.new(program, budget_bytes, overlooked))
   var machine = Machine.start(program, edit recorder)
   for byte in sketch.input { machine.input.push_back(byte) }
   machine.run(edit recorder, until: sketch.max_steps)
@@ -283,25 +288,7 @@ test "the near misses are those that comparing every two calls finds" (seed: u64
   new_calls = plain.new_calls()
   var expected = Map<(Int, Text), (Int, Int, Int)>()
   for at, call in new_calls {
-    if call.arguments.size == 1 and call.reads.is_empty() { continue }
-    var blamed = Map<Text, model.Record>()
-    for input in call.input_names() {
-      rest = call.without(input)
-      latest = new_calls[..at].last_where(earlier => {
-        other = earlier.without(input)
-        (other.function, other.arguments, other.reads)
-          == (rest.function, rest.arguments, rest.reads)
-      }) else continue
-
-      blamed[input] = latest
-    }
-
-    if call.latest_with_same_arguments(new_calls[..at]) is some(latest) {
-      changed = call.changed_inputs(latest)
-      if changed is [input] and not blamed.has(input) { blamed[input] = latest }
-    }
-
-    for input, latest in blamed {
+    for input, latest in call.blamed_inputs(new_calls[..at]) {
       is_same = call.has_same_result(latest)
       edit counts = expected.get_or_insert((call.function, input), (0, 0, 0))
       counts = (counts.0 + 1, counts.1 + call.steps, counts.2 + Int(is_same))
@@ -350,6 +337,8 @@ test "spoilers that don't fit are left out and noted, and the rest are counted i
   findings = spot(source, budget_bytes: room * 1024)
   expect findings.forgotten.is_empty() and findings.has_more_spoilers == (room == 2)
   expect findings.spoilers.map(spoiler => spoiler.near_misses) == List.filled(room, 2)
+  expect spot(source, budget_bytes: room * 1024, overlooked: [0, 1, 2]).saved_by_overlooking
+    == room * 4
 }
 
 test "a function that rearranges an array doesn't have the same result on another array" {
@@ -381,6 +370,98 @@ test has_same_result {
   "x = x + 1; byte[s] = x"                  => true
   "x = x - 4; word[s] = x; word[s + 4] = 7" => true
   "word[s] = 0"                             => true
+}
+
+// The calls of these take 2, 3, 3, 5, 6 and 2 steps.
+const readers = """
+  var a = 0; var b = 0; var unlisted = 0
+  fn fixed(); x = 1; end
+  fn both(); x = word[a]; x = word[b]; end
+  fn other(); x = word[a]; x = word[unlisted]; end
+  fn wraps_both(); both(); end
+  fn wraps_fixed(); x = word[a]; x = 0; fixed(); end
+  fn echo(); x = word[a]; return x; end
+  """
+
+// Returns the overall total, and what overlooking a and b makes it.
+fn totals_of(main: Str) -> (Int, Int?) {
+  findings = spot("{readers}; fn main(); {main}; end", overlooked: [0, 1])
+  (findings.total_steps_saved(), findings.saved_by_overlooking)
+}
+
+test "only a near miss with the same result and a listed variable is overlooked" {
+  expect totals_of("other(); other(); word[a] = 1; other()") == (3, 6)
+  expect totals_of("other(); word[unlisted] = 1; other()") == (0, 0)
+  expect totals_of("echo(); word[a] = 1; echo()") == (0, 0)
+  expect totals_of("both(); word[a] = 1; word[b] = 1; both()") == (0, 0)
+}
+
+test "a repeat inside an overlooked call isn't counted again" {
+  expect totals_of("wraps_fixed(); word[a] = 1; wraps_fixed()") == (2, 6)
+}
+
+test "an overlooked call inside another isn't counted again" {
+  expect totals_of("wraps_both(); word[a] = 1; wraps_both()") == (0, 5)
+}
+
+// The last call differs from the first in just a, and from the second in just b.
+test "a call that's a near miss for two listed variables counts once" {
+  expect totals_of("both(); word[a] = 1; word[b] = 1; both(); word[b] = 0; both()") == (0, 3)
+}
+
+// The second f repeats the first. But it lends g the address that h did, when v was different.
+test "an overlooked call inside a repeat isn't counted again" {
+  findings = spot(
+    "var v = 0; fn g(p); x = word[p]; x = word[v]; end; fn f(); scratch s[4]; word[v] = 1; g(s); end; "
+      + "fn h(); scratch s[4]; word[v] = 2; g(s); end; fn deeper(); scratch pad[4]; h(); f(); end; "
+      + "fn main(); f(); deeper(); end",
+    overlooked: [0],
+  )
+
+  expect findings.spoilers.map(each => (each.input, each.same_result_steps)) == [(:variable(0), 3)]
+  expect findings.total_steps_saved() == 6 and findings.saved_by_overlooking == 6
+}
+
+test "overlooking skips the model's repeats and overlooked calls" (seed: u64) {
+  sketch = random_sketch(seed, each(Hazard.all))
+  lists: List<List<Size>> = [[0], [2, 1], [0, 1, 2]]
+  overlooked = each(lists)
+  plain = sketch.run(remembered: [])
+  expect spot_sketch(sketch, overlooked: overlooked).saved_by_overlooking
+    == model.steps_covered(plain.repeats() + plain.overlooked_calls(overlooked))
+}
+
+test "overlooking adds all that the rows count, unless some of the calls overlap" {
+  var overlaps = List<Bool>()
+  for seed in 0..200 {
+    sketch = random_sketch(u64(seed), :safe)
+    plain = sketch.run(remembered: [])
+    (repeats, calls) = (plain.repeats(), plain.overlooked_calls([0, 1, 2]))
+    has_overlap = model.steps_covered(repeats + calls)
+      < model.steps_covered(repeats) + calls.sum(call => call.steps)
+    findings = spot_sketch(sketch, overlooked: [0, 1, 2])
+    rows = findings.spoilers.filter(spoiler => spoiler.input is :variable(_))
+    counted = rows.sum(row => row.same_result_steps)
+    expect (findings.saved_by_overlooking != findings.total_steps_saved() + counted) == has_overlap
+    if counted > 0 { overlaps.push(has_overlap) }
+  }
+
+  expect overlaps.has(true) and overlaps.has(false)
+}
+
+test "overlooking adds at most what the rows count, and changes nothing else" (
+  seed: u64,
+  budget: u8,
+) {
+  sketch =
+    each(leaky_sketch(seed), random_sketch(seed, :may_fault), random_sketch(seed, :may_stop_early))
+  budget_bytes = each(16 * Int(budget), 1 << 30)
+  findings = spot_sketch(sketch, budget_bytes, overlooked: [0, 2])
+  expect Findings { ..findings, saved_by_overlooking: none } == spot_sketch(sketch, budget_bytes)
+
+  rows = findings.spoilers.filter(spoiler => spoiler.input is :variable(0 | 2))
+  expect findings.saved_by_overlooking is some(saved)
+    and 0 <= saved - findings.total_steps_saved() <= rows.sum(row => row.same_result_steps)
 }
 
 // Runs a main that does 100 of something and then calls itself, with 1 MiB for the calls under way.
