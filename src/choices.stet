@@ -1,4 +1,6 @@
-// Reads the list of caches that `try` is given, such as `distance=2K,outline_length`.
+// Reads the list of caches that `try` is given, such as `distance=2K,outline_length`, and the list
+// of variables that `report` is to overlook.
+import ./program { Variable }
 
 const max_choices = 16
 const default_size = 1 << 20
@@ -52,4 +54,20 @@ fn parse_size(text: Str) -> CacheSize? {
 
   number = try digits.parse_digits(10)
   CacheSize.of(try number.checked_mul(unit))
+}
+
+// Returns each listed variable's position in `variables`.
+pub fn parse_variables(list: Str, variables: [Variable]) -> List<Size> {
+  var positions = Map<Text, Size>(), chosen = Set<Size>()
+  for position, variable in variables { positions[variable.name] = position }
+  for name in list.split(',') {
+    if name.is_empty() {
+      fail ListError { message: "a variable's name is missing from the list" }
+    }
+
+    position = positions.get(name) else fail ListError { message: "there's no variable {name}" }
+    if not chosen.add(position) { fail ListError { message: "{name} is named twice" } }
+  }
+
+  chosen.keys()
 }

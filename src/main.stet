@@ -30,6 +30,7 @@ data Job {
 data Analysis {
   top: Positive = 20,       // how many rows to show in each table
   memory: Mebibytes = 256,  // keep about N MiB of earlier calls' summaries
+  overlook: Text?,          // say what being rid of these variables would gain, listed as NAME,NAME
 }
 
 type Positive = Int where it >= 1
@@ -39,7 +40,7 @@ type Mebibytes = Int where 1 <= it <= 32_768
 
 Command is cli.Cli
 Job is cli.Cli { program as "PROGRAM", input as "-i --input FILE" }
-Analysis is cli.Cli
+Analysis is cli.Cli { overlook as "--overlook LIST" }
 
 // Output is passed on between slices of steps, so that it doesn't pile up.
 const steps_per_slice = 1 << 16
@@ -74,9 +75,15 @@ fn report_at(exit_code: u8, job: Job, line: Int, message: Str) -> u8 {
 
 fn print_report(job: Job, analysis: Analysis) -> Fault? {
   program = load(job)
+  overlooked = if analysis.overlook is some(list) {
+    choices.parse_variables(list, program.variables)
+  } else {
+    []
+  }
+
   budget_bytes = analysis.memory << 20
   max_stack_bytes = max(budget_bytes, default_stack_bytes)
-  var recorder = Recorder.new(Spotter.new(program, budget_bytes))
+  var recorder = Recorder.new(Spotter.new(program, budget_bytes, overlooked))
   ending = execute(job, program, edit recorder, (_, edit _) => {}, max_stack_bytes)
   report = Report {
     program,
@@ -84,6 +91,7 @@ fn print_report(job: Job, analysis: Analysis) -> Fault? {
     steps: ending.steps,
     is_complete: ending.is_complete,
     top: analysis.top,
+    overlooked,
   }
 
   io.write_stdout(report.text())

@@ -454,6 +454,309 @@ test "the warning names only what is called after it's forgotten" with scenarios
     """
 
   expect_report(source, expected, "--memory 1")
+  expect_report(
+    source,
+    expected.replace("There may", "Overlooking sheet would make that 1 step (0.0%).\nThere may"),
+    "--memory 1 --overlook sheet",
+  )
+}
+
+const warming = """
+  const cuts = 5
+  var heat = 20
+  var spare = 0
+  fn main()
+  next:
+    x = feed()
+    x = feed()
+    h = word[heat]
+    h = h + 1
+    word[heat] = h
+    i = i + 1
+    if i < cuts goto next
+  end
+  fn feed()
+    power = 10
+    h = word[heat]
+    if h < 23 goto search
+    power = 8
+  search:
+    speed = speed + 1
+    if speed < power goto search
+    return speed
+  end
+  """
+
+test "--overlook adds the near misses with the same result" with scenarios {
+  expected = """
+    The run took 264 steps and 11 finished calls.
+    Remembering results would skip 114 steps (43.2%).
+    Overlooking heat would make that 183 steps (69.3%).
+
+    Functions, by repeated work
+    function  calls  repeats  steps  alone  in total  net saving  cache  advice
+    feed         10        5    114  43.2%     43.2%          74   40 B  remember
+    main          1        0      0   0.0%      0.0%           -      -  no repeats
+
+    Near misses, by the one input that changed
+    function  spoiled by     calls  steps each  same result  for example
+    feed      variable heat      4          22            3  heat: 20 -> 21
+
+    """
+
+  expect_report(warming, expected, "--overlook heat")
+}
+
+test "--overlook counts just the listed variables, and shows them in the order given"
+    with scenarios {
+  source = """
+    var heat = 20
+    var pierces = 0
+    var clock = 0
+    fn main()
+    next:
+      x = feed()
+      x = pierce()
+      x = is_late()
+      h = word[heat]
+      h = h + 1
+      word[heat] = h
+      i = i + 1
+      word[clock] = i
+      if i < 3 goto next
+    end
+    fn feed()
+      power = 10
+      h = word[heat]
+      if h < 23 goto search
+      power = 8
+    search:
+      speed = speed + 1
+      if speed < power goto search
+      return speed
+    end
+    fn pierce()
+      n = word[pierces]
+      n = n + 1
+      word[pierces] = n
+      return 95
+    end
+    fn is_late()
+      t = word[clock]
+      t = t / 100
+      return t
+    end
+    """
+
+  expected = """
+    The run took 121 steps and 10 finished calls.
+    Remembering results would skip 0 steps (0.0%).
+    Overlooking pierces, heat would make that 56 steps (46.3%).
+
+    Functions, by repeated work
+    function  calls  repeats  steps  alone  in total  net saving  cache  advice
+    feed          3        0      0   0.0%      0.0%           -      -  no repeats
+    is_late       3        0      0   0.0%      0.0%           -      -  no repeats
+    main          1        0      0   0.0%      0.0%           -      -  no repeats
+    pierce        3        0      0   0.0%      0.0%           -      -  no repeats
+
+    Near misses, by the one input that changed
+    function  spoiled by                         calls  steps each  same result  for example
+    feed      variable heat                          2          24            2  heat: 20 -> 21
+    pierce    variable pierces, which it writes      2           4            2  pierces: 0 -> 1
+    is_late   variable clock                         2           3            2  clock: 0 -> 1
+
+    """
+
+  expect_report(source, expected, "--overlook pierces,heat")
+}
+
+test "--overlook has its line even if the variable spoils nothing" with scenarios {
+  expected = """
+    The run took 264 steps and 11 finished calls.
+    Remembering results would skip 114 steps (43.2%).
+    Overlooking spare would make that 114 steps (43.2%).
+
+    Functions, by repeated work
+    function  calls  repeats  steps  alone  in total  net saving  cache  advice
+    feed         10        5    114  43.2%     43.2%          74   40 B  remember
+    main          1        0      0   0.0%      0.0%           -      -  no repeats
+
+    Near misses, by the one input that changed
+    function  spoiled by     calls  steps each  same result  for example
+    feed      variable heat      4          22            3  heat: 20 -> 21
+
+    """
+
+  expect_report(warming, expected, "--overlook spare")
+}
+
+test "--overlook counts the rows that --top hides" with scenarios {
+  source = """
+    var mode = 0
+    var powers = 7, 7, 9, 9
+    var heat = 20
+    fn main()
+    next:
+      word[mode] = i
+      x = rating()
+      h = i - 10
+      word[heat] = h
+      x = feed()
+      i = i + 1
+      if i < 4 goto next
+    end
+    fn rating()
+      at = word[mode]
+      at = at * 4
+      p = word[powers + at]
+      return p
+    end
+    fn feed()
+      power = 10
+      h = word[heat]
+      if h < 23 goto search
+      power = 8
+    search:
+      speed = speed + 1
+      if speed < power goto search
+      return speed
+    end
+    """
+
+  expected = """
+    The run took 141 steps and 9 finished calls.
+    Remembering results would skip 0 steps (0.0%).
+    Overlooking mode would make that 8 steps (5.7%).
+
+    Functions, by repeated work
+    function  calls  repeats  steps  alone  in total  net saving  cache  advice
+    feed          4        0      0   0.0%      0.0%           -      -  no repeats
+    ... and 2 more, which --top can show
+
+    Near misses, by the one input that changed
+    function  spoiled by     calls  steps each  same result  for example
+    feed      variable heat      3          24            3  heat: -10 -> -9
+    ... and 1 more, which --top can show
+
+    """
+
+  expect_report(source, expected, "--overlook mode --top 1")
+}
+
+test "--overlook covers the calls before a fault, apart from those with I/O" with scenarios {
+  source = """
+    var heat = 20
+    var speed_set = 0
+    fn main()
+    next:
+      show()
+      set_speed()
+      x = feed()
+      h = word[heat]
+      h = h + 1
+      word[heat] = h
+      left = 22 - h
+      x = 1 / left
+      goto next
+    end
+    fn show()
+      h = word[heat]
+      output 46
+    end
+    fn set_speed()
+      h = word[heat]
+      word[speed_set] = h
+    end
+    fn feed()
+      power = 10
+      h = word[heat]
+      if h < 23 goto search
+      power = 8
+    search:
+      speed = speed + 1
+      if speed < power goto search
+      return speed
+    end
+    """
+
+  expected = """
+    The run stopped early, after 76 steps and 6 finished calls.
+    Remembering results would skip 0 steps (0.0%).
+    Overlooking heat would make that 24 steps (31.6%).
+
+    Functions, by repeated work
+    function   calls  repeats  steps  alone  in total  net saving  cache  advice
+    feed           2        0      0   0.0%      0.0%           -      -  no repeats
+    set_speed      2        0      0   0.0%      0.0%           -      -  no repeats
+    show           2        0      0   0.0%      0.0%           -      -  never: does I/O
+
+    Near misses, by the one input that changed
+    function   spoiled by     calls  steps each  same result  for example
+    feed       variable heat      1          24            1  heat: 20 -> 21
+    set_speed  variable heat      1           3            0  heat: 20 -> 21
+
+    """
+
+  with_files(() => {
+    write_file("p.asm", source)
+    expect run_command("report p.asm --overlook heat") == CommandResult {
+      exit_code: 1,
+      stdout: expected,
+      stderr: "spotter: p.asm:12: division by zero\n",
+    }
+  })
+}
+
+test "--overlook covers the calls before --max-steps" with scenarios {
+  expected = """
+    The run stopped early, after 130 steps and 4 finished calls.
+    Remembering results would skip 48 steps (36.9%).
+    Overlooking heat would make that 72 steps (55.4%).
+
+    Functions, by repeated work
+    function  calls  repeats  steps  alone  in total  net saving  cache  advice
+    feed          4        2     48  36.9%     36.9%          32   16 B  remember
+
+    Near misses, by the one input that changed
+    function  spoiled by     calls  steps each  same result  for example
+    feed      variable heat      1          24            1  heat: 20 -> 21
+
+    """
+
+  expect_report(warming, expected, "--overlook heat --max-steps 130")
+}
+
+test "a wrong list of variables is refused before anything runs" with scenarios {
+  (list, message) = each(
+    ("heat,cuts", "there's no variable cuts"),
+    ("feed", "there's no variable feed"),
+    ("spare,heat,spare", "spare is named twice"),
+    ("", "a variable's name is missing from the list"),
+    (",heat", "a variable's name is missing from the list"),
+    ("heat,", "a variable's name is missing from the list"),
+    ("heat,,spare", "a variable's name is missing from the list"),
+  )
+
+  with_files(() => {
+    write_file("p.asm", warming)
+    expect run_command("report p.asm -i missing --overlook={list}")
+      == CommandResult { exit_code: 2, stderr: "spotter: {message}\n" }
+  })
+}
+
+test "--overlook adds a third line to a random program's report, and that's all" (seed: u64)
+    with scenarios {
+  sketch = random_sketch(seed, each(Hazard.all))
+  command = "report p.asm -i job --max-steps {sketch.max_steps}"
+  with_files(() => {
+    write_file("p.asm", sketch.source())
+    write_file("job", sketch.input)
+    answer = run_command("{command} --overlook v2,v0")
+    var lines = answer.stdout.split('\n').list()
+    expect lines.remove(2).starts_with("Overlooking v2, v0 would make that ")
+    expect CommandResult { ..answer, stdout: lines.join("\n") } == run_command(command)
+  })
 }
 
 // The sources that call it begin with this.
@@ -733,6 +1036,13 @@ test "it finds the waste that was planted in the path planner" with scenarios {
     expect row(report, "outline_length").starts_with("outline_length 24 20")  // There are 4 radii.
     expect row(report, "print").ends_with("never: does I/O")
     expect row(report, "feed_rate variable") == "feed_rate variable heat 23 1,181 22 heat: 20 -> 21"
+  })
+}
+
+test "it says what heat and pierces cost the path planner" with scenarios {
+  scenarios.run(main, autostart: false, files: [("planner.asm", planner), ("job", bracket)], () => {
+    report = run_command("report planner.asm -i job --overlook heat,pierces").stdout
+    expect report.lines()[2] == "Overlooking heat, pierces would make that 4,871,594 steps (95.7%)."
   })
 }
 

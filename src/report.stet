@@ -11,8 +11,9 @@ pub data Report {
   program: Program,
   findings: Findings,
   steps: Size,
-  is_complete: Bool,  // This is false after a fault, or at the limit on steps.
-  top: Int,           // A table shows at most this many rows.
+  is_complete: Bool,       // This is false after a fault, or at the limit on steps.
+  top: Int,                // A table shows at most this many rows.
+  overlooked: List<Size>,  // These are the variables that --overlook lists.
 }
 
 pub fn Report.text(self) -> Text {
@@ -20,6 +21,7 @@ pub fn Report.text(self) -> Text {
   saved = @findings.total_steps_saved()
   first_line(@steps, calls, @is_complete)
     + "Remembering results would skip {counted(saved, "step")} ({percent(saved, @steps)}).\n"
+    + @overlooking()
     + @memory_warning()
     + (if @findings.has_more_spoilers { spoilers_warning } else { "" })
     + @ranking()
@@ -29,6 +31,12 @@ pub fn Report.text(self) -> Text {
 fn first_line(steps: Size, calls: Int, is_complete: Bool) -> Text {
   verb = if is_complete { "took" } else { "stopped early, after" }
   "The run {verb} {counted(steps, "step")} and {counted(calls, "finished call")}.\n"
+}
+
+fn Report.overlooking(self) -> Text {
+  saved = @findings.saved_by_overlooking else return ""
+  names = @overlooked.map(index => @program.variables[index].name).join(", ")
+  "Overlooking {names} would make that {counted(saved, "step")} ({percent(saved, @steps)}).\n"
 }
 
 const spoilers_warning = "More inputs spoil near misses than could be counted within --memory.\n"
