@@ -44,7 +44,26 @@ grep -q 'would skip 39,994 steps' out
 "$PROGRAM" try down=8,main deep.asm > out
 grep -Eq '^down +10,000 +1 +39,994 ' out
 
-# So do the calls of as many functions as can be named, three times, and then they're hit.
+# Then each of them is a near miss, inside all the others.
+cat > spoiled.asm <<'END'
+var heat = 0
+fn main()
+  down(9998)
+  word[heat] = 1
+  down(9998)
+end
+fn down(n)
+  x = word[heat]
+  if n == 0 goto done
+  less = n - 1
+  down(less)
+done:
+end
+END
+"$PROGRAM" report spoiled.asm --overlook heat > out
+grep -q 'would make that 49,993 steps (50.0%)' out
+
+# The calls of as many functions as can be named nest that deep, three times, and then they're hit.
 awk 'BEGIN {
   for (i = 0; i < 16; i++) {
     print "fn f" i "(n, round)\nif n == 0 goto done\nless = n - 1"

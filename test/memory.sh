@@ -39,6 +39,7 @@ stays_level "printed summaries" 12 500000 calls g
 
 endless 'f(1)' 'var n[4]; fn f(a); x = word[n]; x = x + a; word[n] = x; end'
 stays_level "near misses" 12 2000000 report --memory 1
+stays_level "overlooked calls" 12 2000000 report --memory 1 --overlook n
 
 endless 'word[n] = i; a = i >> 1; f(a)' 'var n[4]; var t[2]
   fn f(a); x = word[n]; x = x & 1; x = byte[t + x]; return a; end'

@@ -35,3 +35,9 @@ is_quick "repeats" 'fn f@(); end' 'f@()'
 is_quick "new calls" 'fn f@(a); return a; end' 'f@(round)'
 is_quick "near misses" 'var v@[4]; fn f@(); x = word[v@]; end' 'word[v@] = round; f@()'
 is_quick "registers and labels" 'fn f@(); end' 'at@:; x@ = f0()'
+
+# This list is about as long as one argument can be.
+wide 'var v@[4]; fn f@(); x = word[v@]; end' 'word[v@] = round; f@()'
+timeout 20 "$PROGRAM" report program.asm --max-steps 2800014 \
+  --overlook "$(seq -s , -f v%g 82000 99999)" > out
+grep -q ', v99999 would make that 216,000 steps' out
