@@ -62,7 +62,7 @@ pub Spotter is Listener {
   // Overlooking mustn't move a fault, so its few bytes for each call are left out.
   fn stack_bytes(self) -> Int { @savings.stack_bytes() }
 
-  fn finished(edit self, summary: Summary) {
+  inline fn finished(edit self, summary: Summary) {
     spec call = call_of(summary, fingerprints.of_facts(summary.inputs()))
     spec earlier = (old @histories)[summary.function].calls
 
