@@ -56,13 +56,30 @@ pub fn NearMisses.new(variables: [Variable], budget_bytes: Size) -> NearMisses {
 
 pub fn NearMisses.list(self) -> List<Spoiler> { @spoilers.values() }
 
+// The calls that one row counts under `same result`.
+spec fn NearMisses.same_results(self, function: Size, number: Size) -> Int {
+  @spoilers.get((function, number))?.same_results else 0
+}
+
+// An input is harmless just if its row has counted another call under `same result`.
+spec fn NearMisses.lists_harmless_since(self, before: NearMisses, function: Size) -> Bool {
+  every number: Size {
+    added = @same_results(function, number) - before.same_results(function, number)
+    added >= 0 and @harmless.has(input_numbered(number)) == (added > 0)
+  }
+}
+
 // Takes the call that the history has just stored as new. Returns false if it parted ways with an
 // earlier call though no input had changed, since only a scratch address can cause that.
 pub fn NearMisses.check(edit self, summary: Summary, edit history: History) -> Bool {
+  claim @lists_harmless_since(old self, summary.function)
+
   @harmless.clear()
   var is_steady = true
   whole = @divide(summary)
   for at in 0..@shares.top().size {
+    invariant @lists_harmless_since(old self, summary.function)
+
     entry = @shares.top()[at]
     if not entry.value.is_read { continue }
 

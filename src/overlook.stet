@@ -2,6 +2,7 @@
 //
 // That's the repeats, and the near misses to which one of those variables made no difference. Such
 // calls can lie inside each other, so a skipped call's steps replace all that was counted in it.
+import ./coverage { Repeat, later_steps_add_nothing, one_more_repeat, steps_covered }
 import ./inputs { Input }
 
 // `skipped_steps` is what the figure was when the call started.
@@ -11,18 +12,66 @@ pub type Overlook {
   variables: Set<Size>,
   starts: List<Start> = [],  // Each call under way has one.
   pub readonly skipped_steps: Size = 0,
+  now: Size = 0,  // This is the step at which a call last started or finished.
+  skipped: ProofOnly<List<Repeat>> = proof_only([]),
+}
+  // No step is saved twice: the figure is the steps that lie inside at least one skipped call.
+  claim @skipped_steps == steps_covered(@skipped, @now, :all)
+  // It never promises to skip more steps than have run.
+  claim @skipped_steps <= @now
+  claim every call in @skipped { call.end <= @now }
+  claim every start in @starts {
+    start.skipped_steps <= start.step <= @now
+      and start.skipped_steps == steps_covered(@skipped, start.step, :all)
+  }
+  claim every inner in 0..@starts.size {
+    every outer in 0..inner { @starts[outer].step <= @starts[inner].step }
+  }
+
+pub fn Overlook.new(variables: [Size]) -> Overlook {
+  claim result.skipped.is_empty()
+  claim every index: Size { result.variables.has(index) == variables.has(index) }
+
+  Overlook { variables: Set.of(variables) }
 }
 
-pub fn Overlook.new(variables: [Size]) -> Overlook { Overlook { variables: Set.of(variables) } }
-
 pub fn Overlook.start(edit self, step: Size) {
+  claim @skipped == old @skipped and @variables == old @variables
+  claim @starts == old @starts + [Start { step, skipped_steps: @skipped_steps }]
+
+  @advance_to(step)
   @starts.push(Start { step, skipped_steps: @skipped_steps })
 }
 
 // `harmless` has the inputs whose rows count this call under `same result`.
-pub fn Overlook.finish(edit self, steps: Size, is_repeat: Bool, harmless: [Input]) {
+pub fn Overlook.finish(edit self, function: Size, steps: Size, is_repeat: Bool, harmless: [Input]) {
+  spec first_step = (old @starts).last()?.step else 0
+  spec call = Repeat { function, start: first_step, end: first_step + steps }
+  spec is_overlooked = any index in old @variables { harmless.has(:variable(index)) }
+
+  // It skips the repeats and the overlooked calls, and no others.
+  claim @skipped == if is_repeat or is_overlooked { old @skipped + [call] } else { old @skipped }
+  claim @starts == (old @starts)[..old @starts.size - 1] and @variables == old @variables
+
   start = @starts.pop() else panic("a call starts before it finishes")
+  @advance_to(start.step + steps)
   if is_repeat or harmless.any(input => input is :variable(index) and @variables.has(index)) {
     @skipped_steps = start.skipped_steps + steps
+    prove every until in 0..@now + 1 {
+      steps_covered(@skipped + [call], until, :all)
+        == steps_covered(@skipped, min(until, call.start), :all) + max(until - call.start, 0)
+    } by {
+      one_more_repeat(@skipped, call, until, :all)
+    }
+
+    @skipped = proof_only(@skipped + [call])
   }
+}
+
+inline fn Overlook.advance_to(edit self, step: Size) {
+  require step >= @now
+  claim @now == step
+
+  proof later_steps_add_nothing(@skipped, @now, step, :all)
+  @now = step
 }

@@ -115,7 +115,7 @@ pub Spotter is Listener {
     @savings.finish(summary, verdict)
     if edit @overlook is some(overlook) {
       harmless = if is_first { @near_misses.harmless[..] } else { [] }
-      overlook.finish(summary.steps, is_repeat: verdict is :repeat, harmless)
+      overlook.finish(summary.function, summary.steps, is_repeat: verdict is :repeat, harmless)
     }
 
     while @held_bytes > @budget_bytes { @forget_largest() }
