@@ -2,7 +2,7 @@
 //
 // That's the repeats, and the near misses to which one of those variables made no difference. Such
 // calls can lie inside each other, so a skipped call's steps replace all that was counted in it.
-import ./coverage { Repeat, later_steps_add_nothing, one_more_repeat, steps_covered }
+import ./coverage { Repeat, one_more_repeat, steps_covered }
 import ./inputs { Input }
 
 // `skipped_steps` is what the figure was when the call started.
@@ -72,6 +72,5 @@ inline fn Overlook.advance_to(edit self, step: Size) {
   require step >= @now
   claim @now == step
 
-  proof later_steps_add_nothing(@skipped, @now, step, :all)
   @now = step
 }
