@@ -72,6 +72,21 @@ The address of a call's scratch memory isn't an input. So if two calls that are 
 things, though nothing that both read had changed, the advice is `never: depends on a scratch address`.
 A leak that no comparison shows may be missed, and the function can then be wrongly recommended.
 
+## What a spoiling variable costs
+`heat` and `pierces` hardly ever change a result. `--overlook` says what being rid of them would gain, in
+one more line, and changes nothing else in the report:
+
+    $ tmp/spotter report examples/planner.asm -i examples/bracket.job --overlook heat,pierces | head -3
+    The run took 5,092,112 steps and 148,538 finished calls.
+    Remembering results would skip 4,843,314 steps (95.1%).
+    Overlooking heat, pierces would make that 4,871,594 steps (95.7%).
+
+The list has one or more different variables. The figure is the second line's, plus the steps of the near
+misses that their rows count under `same result`, even in rows that `--top` hides. No step counts twice.
+So it's less than that sum if such a call holds a repeat, lies inside a repeat or another such call, or is
+counted under two of the variables. A call for which two of them changed at once is still no near miss,
+and adds nothing.
+
 ## Choosing caches
 Each row of the report assumes that its function has the only cache, and an unlimited one, so the net
 savings don't add up. `try` runs several caches together. Start with all that say `remember`:
@@ -195,6 +210,11 @@ Proved:
   made each of its writes to words that it hadn't read. These are only tested: finding the earlier call,
   that its stored inputs have one value for each place, which variable a byte belongs to, counting a call
   once, the example that's shown and the rule for counters.
+- **Overlooking.** A call is overlooked just if a listed variable's row counted it under `same result`.
+  The figure is exactly the number of steps that lie inside at least one repeat or overlooked call, so
+  it's never more than have run. That calls start and end in order is checked on every call. Reading the
+  list, handing each call from the rows to the figure, and that the rest of the report stays the same are
+  only tested.
 - **Forgetting.** The warning's list has just the functions that finished a call without I/O after they
   had been forgotten. Any other function's calls were each judged with none of its earlier ones dropped.
 - **The budget.** By the command's own count, the stored summaries are within the budget after every
@@ -210,9 +230,9 @@ Proved:
 Everything else is only tested. That includes the assembler, the machine, the other columns and the
 report's text.
 - Random programs, which may read input, fault or be stopped, are compared with a plain interpreter
-  that folds nothing. That covers every summary, how the run ends, the counts, the cache sizes and
-  the near misses. The savings are also compared with a real cache that skips calls, and the commands are
-  also given their input a byte at a time.
+  that folds nothing. That covers every summary, how the run ends, the counts, the cache sizes, the
+  near misses and `--overlook`. The savings are also compared with a real cache that skips calls, and the
+  commands are also given their input a byte at a time.
 - Random programs that leak a scratch address are checked for which functions are ruled out.
 - On both kinds, every figure of `try` is compared with plain caches that know the whole run beforehand.
 - Drawn programs, damaged copies of the planner and arbitrary bytes go through all four commands.
