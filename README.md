@@ -84,8 +84,8 @@ one more line, and changes nothing else in the report:
 The list has one or more different variables. The figure is the second line's, plus the steps of the near
 misses that their rows count under `same result`, even in rows that `--top` hides. No step counts twice.
 So it's less than that sum if such a call holds a repeat, lies inside a repeat or another such call, or is
-counted under two of the variables. A call for which two of them changed at once is still no near miss,
-and adds nothing.
+counted under two of the variables. A call that differs from every earlier one in two of them isn't a near
+miss, and adds nothing of its own.
 
 ## Choosing caches
 Each row of the report assumes that its function has the only cache, and an unlimited one, so the net
