@@ -180,51 +180,52 @@ then, so the fault may come at twice that or more.
 ## What's proved, and what's tested
 The proofs begin with what the machine reports of each call and access, and end with the figures
 that the report is made from. They cover the runs that don't crash or hang. Each stage is proved by
-itself, and the lines that hand a call from one stage to the next are only tested.
+itself. Handing a call from one stage to the next is only tested, and so is giving each stage the limits
+and lists from the command line. That calls start and end in order is checked on every call.
 
 Proved:
 - **Summaries.** A summary has the arguments that the call read, the outside bytes that it or its
-  callees read before writing them, those that they wrote, its result and nothing else. Folding gives
-  the same as going through every access one by one.
+  callees read before writing them, those that they wrote, its result and nothing else. Folding a callee's
+  summary into its caller's gives the same as going through every access one by one.
 - **I/O.** A call is marked as doing I/O just if it or a callee did any. Such a call is never a
   repeat, and is never stored.
-- **Passed arguments.** When a callee returns, its caller has read the arguments that it had read
-  before, those that it passed on and the callee read, and no others. Which ones an instruction
-  reads is only tested.
-- **Repeats.** A call is a repeat only if its whole summary equals the whole summary of one earlier
-  call of its function, whatever the hashes do. It always is one if the latest call with its inputs'
-  hash had the same summary and steps, and hasn't been forgotten. That hashes seldom collide, and
-  that like calls list their facts in the same order, is only tested.
+- **Passed arguments.** Passing an argument on counts as reading it just if the callee reads it. Which
+  arguments an instruction reads is only tested.
+- **Repeats.** A call is a repeat only if an earlier call of its function had the same whole summary.
+  Earlier calls are found by a hash of their inputs. A call without I/O always is a repeat if the latest
+  kept call with its hash had the same summary and steps. That like calls get the same hash and list
+  their values in the same order, and that unlike ones seldom share a hash, is only tested.
 - **Savings.** The overall total is exactly the number of steps that lie inside at least one repeat,
-  and a function's `steps` is the same for its own repeats, even if the run stops early. That calls
-  start and end in order is checked on every call. The step numbers that the machine gives, and how
-  `in total` is shared among functions, are only tested.
+  and a function's `steps` is the same for its own repeats, even if the run stops early. The step numbers
+  that the machine gives, and how `in total` is shared among functions, are only tested.
 - **Advice.** A function is recommended just if it has repeats, not all of its calls did I/O, none was
-  seen to depend on a scratch address, and it would skip more steps than its lookups cost. That is
-  always seen if the latest call with its inputs' hash had the same inputs but other results or steps,
-  and hasn't been forgotten. That a leak which a comparison shows reaches the advice is only tested, and
-  so is the lookups' cost.
-- **Comparing a near miss.** A comparison blames an input just if both calls read some part of it and
-  saw different things there, and nothing else that both read differed. It shows a leak just if nothing
-  did. The calls have the same result only if the earlier one also returned the later one's value, and
-  made each of its writes to words that it hadn't read. These are only tested: finding the earlier call,
-  that its stored inputs have one value for each place, which variable a byte belongs to, counting a call
-  once, the example that's shown and the rule for counters.
-- **Overlooking.** A call is overlooked just if a listed variable's row counted it under `same result`.
-  The figure is exactly the number of steps that lie inside at least one repeat or overlooked call, so
-  it's never more than have run. That calls start and end in order is checked on every call. Reading the
-  list, handing each call from the rows to the figure, and that the rest of the report stays the same are
-  only tested.
+  counted as depending on a scratch address, and it would skip more steps than its lookups cost. The
+  lookups' cost is only tested.
+- **Scratch addresses.** A call without I/O is seen to depend on one if the latest kept call with its hash
+  had the same inputs, but other results or steps. A comparison for near misses sees that too, just if
+  nothing that both calls read differed. That either finding reaches the advice is only tested.
+- **Blame.** Comparing two calls blames an input just if both read some part of it and saw different
+  things there, and nothing else that both read differed. These are only tested: finding the earlier call,
+  that it's stored with one value for each word, which variable a byte belongs to, counting a call once,
+  and the example that's shown.
+- **Same result.** A near miss has the same result only if the earlier call returned the same value and
+  made each of its writes, leaving aside words that the near miss read first. Those words, which include
+  counters, are only tested. So is that equal results always count as the same.
+- **Overlooking.** The figure is exactly the number of steps that lie inside at least one repeat or
+  overlooked call, so it's never more than have run. A call is overlooked just if a listed variable's row
+  counted it under `same result`, but that's proved in two halves: the rows name just the inputs that
+  counted it so, and the figure takes it just if one of those is listed. Joining them is only tested, and
+  so is that the rest of the report stays the same.
 - **Forgetting.** The warning's list has just the functions that finished a call without I/O after they
   had been forgotten. Any other function's calls were each judged with none of its earlier ones dropped.
-- **The budget.** By the command's own count, the stored summaries are within the budget after every
-  call, and the counts of near misses are within their limit. Its real memory is only tested.
+- **The budget.** By the command's own count, the stored summaries and the rows of near misses are within
+  their limits after every call. That those limits match `--memory`, and the real memory, are only tested.
 - **A cache in `try`.** A call is a hit just if it did no I/O, and its cache held an equal call when it
-  started, whatever the hashes do. Each lookup changes the entries and the row as "Choosing caches" says,
-  and no cache exceeds its size. That sorting gives like calls equal lists of facts is only tested.
+  started. Each lookup changes the entries and the row as "Choosing caches" says, and no cache exceeds
+  its size. That like calls, or calls with the same inputs, are always recognized as such is only tested.
+  Finding every hit, replacing an entry and the `Unsafe` line all rely on that.
 - **Caches together.** After a hit, every cache and row is as it was when that call started, apart from
-  its own lookup. The `skipped` column adds up to exactly the steps that lie inside at least one hit. That
-  calls start and end in order is checked on every call. Reading the list, giving each function its cache,
+  its own lookup. The `skipped` column adds up to exactly the steps that lie inside at least one hit.
   `worth`, the second line's total and the real memory are only tested.
 
 Everything else is only tested. That includes the assembler, the machine, the other columns and the
