@@ -386,6 +386,88 @@ test "a function whose scratch address picks a variable isn't recommended" with 
   expect_report(source, expected)
 }
 
+// All of its calls have the same inputs, but the last prints.
+const beep = """
+  fn beep()
+    scratch s[4]
+  wait:
+    i = i + 1
+    if i < 50 goto wait
+    if s == 0 goto done
+    output 65
+  done:
+  end
+  fn deeper()
+    scratch t[4]
+    beep()
+  end
+  fn main()
+    beep()
+    beep()
+    beep()
+    deeper()
+  end
+  """
+
+test "a function whose scratch address decides whether it prints isn't recommended" with scenarios {
+  expected = """
+    The run took 416 steps and 6 finished calls.
+    Remembering results would skip 204 steps (49.0%).
+
+    Functions, by repeated work
+    function  calls  repeats  steps  alone  in total  net saving  cache  advice
+    beep          4        2    204  49.0%     49.0%         196    4 B  never: depends on a scratch address
+    deeper        1        0      0   0.0%      0.0%           -      -  never: does I/O
+    main          1        0      0   0.0%      0.0%           -      -  never: does I/O
+
+    """
+
+  expect_report(beep, expected)
+}
+
+test "a function whose inputs decide whether it prints is still recommended" with scenarios {
+  source = """
+    var loud = 0
+    fn note(n)
+      scratch s[4]
+      word[s] = n
+    wait:
+      i = i + 1
+      if i < 50 goto wait
+      x = word[loud]
+      if x == 0 goto done
+      output n
+    done:
+    end
+    fn deeper()
+      scratch t[4]
+      note(65)
+    end
+    fn main()
+      note(65)
+      note(65)
+      deeper()
+      word[loud] = 1
+      note(65)
+      deeper()
+    end
+    """
+
+  expected = """
+    The run took 533 steps and 8 finished calls.
+    Remembering results would skip 208 steps (39.0%).
+
+    Functions, by repeated work
+    function  calls  repeats  steps  alone  in total  net saving  cache  advice
+    note          5        2    208  39.0%     39.0%         178   12 B  remember, except 2 calls with I/O
+    deeper        2        0      0   0.0%      0.0%           -      -  no repeats
+    main          1        0      0   0.0%      0.0%           -      -  never: does I/O
+
+    """
+
+  expect_report(source, expected)
+}
+
 test "there's no warning if nothing is called after it's forgotten" with scenarios {
   source = """
     var sheet[2000000]
@@ -976,6 +1058,21 @@ test "try says which functions are unsafe" with scenarios {
     """
 
   expect try_list("where", source) == CommandResult { stdout: expected }
+}
+
+test "try says that a cache which would lose output is unsafe" with scenarios {
+  expected = """
+    The run took 416 steps and 6 finished calls.
+    With these caches it would take 220 steps (52.9%).
+    Unsafe: beep depends on a scratch address.
+
+    Caches
+    function  lookups  hits  skipped  lookup cost  dropped  peak  worth
+    beep            4     2      204            8        0   4 B    196
+
+    """
+
+  expect try_list("beep", beep) == CommandResult { stdout: expected }
 }
 
 test "try counts the finished calls inside one that faults" with scenarios {
