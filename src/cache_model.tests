@@ -47,10 +47,10 @@ fn have_same_inputs(a: Record, b: Record) -> Bool {
 fn PlainCache.look_up(edit self, call: Record) -> Bool {
   @figures.lookups += 1
   @figures.lookup_steps += 2 * call.value_count()
-  if call.did_io { return false }
   at = @entries.find_where(entry => have_same_inputs(entry, call)) else return false
   held = @entries[at]
-  if (held.writes, held.returned, held.steps) != (call.writes, call.returned, call.steps) {
+  if call.did_io
+      or (held.writes, held.returned, held.steps) != (call.writes, call.returned, call.steps) {
     @figures.is_unsafe = true
     return false
   }

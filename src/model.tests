@@ -68,6 +68,22 @@ pub fn leaky_sketch(seed: u64) -> Sketch {
   sketch
 }
 
+// One function lets a scratch address decide whether it does input or output, and perhaps which of
+// two words it reads first.
+pub fn noisy_sketch(seed: u64) -> Sketch {
+  var sketch = random_sketch(seed, :safe), rng = random.new(~seed)
+  function = rng.below(function_count - 1)
+  edit body = sketch.functions[function]
+  if rng.chance(0.5) {
+    body.extend([:leak, :look_up(0), :leak, :toggle(:number(1)), :look_up(0)])
+  }
+
+  body.extend([:leak, :toggle(:number(rng.below(2))), :return_if_zero(:x)])
+  body.push(if rng.chance(0.5) { :input } else { :output })
+  sketch.functions[function + 1].insert(0, :call(function, :depth, :a, :p))
+  sketch
+}
+
 // A bad argument may be passed down through several calls before one of them faults on it.
 fn risky_call(edit rng: random.Rng) -> Statement {
   if rng.chance(0.05) { return :call_huge }
@@ -361,9 +377,14 @@ fn Interpreter.write(edit self, address: Int, byte: u8) {
 }
 
 // Whether the call at `at` had the same inputs as one that finished before it, and neither did I/O.
-pub fn Run.is_repeat(self, at: Int) -> Bool {
+pub fn Run.is_repeat(self, at: Int) -> Bool { not @finished[at].did_io and @was_seen(at) }
+
+// Whether a cache would have answered the call at `at`, and so lost its input or output.
+pub fn Run.would_lose_io(self, at: Int) -> Bool { @finished[at].did_io and @was_seen(at) }
+
+fn Run.was_seen(self, at: Int) -> Bool {
   call = @finished[at]
-  not call.did_io and @finished[..at].any(earlier => {
+  @finished[..at].any(earlier => {
     not earlier.did_io
       and (earlier.function, earlier.arguments, earlier.reads)
         == (call.function, call.arguments, call.reads)

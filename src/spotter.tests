@@ -1,7 +1,7 @@
 import ./assembler { assemble }
 import ./comparison { Change }
 import ./machine { Machine, Problem }
-import ./model { Hazard, Sketch, function_count, leaky_sketch, random_sketch }
+import ./model { Hazard, Sketch, function_count, leaky_sketch, noisy_sketch, random_sketch }
 import ./summary { Recorder }
 
 // The program's lines have semicolons between them.
@@ -271,6 +271,22 @@ test "calls that part ways with nothing changed show a leak, and only a leak doe
     leaks = plain.finished.count(call => call.function == function and call.has_leaked)
     expect shown <= tally.unsteady_calls <= leaks
     expect (tally.advice() is :unsteady) == (tally.unsteady_calls > 0)
+  }
+}
+
+test "a function is ruled out if its cache would lose I/O, and only if it leaks" (seed: u64) {
+  sketch = noisy_sketch(seed)
+  plain = sketch.run(remembered: [])
+  for function, tally in spot_sketch(sketch).tallies {
+    var losses = 0
+    for at, call in plain.finished {
+      if call.function == function and plain.would_lose_io(at) { losses += 1 }
+    }
+
+    calls = plain.finished.filter(call => call.function == function)
+    if losses > 0 { expect tally.advice() is :unsteady }
+    expect losses <= tally.unsteady_calls <= calls.count(call => call.has_leaked)
+    expect tally.io_calls == calls.count(call => call.did_io)
   }
 }
 

@@ -2,7 +2,9 @@ import random
 import ./assembler { assemble }
 import ./cache_model { steps_with, try_caches }
 import ./machine { Machine, Unwatched }
-import ./model { Hazard, Sketch, Statement, function_count, leaky_sketch, random_sketch }
+import ./model {
+  Hazard, Sketch, Statement, function_count, leaky_sketch, noisy_sketch, random_sketch,
+}
 import ./summary { Recorder }
 
 fn try_sketch(sketch: Sketch, sizes: [(Int, Int)]) -> Outcome {
@@ -42,7 +44,7 @@ test "every figure agrees with plain caches" (seed: u64) {
 }
 
 test "they also agree when a scratch address leaks" (seed: u64) {
-  expect_the_model(leaky_sketch(seed), draw_sizes(seed))
+  expect_the_model(each(leaky_sketch(seed), noisy_sketch(seed)), draw_sizes(seed))
 }
 
 test "the drawn caches hit, drop entries, are unsafe and change each other's worth" {
