@@ -26,7 +26,8 @@
     variable is blamed for it.
 
 ## Other rules
-- Only the calls that do input or output are ruled out. Their function's other calls can be repeats.
+- Only the calls that do input or output are ruled out. Their function's other calls can be repeats. But
+  if such a call has a kept earlier call's inputs, in any order, its function is never recommended.
 - A scratch address isn't an input, so calls from different depths can repeat.
 - A call can repeat one that was made inside a repeat. A real cache would have skipped that one, so it
   may save much less than the overall total when scratch memory is lent from several depths.

@@ -70,7 +70,10 @@ amount. Those inputs are listed first.
 
 The address of a call's scratch memory isn't an input. So if two calls that are compared did different
 things, though nothing that both read had changed, the advice is `never: depends on a scratch address`.
-A leak that no comparison shows may be missed, and the function can then be wrongly recommended.
+So it is if a call does input or output though a kept earlier call had the same inputs, since a cache
+would lose that input or output. A call with input or output is never kept itself, so this misses a leak
+when that call comes first, or reads other things. A leak that no comparison shows may be missed, and the
+function can then be wrongly recommended.
 
 ## What a spoiling variable costs
 `heat` and `pierces` hardly ever change a result. `--overlook` says what being rid of them would gain, in
@@ -128,12 +131,14 @@ it's omitted. Each cache starts empty.
 - A call is a *hit* if, when it starts, its cache holds a call with the same inputs, results and steps.
   All its steps are skipped, so the calls inside it never happen.
 - Each call that does happen and finishes is a *lookup*, and costs 2 steps for each value in its summary.
-- A call with input or output neither matches nor changes any entry.
+- A call with input or output is never a hit, and changes no entry.
 - Any other call is a *miss*, and is stored when it returns, at 4 bytes a value, unless it's larger than
   the whole cache. It replaces any entry with its inputs, and the least recently stored or hit entries
   are *dropped* until it fits.
-- If the cache held a miss's inputs when it started, the answer has the line
-  `Unsafe: NAME depends on a scratch address.` The report can see leaks that this doesn't, so heed both.
+- If the cache held the inputs of a miss, or of a call with input or output, when that call started, the
+  answer has the line `Unsafe: NAME depends on a scratch address.` This too misses a leak when the call
+  with input or output comes first, or reads other things. The report can see leaks that this doesn't, so
+  heed both.
 
 ## The machine
 Values are 32-bit integers that wrap, and compare as signed. Memory is up to 64 MiB, little-endian,
@@ -202,8 +207,10 @@ Proved:
   counted as depending on a scratch address, and it would skip more steps than its lookups cost. The
   lookups' cost is only tested.
 - **Scratch addresses.** A call without I/O is seen to depend on one if the latest kept call with its hash
-  had the same inputs, but other results or steps. A comparison for near misses sees that too, just if
-  nothing that both calls read differed. That either finding reaches the advice is only tested.
+  had the same inputs, but other results or steps. A call with I/O is seen to if that call had the same
+  inputs, and only then. That it may have read them in another order is only tested. A comparison for near
+  misses sees a leak too, just if nothing that both calls read differed. That any of these findings
+  reaches the advice is only tested.
 - **Blame.** Comparing two calls blames an input just if both read some part of it and saw different
   things there, and nothing else that both read differed. These are only tested: finding the earlier call,
   that it's stored with one value for each word, which variable a byte belongs to, counting a call once,
@@ -234,7 +241,8 @@ report's text.
   that folds nothing. That covers every summary, how the run ends, the counts, the cache sizes, the
   near misses and `--overlook`. The savings are also compared with a real cache that skips calls, and the
   commands are also given their input a byte at a time.
-- Random programs that leak a scratch address are checked for which functions are ruled out.
+- Random programs that leak a scratch address, which may decide whether they do I/O, are checked for
+  which functions are ruled out.
 - On both kinds, every figure of `try` is compared with plain caches that know the whole run beforehand.
 - Drawn programs, damaged copies of the planner and arbitrary bytes go through all four commands.
   Each has to run, or get one message with its line.

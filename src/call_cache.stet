@@ -170,14 +170,12 @@ pub fn Cache.look_up(edit self, call: Frozen<Call>, level: Size) -> Bool {
     == had.figures.skipped_steps + (if result { call.steps } else { 0 })
   claim @view().figures.is_unsafe
     == (had.figures.is_unsafe
-      or (not result
-        and not call.did_io
-        and at_start.entries.any(entry => same_inputs(entry, call.value))))
+      or (not result and at_start.entries.any(entry => same_inputs(entry, call.value))))
 
   start = @state_at(level)
   proof entries_are_last_uses(@log.calls, start.oldest, start.end, call.value)
-  found = if call.did_io { none } else { @find(call.value, start) }
-  is_hit = found is some(at) and @log.call_at(at).value == call.value
+  found = @find(call.value, start)
+  is_hit = not call.did_io and found is some(at) and @log.call_at(at).value == call.value
   if is_hit { @undo(level) } else { @keep(level) }
   @saved.grow_to(level, @now)
 

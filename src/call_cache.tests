@@ -51,7 +51,7 @@ test "a call with I/O, or one that's too large, changes no entry" {
   expect cache.hits([1]).is_empty()
   expect not cache.look_up(other, 0) and not cache.look_up(other, 0)
   expect cache.hits([1]) == [1]
-  expect cache.figures().is_unsafe == not other.did_io
+  expect cache.figures().is_unsafe
 }
 
 test "a call is judged by an entry that the calls inside it have dropped" {

@@ -1,10 +1,10 @@
 // Keeps the summaries of one function's earlier calls, and decides whether a new call is a repeat.
 import ./fingerprints { Fingerprint, Sighting, Table, key_for }
-import ./summary { Fact, Summary, are_in_order }
+import ./summary { Fact, Summary, are_in_order, sorted_facts }
 
 pub type Verdict =
-  | did_io
-  | first  // No earlier call had these inputs.
+  | did_io(is_unsteady: Bool)  // It's also unsteady if a call without I/O had these inputs.
+  | first                      // No earlier call had these inputs.
   | repeat
   // No input has changed, but what it did with them has. The only way is for a call to let the
   // address of some scratch memory affect its results, since that depends on who its callers are.
@@ -74,7 +74,7 @@ pub fn History.held_bytes(self) -> Int {
 pub fn History.record(edit self, summary: Summary, fingerprint: Fingerprint) -> Verdict {
   spec call = call_of(summary, fingerprint)
   proved require summary.is_in_order()
-  claim (result is :did_io) == summary.did_io
+  claim (result is :did_io(_)) == summary.did_io
 
   // A repeat has all the inputs and results of one earlier call, and no others.
   claim if result is :repeat {
@@ -93,11 +93,23 @@ pub fn History.record(edit self, summary: Summary, fingerprint: Fingerprint) -> 
       and earlier != call
       and earlier.facts[..earlier.input_count] == summary.inputs())
 
+  // Nor is one that does I/O with them, and no other call with I/O is taken for a leak.
+  claim if result is :did_io(is_unsteady) {
+    if latest(old @calls, call.key) is some(earlier) {
+      had = earlier.facts[..earlier.input_count]
+      (if had == summary.inputs() { is_unsteady })
+        and (if is_unsteady { is_permutation(had, summary.inputs()) })
+    } else {
+      not is_unsteady
+    }
+  }
+
   // Only calls without I/O are kept.
   claim @calls == if summary.did_io { old @calls } else { old @calls + [call] }
-  claim @facts == if result is :did_io | :repeat { old @facts } else { old @facts + summary.facts }
+  claim @facts
+    == if result is :did_io(_) | :repeat { old @facts } else { old @facts + summary.facts }
 
-  if summary.did_io { return :did_io }
+  if summary.did_io { return :did_io(@has_kept(summary.inputs(), fingerprint)) }
 
   // Comparing the steps stops a call from being the repeat of one that was nested inside it.
   outcome = u32.wrap(summary.steps)
@@ -118,6 +130,12 @@ pub fn History.record(edit self, summary: Summary, fingerprint: Fingerprint) -> 
   @facts.extend(summary.facts)
   @calls = proof_only(@calls + [call])
   verdict
+}
+
+// Whether a kept call had these inputs. A scratch address may have changed their order too.
+fn History.has_kept(self, inputs: [Fact], fingerprint: Fingerprint) -> Bool {
+  sighting = @by_inputs.get(fingerprint) else return false
+  sorted_facts(@inputs_of(sighting)) == sorted_facts(inputs)
 }
 
 // Also files the summary that was stored last under the fingerprint of just some of its inputs.

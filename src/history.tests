@@ -23,7 +23,7 @@ test "a call is judged by the latest one with its inputs" (calls: List<Call>) {
     })
 
     expected: Verdict = match latest {
-      _ if call.did_io => :did_io
+      _ if call.did_io => :did_io(latest is not none)
       none => :first
       some(earlier) => if earlier == call { :repeat } else { :unsteady }
     }
@@ -37,5 +37,16 @@ test "even if every fingerprint collides, only an equal call is a repeat" (calls
   for at, call in calls {
     is_repeat = history.record_call(call, collides: true) is :repeat
     expect is_repeat == (calls[..at].last_where(earlier => not earlier.did_io) == call)
+  }
+}
+
+test "even if every fingerprint collides, I/O with other inputs shows no leak" (calls: List<Call>) {
+  var history = History {}
+  for at, call in calls {
+    if history.record_call(call, collides: true) is :did_io(true) {
+      expect calls[..at].any(earlier => {
+        not earlier.did_io and (earlier.argument, earlier.byte) == (call.argument, call.byte)
+      })
+    }
   }
 }

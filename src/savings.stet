@@ -164,12 +164,15 @@ fn Tally.count(edit self, summary: Summary, verdict: Verdict, at_start: Estimate
   claim @repeats == old @repeats + Int(verdict is :repeat)
 
   // The advice rests on these.
-  claim @calls == old @calls + 1 and @io_calls == old @io_calls + Int(verdict is :did_io)
-  claim @unsteady_calls == old @unsteady_calls + Int(verdict is :unsteady)
+  claim @calls == old @calls + 1 and @io_calls == old @io_calls + Int(verdict is :did_io(_))
+  claim @unsteady_calls == old @unsteady_calls + Int(verdict is :unsteady | :did_io(true))
 
   @calls += 1
   match verdict {
-    :did_io => @io_calls += 1
+    :did_io(is_unsteady) => {
+      @io_calls += 1
+      if is_unsteady { @unsteady_calls += 1 }
+    }
     :first => @cache_bytes += bytes_per_value * summary.facts.size
     :unsteady => @unsteady_calls += 1
     :repeat => {

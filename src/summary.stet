@@ -24,6 +24,15 @@ pub fn Summary.arguments(self) -> [Fact] {
   @facts[..@facts.partition_point(fact => fact.kind is :argument)]
 }
 
+// Sorts by kind and then place, so that the order in which a call touched memory is lost.
+pub fn sorted_facts(facts: [Fact]) -> List<Fact> {
+  claim is_permutation(result, facts)
+
+  var sorted = copy facts
+  sorted.sort_by_int(fact => (Int(fact.kind) << 32) + fact.place)
+  sorted
+}
+
 pub spec fn Summary.is_in_order(self) -> Bool { are_in_order(@facts, @input_count) }
 
 // Only the last fact is a returned value, so no summary is just the start of another.

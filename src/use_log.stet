@@ -1,7 +1,7 @@
 // A log of the calls that a cache has stored or hit, oldest first, which can be searched as it was
 // at any earlier size.
 import ./fingerprints
-import ./summary { Fact, Summary }
+import ./summary { Fact, Summary, sorted_facts }
 
 // A finished call. Its facts are sorted, since a scratch address can make two like calls read and
 // write in different orders.
@@ -17,8 +17,7 @@ pub fn Call.of(summary: Summary) -> Call {
   claim result.did_io == summary.did_io and result.steps == summary.steps
   claim is_permutation(result.facts, summary.facts)
 
-  var facts = copy summary.facts
-  facts.sort_by_int(fact => (Int(fact.kind) << 32) + fact.place)
+  facts = sorted_facts(summary.facts)
   Call {
     fingerprint: u32.wrap(fingerprints.of_facts(facts[..summary.input_count])),
     facts,
