@@ -60,6 +60,46 @@ test "run gives a program its input and prints its output" with scenarios {
   })
 }
 
+test "report reads a job from standard input without -i" with scenarios {
+  source = """
+    fn square(n)
+    next:
+      total = total + n
+      i = i + 1
+      if i < n goto next
+      return total
+    end
+    fn main()
+    next:
+      c = input
+      if c < 48 goto done
+      c = c - 48
+      square(c)
+      goto next
+    done:
+    end
+    """
+
+  expected = """
+    The run took 129 steps and 5 finished calls.
+    Remembering results would skip 56 steps (43.4%).
+
+    Functions, by repeated work
+    function  calls  repeats  steps  alone  in total  net saving  cache  advice
+    square        4        2     56  43.4%     43.4%          40   16 B  remember
+    main          1        0      0   0.0%      0.0%           -      -  never: does I/O
+
+    """
+
+  with_files(() => {
+    write_file("p.asm", source)
+    expect run_command("report p.asm", input: "9799\n") == CommandResult { stdout: expected }
+    write_file("planner.asm", planner)
+    expect run_command("report planner.asm", input: bracket.utf8_lossy()).stdout
+      .starts_with("The run took 5,092,112 steps")
+  })
+}
+
 test "a program answers a line while its input is still open" with scenarios {
   with_files(() => {
     process = start_command("run echo.asm -i -")
