@@ -102,7 +102,7 @@ test "report reads a job from standard input without -i" with scenarios {
 
 test "a program answers a line while its input is still open" with scenarios {
   with_files(() => {
-    process = start_command("run echo.asm -i -")
+    process = start_command(each("run echo.asm -i -", "run echo.asm"))
     process.type_text("hello\n")
     expect becomes_true(1s, () => process.stdout() == "hello\n")
     process.close_input()
@@ -120,7 +120,7 @@ test "it waits only for input that the program asks for" (seed: u64) with scenar
     write_file("p.asm", sketch.source())
     write_file("job", sketch.input)
     expected = run_command("{command} -i job")
-    process = start_command("{command} -i -")
+    process = start_command(command + each(" -i -", ""))
     for byte in sketch.input[..plain.bytes_read] {
       expect process.wait_for_exit(10ms) is none
       process.type_bytes([byte])
