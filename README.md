@@ -38,6 +38,9 @@ program, and is the only command that prints the program's own output.
     0 19 5 3 17 10 2 23 8 14 22 6 21 15 20 11 13 1 18 9 7 4 16 12
     19050 25760
 
+Without `-i`, every command gives the program its standard input, as `-i -` does. A program that never
+asks for input never waits for it.
+
 `--max-steps N` stops a long run early. The exit code is 1 if the program faults, and the report
 then covers the calls that had finished. It's 2 for a wrong option, file or line of source.
 

@@ -15,6 +15,7 @@ import ./trial { Plan }
 import ./trials { Trials }
 
 // Finds functions that are called again with the same effective inputs.
+// Without -i, PROGRAM reads standard input. If it never asks for input, it never waits for it.
 type Command =
   | report(Job, Analysis)       // rank a program's functions by repeated work
   | try(caches: Text, Job)      // try caches together, listed as NAME=SIZE,NAME
@@ -23,8 +24,9 @@ type Command =
 
 data Job {
   program: cli.File,
-  input: cli.FileOrDash?,  // what the program reads
-  max_steps: Positive?,    // stop the program after N steps
+  // what the program reads; by default standard input, waited for only if the program asks
+  input: cli.FileOrDash?,
+  max_steps: Positive?,  // stop the program after N steps
 }
 
 data Analysis {
@@ -150,11 +152,11 @@ fn execute<W: Watcher>(
   after_slice: fn([u8], edit W) fails io.Error,
   max_stack_bytes: Size = default_stack_bytes,
 ) -> Ending {
-  var reader = job.input.map(file => io.reader_or_stdin(file.path()))
+  var reader = io.reader_or_stdin(job.input?.path())
   var machine = Machine.start(program, edit watcher, max_stack_bytes)
-  machine.is_input_open = reader is not none
+  machine.is_input_open = true
   while not machine.has_stopped() and machine.steps != job.max_steps {
-    if machine.needs_input() and edit reader is some(source) { feed(edit machine, edit source) }
+    if machine.needs_input() { feed(edit machine, edit reader) }
     slice_end = machine.steps + steps_per_slice
     machine.run(edit watcher, until: min(slice_end, job.max_steps else slice_end))
     after_slice(machine.output, edit watcher)

@@ -100,6 +100,13 @@ test "report reads a job from standard input without -i" with scenarios {
   })
 }
 
+test "the help says where a program's input comes from" with scenarios {
+  with_files(() => {
+    expect run_command("--help").stdout.contains("Without -i, PROGRAM reads standard input.")
+    expect run_command("report --help").stdout.contains("by default standard input")
+  })
+}
+
 test "a program answers a line while its input is still open" with scenarios {
   with_files(() => {
     process = start_command(each("run echo.asm -i -", "run echo.asm"))

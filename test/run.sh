@@ -4,6 +4,14 @@ set -eu
 
 printf 'fn main()\n  c = input\n  output c\nend\n' > first.asm
 test "$(echo hello | "$PROGRAM" run first.asm --input -)" = h
+echo file > job
+test "$("$PROGRAM" run first.asm < job)" = f
+
+# A program that asks for no input leaves standard input unread, and doesn't mind if it's closed.
+printf 'fn main()\nend\n' > deaf.asm
+test "$( ("$PROGRAM" run deaf.asm; cat) < job)" = file
+test "$(echo pipe | ("$PROGRAM" run deaf.asm; cat))" = pipe
+"$PROGRAM" report deaf.asm <&- > out
 
 code=0
 "$PROGRAM" run missing.asm 2> err || code=$?
