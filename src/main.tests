@@ -720,6 +720,109 @@ test "--overlook has its line even if the variable spoils nothing" with scenario
   expect_report(warming, expected, "--overlook spare")
 }
 
+test "--overlook counts a call whose listed counters change together" with scenarios {
+  source = """
+    var cuts = 0
+    var pierces = 0
+    fn pierce_time()
+      n = word[cuts]
+      n = n + 1
+      word[cuts] = n
+      n = word[pierces]
+      n = n + 2
+      word[pierces] = n
+    next:
+      i = i + 1
+      if i < 20 goto next
+      return 7
+    end
+    fn main()
+    next:
+      pierce_time()
+      i = i + 1
+      if i < 5 goto next
+    end
+    """
+
+  expected = """
+    The run took 251 steps and 6 finished calls.
+    Remembering results would skip 0 steps (0.0%).
+    Overlooking cuts, pierces would make that 188 steps (74.9%).
+
+    Functions, by repeated work
+    function     calls  repeats  steps  alone  in total  net saving  cache  advice
+    main             1        0      0   0.0%      0.0%           -      -  no repeats
+    pierce_time      5        0      0   0.0%      0.0%           -      -  no repeats
+
+    """
+
+  expect_report(source, expected, "--overlook cuts,pierces")
+}
+
+test "variables that change together need the same result, and all have to be listed"
+    with scenarios {
+  source = """
+    var heat = 20
+    var pierces = 0
+    var clock = 0
+    fn feed()
+      p = word[pierces]
+      power = 10
+      h = word[heat]
+      if h < 23 goto search
+      power = 8
+    search:
+      speed = speed + 1
+      if speed < power goto search
+      return speed
+    end
+    fn cool()
+      h = word[heat]
+      p = word[pierces]
+      t = word[clock]
+      return 1
+    end
+    fn is_worn()
+      p = word[pierces]
+      p = p / 100
+      return p
+    end
+    fn main()
+    next:
+      feed()
+      cool()
+      is_worn()
+      h = word[heat]
+      h = h + 1
+      word[heat] = h
+      i = i + 1
+      word[pierces] = i
+      word[clock] = i
+      if i < 5 goto next
+    end
+    """
+
+  expected = """
+    The run took 205 steps and 16 finished calls.
+    Remembering results would skip 0 steps (0.0%).
+    Overlooking heat, pierces would make that 84 steps (41.0%).
+
+    Functions, by repeated work
+    function  calls  repeats  steps  alone  in total  net saving  cache  advice
+    cool          5        0      0   0.0%      0.0%           -      -  no repeats
+    feed          5        0      0   0.0%      0.0%           -      -  no repeats
+    is_worn       5        0      0   0.0%      0.0%           -      -  no repeats
+    main          1        0      0   0.0%      0.0%           -      -  no repeats
+
+    Near misses, by the one input that changed
+    function  spoiled by        calls  steps each  same result  for example
+    is_worn   variable pierces      4           3            4  pierces: 0 -> 1
+
+    """
+
+  expect_report(source, expected, "--overlook heat,pierces")
+}
+
 test "--overlook counts the rows that --top hides" with scenarios {
   source = """
     var mode = 0
@@ -1187,6 +1290,15 @@ test "it says what heat and pierces cost the path planner" with scenarios {
   scenarios.run(main, autostart: false, files: [("planner.asm", planner), ("job", bracket)], () => {
     report = run_command("report planner.asm -i job --overlook heat,pierces").stdout
     expect report.lines()[2] == "Overlooking heat, pierces would make that 4,871,594 steps (95.7%)."
+  })
+}
+
+test "heat and pierces gain 28,302 steps if feed_rate reads both" with scenarios {
+  source = planner.replace("fn feed_rate()\n", "fn feed_rate()\n  seen = word[pierces]\n")
+  scenarios.run(main, autostart: false, files: [("planner.asm", source), ("job", bracket)], () => {
+    lines = run_command("report planner.asm -i job --overlook heat,pierces").stdout.lines()
+    expect lines[1] == "Remembering results would skip 4,843,314 steps (95.1%)."
+    expect lines[2] == "Overlooking heat, pierces would make that 4,871,616 steps (95.7%)."
   })
 }
 
