@@ -12,6 +12,7 @@ pub data Access { pointer: Pointer, offset: Int, width: Int }
 pub type Statement =
   | set(Value)
   | toggle(Value)
+  | increment
   | load(Access)
   | look_up(Int)  // It loads the word at this address if x is even, and else the next.
   | leak          // It sets x to 0 or 1, by where the call's scratch memory lies.
@@ -84,6 +85,25 @@ pub fn noisy_sketch(seed: u64) -> Sketch {
   sketch
 }
 
+// Two functions begin by changing a few words or bytes, mostly as they would a counter.
+pub fn counting_sketch(seed: u64, hazard: Hazard) -> Sketch {
+  var sketch = random_sketch(seed, hazard), rng = random.new(~seed)
+  for edit body in sketch.functions[..2] {
+    var changes = List<Statement>()
+    for _ in 0..2 + rng.below(2) {
+      pointer = if rng.chance(0.1) { Pointer.p } else { :variables(8 * rng.below(3)) }
+      width = [1, 4][rng.below(2)]
+      access = Access { pointer, offset: width * rng.below(2), width }
+      change = if rng.chance(0.8) { Statement.increment } else { :toggle(:number(1)) }
+      changes.extend([:load(access), change, :store(access, :x)])
+    }
+
+    body = changes + [Statement.set(:number(0))] + body
+  }
+
+  sketch
+}
+
 // A bad argument may be passed down through several calls before one of them faults on it.
 fn risky_call(edit rng: random.Rng) -> Statement {
   if rng.chance(0.05) { return :call_huge }
@@ -145,6 +165,7 @@ fn Statement.source(self) -> Text {
   match self {
     :set(value) => "x = {value.source()}"
     :toggle(value) => "x = x ^ {value.source()}"
+    :increment => "x = x + 1"
     :load(access) => "x = {access.source()}"
     :look_up(address) => "x = x & 1\nx = x * 4\nx = word[{address} + x]"
     :leak => "x = own_scratch / 8\nx = x & 1"
@@ -276,6 +297,7 @@ fn Interpreter.execute(edit self, statement: Statement) -> Bool {
   match statement {
     :set(value) => x = @use(@value(value))
     :toggle(value) => x ^= @use(@value(value))
+    :increment => x = (x + 1) & 0xffff_ffff
     :load(access) => {
       address = @address(access)
       x = @load(address, access.width)
@@ -489,6 +511,21 @@ pub fn Run.overlooked_calls(self, variables: [Size]) -> List<Record> {
   overlooked
 }
 
+// Lists the calls that are overlooked because two or more of these variables changed together.
+pub fn Run.jointly_overlooked_calls(self, variables: [Size]) -> List<Record> {
+  new_calls = @new_calls()
+  names = variables.map(variable => "variable({variable})")
+  var overlooked = List<Record>()
+  for at, call in new_calls {
+    latest = call.latest_with_same_arguments(new_calls[..at]) else continue
+    changed = call.changed_inputs(latest)
+    is_listed = changed.size >= 2 and changed.all(input => names.has(input))
+    if is_listed and call.differs_only_in_counters(latest) { overlooked.push(call) }
+  }
+
+  overlooked
+}
+
 // Names the inputs with a byte that both calls read, and saw different values in.
 pub fn Record.changed_inputs(self, other: Record) -> List<Text> {
   changed = @reads.keys().filter(address => {
@@ -508,6 +545,17 @@ pub fn Record.has_same_result(self, other: Record) -> Bool {
     addresses.all(address => own.has(address) or @writes.get(address) == other.writes.get(address))
       and @added_to(own) is some(amount)
       and other.added_to(own) == amount
+  })
+}
+
+// This is the same, but any number of the writes may be additions.
+fn Record.differs_only_in_counters(self, other: Record) -> Bool {
+  addresses = @writes.keys().sorted()
+  if (@returned, addresses) != (other.returned, other.writes.keys().sorted()) { return false }
+  addresses.all(address => {
+    own = addresses.filter(each => each / 4 == address / 4)
+    @writes.get(address) == other.writes.get(address)
+      or (@added_to(own) is some(amount) and other.added_to(own) == amount)
   })
 }
 

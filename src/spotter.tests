@@ -1,7 +1,8 @@
 import ./assembler { assemble }
 import ./comparison { Change }
 import ./machine { Machine, Problem }
-import ./model { Hazard, Sketch, function_count, leaky_sketch, noisy_sketch, random_sketch }
+import ./model { Hazard, Sketch, function_count }
+import ./model { counting_sketch, leaky_sketch, noisy_sketch, random_sketch }
 import ./summary { Recorder }
 
 // The program's lines have semicolons between them.
@@ -299,7 +300,8 @@ test "a counter that a function updates is blamed, and its result is otherwise t
 }
 
 test "the near misses are those that comparing every two calls finds" (seed: u64) {
-  sketch = random_sketch(seed, each(Hazard.all))
+  hazard = each(Hazard.all)
+  sketch = each(random_sketch(seed, hazard), counting_sketch(seed, hazard))
   plain = sketch.run(remembered: [])
   new_calls = plain.new_calls()
   var expected = Map<(Int, Text), (Int, Int, Int)>()
@@ -405,11 +407,12 @@ fn totals_of(main: Str) -> (Int, Int?) {
   (findings.total_steps_saved(), findings.saved_by_overlooking)
 }
 
-test "only a near miss with the same result and a listed variable is overlooked" {
+test "a call is overlooked only if it has the same result, and all that changed is listed" {
   expect totals_of("other(); other(); word[a] = 1; other()") == (3, 6)
   expect totals_of("other(); word[unlisted] = 1; other()") == (0, 0)
   expect totals_of("echo(); word[a] = 1; echo()") == (0, 0)
-  expect totals_of("both(); word[a] = 1; word[b] = 1; both()") == (0, 0)
+  expect totals_of("both(); word[a] = 1; word[b] = 1; both()") == (0, 3)
+  expect totals_of("other(); word[a] = 1; word[unlisted] = 1; other()") == (0, 0)
 }
 
 test "a repeat inside an overlooked call isn't counted again" {
@@ -420,9 +423,23 @@ test "an overlooked call inside another isn't counted again" {
   expect totals_of("wraps_both(); word[a] = 1; wraps_both()") == (0, 5)
 }
 
-// The last call differs from the first in just a, and from the second in just b.
+// The second call is overlooked. The last differs from the first in just a, and from the second in
+// just b.
 test "a call that's a near miss for two listed variables counts once" {
-  expect totals_of("both(); word[a] = 1; word[b] = 1; both(); word[b] = 0; both()") == (0, 3)
+  expect totals_of("both(); word[a] = 1; word[b] = 1; both(); word[b] = 0; both()") == (0, 6)
+}
+
+// The last call differs from the first in just `unlisted`, and from the second in a and b.
+test "a near miss of an unlisted variable is overlooked if listed ones changed together" {
+  findings = spot(
+    "var a = 0; var b = 0; var unlisted = 0; fn f(); x = word[a]; x = word[b]; x = word[unlisted]; "
+      + "end; fn main(); f(); word[a] = 1; word[b] = 1; word[unlisted] = 1; f(); "
+      + "word[a] = 0; word[b] = 0; f(); end",
+    overlooked: [0, 1],
+  )
+
+  expect findings.spoilers.map(each => each.input) == [:variable(2)]
+  expect findings.saved_by_overlooking == 4
 }
 
 // The second f repeats the first. But it lends g the address that h did, when v was different.
@@ -439,25 +456,28 @@ test "an overlooked call inside a repeat isn't counted again" {
 }
 
 test "overlooking skips the model's repeats and overlooked calls" (seed: u64) {
-  sketch = random_sketch(seed, each(Hazard.all))
+  hazard = each(Hazard.all)
+  sketch = each(random_sketch(seed, hazard), counting_sketch(seed, hazard))
   lists: List<List<Size>> = [[0], [2, 1], [0, 1, 2]]
   overlooked = each(lists)
   plain = sketch.run(remembered: [])
+  calls = plain.overlooked_calls(overlooked) + plain.jointly_overlooked_calls(overlooked)
   expect spot_sketch(sketch, overlooked: overlooked).saved_by_overlooking
-    == model.steps_covered(plain.repeats() + plain.overlooked_calls(overlooked))
+    == model.steps_covered(plain.repeats() + calls)
 }
 
-test "overlooking adds all that the rows count, unless some of the calls overlap" {
+test "overlooking adds all the rows' calls and joint changes, unless some of them overlap" {
   var overlaps = List<Bool>()
   for seed in 0..200 {
     sketch = random_sketch(u64(seed), :safe)
     plain = sketch.run(remembered: [])
-    (repeats, calls) = (plain.repeats(), plain.overlooked_calls([0, 1, 2]))
+    joint = plain.jointly_overlooked_calls([0, 1, 2])
+    (repeats, calls) = (plain.repeats(), plain.overlooked_calls([0, 1, 2]) + joint)
     has_overlap = model.steps_covered(repeats + calls)
       < model.steps_covered(repeats) + calls.sum(call => call.steps)
     findings = spot_sketch(sketch, overlooked: [0, 1, 2])
     rows = findings.spoilers.filter(spoiler => spoiler.input is :variable(_))
-    counted = rows.sum(row => row.same_result_steps)
+    counted = rows.sum(row => row.same_result_steps) + joint.sum(call => call.steps)
     expect (findings.saved_by_overlooking != findings.total_steps_saved() + counted) == has_overlap
     if counted > 0 { overlaps.push(has_overlap) }
   }
@@ -465,19 +485,31 @@ test "overlooking adds all that the rows count, unless some of the calls overlap
   expect overlaps.has(true) and overlaps.has(false)
 }
 
-test "overlooking adds at most what the rows count, and changes nothing else" (
+test "overlooking changes nothing else, and adds to the rows only calls that read two variables" (
   seed: u64,
   budget: u8,
 ) {
-  sketch =
-    each(leaky_sketch(seed), random_sketch(seed, :may_fault), random_sketch(seed, :may_stop_early))
+  sketch = each(
+    leaky_sketch(seed),
+    random_sketch(seed, :may_fault),
+    random_sketch(seed, :may_stop_early),
+    counting_sketch(seed, :safe),
+  )
+
   budget_bytes = each(16 * Int(budget), 1 << 30)
-  findings = spot_sketch(sketch, budget_bytes, overlooked: [0, 2])
+  lists: List<List<Size>> = [[0], [0, 2]]
+  overlooked = each(lists)
+  findings = spot_sketch(sketch, budget_bytes, overlooked)
   expect Findings { ..findings, saved_by_overlooking: none } == spot_sketch(sketch, budget_bytes)
 
-  rows = findings.spoilers.filter(spoiler => spoiler.input is :variable(0 | 2))
+  rows = findings.spoilers.filter(row => row.input is :variable(index) and overlooked.has(index))
+  read_both = sketch.run(remembered: []).finished.filter(call => {
+    not call.did_io and overlooked.count(index => call.input_names().has("variable({index})")) >= 2
+  })
+
+  most = rows.sum(row => row.same_result_steps) + read_both.sum(call => call.steps)
   expect findings.saved_by_overlooking is some(saved)
-    and 0 <= saved - findings.total_steps_saved() <= rows.sum(row => row.same_result_steps)
+    and 0 <= saved - findings.total_steps_saved() <= most
 }
 
 // Runs a main that does 100 of something and then calls itself, with 1 MiB for the calls under way.
