@@ -20,10 +20,9 @@
 10. `try` gives the figures of real caches: a call inside a hit leaves no trace in any cache or any row.
 11. `try` skips no step twice, and no input or output.
 12. No cache exceeds its size, and rule 6 holds whichever functions are named.
-13. `--overlook` changes nothing else in the report: an overlooked call is still a near miss, and no
-    advice changes.
-14. A near miss adds nothing of its own to `--overlook`'s figure if its result differed, or if no listed
-    variable is blamed for it.
+13. `--overlook` changes nothing else in the report: no row is added or lost, and no advice changes.
+14. A call is overlooked only if it had an earlier call's result, apart from counters, and of all that
+    both read, only listed variables had changed.
 
 ## Other rules
 - Only the calls that do input or output are ruled out. Their function's other calls can be repeats. But
@@ -51,9 +50,10 @@
   row's example comes from its first near miss.
 - A call whose only input is one argument is never a near miss.
 - A call that's a near miss of two earlier calls, for different inputs, is counted under both.
-- A call is *overlooked* if a listed variable's row counts it under `same result`. `--overlook`'s figure
-  is the steps that lie inside at least one repeat or overlooked call.
-- A row that's left out to stay within `--memory` adds nothing to that figure.
+- A call in which just one variable changed is overlooked only if it differs in at most one counter,
+  however many variables are listed.
+- A row that's left out to stay within `--memory` adds nothing to `--overlook`'s figure. Variables that
+  change together need no row.
 - "There may be more" names a function just if one of its calls without input or output finished after
   earlier ones had been forgotten. The line is left out if there's none to name.
 - After a function's calls have been forgotten, its cache size counts a call again when it's seen again.

@@ -87,11 +87,20 @@ one more line, and changes nothing else in the report:
     Remembering results would skip 4,843,314 steps (95.1%).
     Overlooking heat, pierces would make that 4,871,594 steps (95.7%).
 
-The list has one or more different variables. The figure is the second line's, plus the steps of the near
-misses that their rows count under `same result`, even in rows that `--top` hides. No step counts twice.
-So it's less than that sum if such a call holds a repeat, lies inside a repeat or another such call, or is
-counted under two of the variables. A call that differs from every earlier one in two of them isn't a near
-miss, and adds nothing of its own.
+The list has one or more different variables. The figure is the steps that lie inside a repeat or an
+*overlooked* call. There are two ways for a call to be overlooked:
+- A listed variable's row counts it under `same result`, even a row that `--top` hides.
+- It's new, and listed variables changed together since the latest kept new call that read the same
+  arguments, with the same values. The outside bytes that both read have to differ in two or more
+  variables, all of them listed, and nowhere else. Both calls have to return and write the same, apart
+  from any number of words to which both added the same amount. The call needn't be a near miss, and
+  this adds no row.
+
+No step counts twice. So the gain is less than the overlooked calls' sum if one of them holds a repeat,
+lies inside a repeat or another overlooked call, or is overlooked for two reasons.
+
+The figure misses a variable that's passed in as an argument, since it's then the argument that changed.
+It also misses a result that alternates, as `v & 1` does, since that never equals the latest call's.
 
 ## Choosing caches
 Each row of the report assumes that its function has the only cache, and an unlimited one, so the net
@@ -222,10 +231,12 @@ Proved:
   made each of its writes, leaving aside words that the near miss read first. Those words, which include
   counters, are only tested. So is that equal results always count as the same.
 - **Overlooking.** The figure is exactly the number of steps that lie inside at least one repeat or
-  overlooked call, so it's never more than have run. A call is overlooked just if a listed variable's row
-  counted it under `same result`, but that's proved in two halves: the rows name just the inputs that
-  counted it so, and the figure takes it just if one of those is listed. Joining them is only tested, and
-  so is that the rest of the report stays the same.
+  overlooked call, so it's never more than have run. Which calls are overlooked is proved in parts: the
+  rows name just the inputs that counted a call under `same result`, and the figure takes it just if one
+  of those is listed, or it's told that listed variables changed together. The check for that passes just
+  if every change in what both calls read is in a listed variable, and their results are compared as
+  under "Same result". These are only tested: joining the parts, finding the earlier call, which variable
+  a byte belongs to, and that the rest of the report stays the same.
 - **Forgetting.** The warning's list has just the functions that finished a call without I/O after they
   had been forgotten. Any other function's calls were each judged with none of its earlier ones dropped.
 - **The budget.** By the command's own count, the stored summaries and the rows of near misses are within

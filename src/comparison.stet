@@ -1,5 +1,5 @@
 // Compares a near miss with the earlier call that it almost repeated.
-import ./inputs { input_number }
+import ./inputs { input_number, input_numbered }
 import ./machine { whole_word }
 import ./program { Variable, max_parameters }
 import ./summary { Fact, keep_bytes }
@@ -14,7 +14,13 @@ pub type Difference = nothing | one_input(number: Size, example: Change) | sever
 
 // Two calls needn't list their facts in the same order, so `positions` says where the earlier one
 // has each place. It's never cleared, since a stale position leads to a fact about another place.
-pub type Comparer { positions: List<u32> = [] }
+pub type Comparer {
+  positions: List<u32> = [],
+  counters: List<Counter> = [],  // It's reused for each comparison, to save allocating.
+}
+
+// A word that two calls wrote differently, and what the earlier one added to it.
+data Counter { was: Fact, now: Fact, amount: u32 = 0 }
 
 pub fn Comparer.new() -> Comparer { Comparer {} }
 
@@ -100,6 +106,35 @@ spec fn has_changed(earlier: [Fact], now: Fact) -> Bool {
   }
 }
 
+// Whether all that changed, of what both calls read, lies in the listed variables.
+pub fn Comparer.differs_only_in(
+  edit self,
+  listed: Set<Size>,
+  earlier: [Fact],
+  later: [Fact],
+  variables: [Variable],
+) -> Bool {
+  claim if has_one_fact_per_place(earlier) {
+    result == every now in later {
+      if has_changed(earlier, now) { is_listed(now, listed, variables) }
+    }
+  }
+
+  @note_positions(earlier)
+  for now in later {
+    was = @find(earlier, like: now) else continue
+    if change_between(was, now) is not none and not is_listed(now, listed, variables) {
+      return false
+    }
+  }
+
+  true
+}
+
+fn is_listed(fact: Fact, listed: Set<Size>, variables: [Variable]) -> Bool {
+  input_numbered(input_number(variables, fact)) is :variable(index) and listed.has(index)
+}
+
 fn change_between(was: Fact, now: Fact) -> Change? {
   spec both = was.bytes & now.bytes
   claim (result is none) == (keep_bytes(was.value, both) == keep_bytes(now.value, both))
@@ -124,9 +159,14 @@ fn change_between(was: Fact, now: Fact) -> Change? {
   }
 }
 
-// Whether both calls returned and wrote the same, apart from one counter. That's a word to which
-// each of them added the same amount.
-pub fn Comparer.has_same_result(edit self, earlier: CallFacts, later: CallFacts) -> Bool {
+// Whether both calls returned and wrote the same, apart from up to `max_counters` counters. A
+// counter is a word to which each of them added the same amount.
+pub fn Comparer.has_same_result(
+  edit self,
+  earlier: CallFacts,
+  later: CallFacts,
+  max_counters: Size,
+) -> Bool {
   // Whatever a call returned, or wrote without reading it first, the earlier call did too.
   claim if result {
     every now in later.results {
@@ -138,22 +178,43 @@ pub fn Comparer.has_same_result(edit self, earlier: CallFacts, later: CallFacts)
 
   if earlier.results.size != later.results.size { return false }
   @note_positions(earlier.results)
-  var has_counter = false
-  for now in later.results {
+  @counters.clear()
+  for done, now in later.results {
+    invariant accounts_for(@counters, earlier.results, later.results[..done])
+
     was = @find(earlier.results, like: now) else return false
     if was == now { continue }
-    if has_counter or now.kind is :returned or was.bytes != now.bytes { return false }
-    amount = amount_added(later.inputs, now) else return false
-    if amount_added(earlier.inputs, was) != amount { return false }
-    has_counter = true
+    if @counters.size == max_counters or now.kind is :returned or was.bytes != now.bytes {
+      return false
+    }
+
+    @counters.push(Counter { was, now })
   }
 
-  true
+  if @counters.is_empty() { return true }
+  @note_positions(earlier.inputs)
+  for at in 0..@counters.size {
+    invariant accounts_for(@counters, earlier.results, later.results)
+
+    @counters[at].amount = @amount_added(earlier.inputs, @counters[at].was) else return false
+  }
+
+  @note_positions(later.inputs)
+  @counters.all(counter => @amount_added(later.inputs, counter.now) == counter.amount)
 }
 
-// Returns none unless the call read the bytes before it wrote them.
-fn amount_added(inputs: [Fact], write: Fact) -> u32? {
-  read = try inputs.first_where(fact => fact.kind is :read and fact.place == write.place)
+// Each of the later results is one of the earlier ones, or else a write that's listed as a counter.
+spec fn accounts_for(counters: [Counter], earlier: [Fact], later: [Fact]) -> Bool {
+  every now in later {
+    earlier.has(now)
+      or (now.kind is not :returned and any counter in counters { counter.now == now })
+  }
+}
+
+// Takes the inputs whose positions were noted last. Returns none unless the call read the bytes
+// before it wrote them.
+fn Comparer.amount_added(self, inputs: [Fact], write: Fact) -> u32? {
+  read = try @find(inputs, like: Fact { ..write, kind: :read })
   if read.bytes & write.bytes != write.bytes { return none }
   keep_bytes(write.value -% keep_bytes(read.value, write.bytes), write.bytes)
 }

@@ -6,7 +6,7 @@
 // That misses an index or a flag, which changes what else is read. So a call is also compared with
 // the latest one that had its arguments, in just the bytes that both read.
 import splitmix
-import ./comparison { CallFacts, Change, Comparer }
+import ./comparison { CallFacts, Change, Comparer, Difference }
 import ./fingerprints { Fingerprint, Sighting }
 import ./history { History }
 import ./inputs { Input, input_number, input_numbered }
@@ -45,6 +45,9 @@ pub type NearMisses {
 
   // These inputs' spoilers counted the call that was checked last as having the same result.
   pub readonly harmless: List<Input> = [],
+
+  // This is the latest new call with that call's arguments, if several other inputs had changed.
+  far_miss: Sighting? = none,
 }
   claim @spoilers.size <= @max_spoilers
 
@@ -75,6 +78,7 @@ pub fn NearMisses.check(edit self, summary: Summary, edit history: History) -> B
   claim @lists_harmless_since(old self, summary.function)
 
   @harmless.clear()
+  @far_miss = none
   var is_steady = true
   whole = @divide(summary)
   for at in 0..@shares.top().size {
@@ -87,22 +91,46 @@ pub fn NearMisses.check(edit self, summary: Summary, edit history: History) -> B
     if summary.input_count == 1 and summary.facts[0].kind is :argument { continue }
     other_inputs = (whole -% entry.value.fingerprint) +% splitmix.mix(u64(entry.key) + 1)
     sighting = history.file_latest(other_inputs) else continue
-    if not @compare(summary, history, sighting) { is_steady = false }
+    if @compare(summary, history, sighting) is :nothing { is_steady = false }
   }
 
   if history.file_by_arguments(summary) is some(sighting) {
-    if not @compare(summary, history, sighting) { is_steady = false }
+    match @compare(summary, history, sighting) {
+      :nothing => is_steady = false
+      :one_input(_, _) => {}
+      :several_inputs => @far_miss = sighting
+    }
   }
 
   is_steady
 }
 
-// Counts the call if it's a near miss of the earlier one. Returns whether any input had changed.
-fn NearMisses.compare(edit self, summary: Summary, history: History, sighting: Sighting) -> Bool {
+// Takes the call that was checked last. Returns whether two or more of the listed variables, and
+// nothing else, had changed since the latest new call with its arguments, and made no difference.
+pub fn NearMisses.is_joint_change_harmless(
+  edit self,
+  listed: Set<Size>,
+  summary: Summary,
+  history: History,
+) -> Bool {
+  sighting = @far_miss else return false
+  earlier = CallFacts { inputs: history.inputs_of(sighting), results: history.results_of(sighting) }
+  later = CallFacts { inputs: summary.inputs(), results: summary.results() }
+  @comparer.differs_only_in(listed, earlier.inputs, later.inputs, @variables)
+    and @comparer.has_same_result(earlier, later, max_counters: later.results.size)
+}
+
+// Counts the call if it's a near miss of the earlier one. Returns what had changed.
+fn NearMisses.compare(
+  edit self,
+  summary: Summary,
+  history: History,
+  sighting: Sighting,
+) -> Difference {
   earlier = CallFacts { inputs: history.inputs_of(sighting), results: history.results_of(sighting) }
   difference = @comparer.find_difference(earlier.inputs, summary.inputs(), @variables)
   if difference is :one_input(number, example) { @blame(number, example, summary, earlier) }
-  difference is not :nothing
+  difference
 }
 
 // A call counts once under each input, with the first earlier call that shows it.
@@ -124,7 +152,7 @@ fn NearMisses.blame(
   }
 
   later = CallFacts { inputs: summary.inputs(), results: summary.results() }
-  has_same_result = @comparer.has_same_result(earlier, later)
+  has_same_result = @comparer.has_same_result(earlier, later, max_counters: 1)
   edit spoiler = @spoilers.get_or_insert_by(key, () => {
     Spoiler { function: summary.function, input: input_numbered(number), example }
   })

@@ -1,7 +1,8 @@
 // Works out what remembering results would skip if some variables spoiled nothing.
 //
-// That's the repeats, and the near misses to which one of those variables made no difference. Such
-// calls can lie inside each other, so a skipped call's steps replace all that was counted in it.
+// That's the repeats, and the calls to which a change in one or more of those variables made no
+// difference. Such calls can lie inside each other, so a skipped call's steps replace all that was
+// counted in it.
 import ./coverage { Repeat, one_more_repeat, steps_covered }
 import ./inputs { Input }
 
@@ -9,7 +10,7 @@ import ./inputs { Input }
 data Start { step: Size, skipped_steps: Size }
 
 pub type Overlook {
-  variables: Set<Size>,
+  pub readonly variables: Set<Size>,
   starts: List<Start> = [],  // Each call under way has one.
   pub readonly skipped_steps: Size = 0,
   now: Size = 0,  // This is the step at which a call last started or finished.
@@ -43,11 +44,19 @@ pub fn Overlook.start(edit self, step: Size) {
   @starts.push(Start { step, skipped_steps: @skipped_steps })
 }
 
+// `is_joint` says that several of the variables changed together, and made no difference.
 // `harmless` has the inputs whose rows count this call under `same result`.
-pub fn Overlook.finish(edit self, function: Size, steps: Size, is_repeat: Bool, harmless: [Input]) {
+pub fn Overlook.finish(
+  edit self,
+  function: Size,
+  steps: Size,
+  is_repeat: Bool,
+  is_joint: Bool,
+  harmless: [Input],
+) {
   spec first_step = (old @starts).last()?.step else 0
   spec call = Repeat { function, start: first_step, end: first_step + steps }
-  spec is_overlooked = any index in old @variables { harmless.has(:variable(index)) }
+  spec is_overlooked = is_joint or any index in old @variables { harmless.has(:variable(index)) }
 
   // It skips the repeats and the overlooked calls, and no others.
   claim @skipped == if is_repeat or is_overlooked { old @skipped + [call] } else { old @skipped }
@@ -55,7 +64,9 @@ pub fn Overlook.finish(edit self, function: Size, steps: Size, is_repeat: Bool, 
 
   start = @starts.pop() else panic("a call starts before it finishes")
   @advance_to(start.step + steps)
-  if is_repeat or harmless.any(input => input is :variable(index) and @variables.has(index)) {
+  if is_repeat
+      or is_joint
+      or harmless.any(input => input is :variable(index) and @variables.has(index)) {
     @skipped_steps = start.skipped_steps + steps
     prove every until in 0..@now + 1 {
       steps_covered(@skipped + [call], until, :all)

@@ -114,8 +114,16 @@ pub Spotter is Listener {
     @held_by_each.set(summary.function, history.held_bytes())
     @savings.finish(summary, verdict)
     if edit @overlook is some(overlook) {
+      is_joint =
+        is_first and @near_misses.is_joint_change_harmless(overlook.variables, summary, history)
       harmless = if is_first { @near_misses.harmless[..] } else { [] }
-      overlook.finish(summary.function, summary.steps, is_repeat: verdict is :repeat, harmless)
+      overlook.finish(
+        summary.function,
+        summary.steps,
+        is_repeat: verdict is :repeat,
+        is_joint,
+        harmless,
+      )
     }
 
     while @held_bytes > @budget_bytes { @forget_largest() }

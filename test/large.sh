@@ -26,6 +26,26 @@ grep -q 'all+67108860: 0 -> 16777216' out
 "$PROGRAM" try sum=1024M wide.asm > out
 grep -Eq '^sum +3 +1 +67,108,865 .* 128.0 MiB' out
 
+# Each call adds 1 to every word of all 64 MiB, which is two variables.
+cat > counters.asm <<'END'
+var low[33554432]
+var high[33554432]
+fn main()
+  count()
+  count()
+end
+fn count()
+next:
+  value = word[at]
+  value = value + 1
+  word[at] = value
+  at = at + 4
+  if at < 67108864 goto next
+end
+END
+timeout 60 "$PROGRAM" report counters.asm --memory 1024 --overlook low,high > out
+grep -q 'would make that 83,886,081 steps' out
+
 # Calls nest as deep as they can, twice.
 cat > deep.asm <<'END'
 fn main()
