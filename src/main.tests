@@ -573,6 +573,7 @@ test "the warning names only what is called after it's forgotten" with scenarios
     The run took 3,000,009 steps and 5 finished calls.
     Remembering results would skip 1 step (0.0%).
     There may be more: earlier calls of clear were forgotten to stay within --memory.
+    Their cache sizes, near misses and gains from --overlook may be too high, and their advice may be wrong.
 
     Functions, by repeated work
     function  calls  repeats  steps  alone  in total  net saving  cache  advice
