@@ -3,6 +3,7 @@ import ./comparison { Change }
 import ./machine { Machine, Problem }
 import ./model { Hazard, Sketch, function_count }
 import ./model { counting_sketch, leaky_sketch, noisy_sketch, random_sketch }
+import ./report { Report }
 import ./summary { Recorder }
 
 // The program's lines have semicolons between them.
@@ -346,6 +347,46 @@ test "a small budget can miss repeats, but says so, and invents none" (seed: u64
     )
     expect found == spoiler or (found is none and limited.has_more_spoilers)
   }
+}
+
+fn Findings.gain(self) -> Int? { (try @saved_by_overlooking) - @total_steps_saved() }
+
+// A function's cache size, its advice and its count of near misses.
+fn Findings.figures_of(self, function: Size) -> (Int, Text, Int) {
+  tally = @tallies[function]
+  rows = @spoilers.filter(row => row.function == function)
+  (tally.cache_bytes, "{tally.advice()}", rows.sum(row => row.near_misses))
+}
+
+test "if forgetting raises a figure or changes advice, the report says that it may have" (
+  seed: u64,
+  budget: u8,
+) {
+  sketch = each(random_sketch(seed, :safe), counting_sketch(seed, :safe), leaky_sketch(seed))
+  overlooked: List<Size> = [0, 1, 2]
+  full = spot_sketch(sketch, overlooked: overlooked)
+  findings = spot_sketch(sketch, 16 * Int(budget), overlooked)
+  if findings.gain() is some(gain) and full.gain() is some(real) and gain > real {
+    expect not findings.forgotten.is_empty()
+  }
+
+  for function, tally in full.tallies {
+    if findings.forgotten.has(function) { continue }
+    (shown, real) = (findings.figures_of(function), full.figures_of(function))
+    expect shown.0 == real.0 and shown.2 <= real.2
+
+    // A call with I/O doesn't raise the warning, though it can show a leak.
+    expect shown.1 == real.1 or (tally.advice() is :unsteady and tally.io_calls > 0)
+  }
+
+  program = assemble(sketch.source())
+  lines =
+    Report { program, findings, steps: 1, is_complete: true, top: 20, overlooked }.text().lines()
+  is_warned = not findings.forgotten.is_empty()
+  warning = lines.find_where(line => line.starts_with("There may be more"))
+  caution =
+    lines.find_where(line => line.contains("may be too high, and their advice may be wrong"))
+  expect (warning is not none) == is_warned and caution == warning.map(at => at + 1)
 }
 
 test "spoilers that don't fit are left out and noted, and the rest are counted in full" {
