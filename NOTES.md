@@ -5,6 +5,9 @@
   second line's, but that breaks rule 4 if a near miss holds a repeat, lies inside a repeat or another
   overlooked call, or is counted under two listed variables. The sum can then pass 100%. So rule 4 is
   kept, and in just those cases the figure is less than the ticket's sum.
+- Should "There may be more" also name a function that was forgotten, and then finished only calls with
+  input or output? One of those might have shown a leak, so the advice can be `remember` in place of
+  `never`, with no warning. No ticket has changed when that line appears, so it doesn't.
 
 ## Rules that must always hold
 1. Two calls are repeats only if every argument and every outside byte that they read matches.
@@ -55,7 +58,7 @@
 - A row that's left out to stay within `--memory` adds nothing to `--overlook`'s figure. Variables that
   change together need no row.
 - "There may be more" names a function just if one of its calls without input or output finished after
-  earlier ones had been forgotten. The line is left out if there's none to name.
+  earlier ones had been forgotten. That line and the one after it are left out if there's none to name.
 - After a function's calls have been forgotten, its cache size counts a call again when it's seen again.
 - Functions with no finished call aren't listed. Ties in the ranking go by name.
 - Input is read only when the program asks for it, and `run` prints its output before it waits.

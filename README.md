@@ -176,8 +176,13 @@ about 1.3 million calls a second. Each return takes time in proportion to the ca
 
 Earlier calls' summaries are kept within `--memory` MiB, 256 by default. Past that, the function that
 holds the most starts afresh. If it then finishes another call without input or output, the report warns
-that it may have more repeats or near misses. Growing a table briefly takes more. Calls that are under
-way also take 16 bytes for each outside word that they've touched, which isn't in the budget.
+that it may have more repeats or near misses. A forgotten call looks new when it's made again, so the next
+line warns that its cache size, near misses and gain from `--overlook` may be too high, and that its advice
+may be wrong. If only calls with input or output follow, there's no warning, though they can't then show
+a leak.
+
+Growing a table briefly takes more than the budget. Calls that are under way also take 16 bytes for each
+outside word that they've touched, which isn't in it.
 A call faults if those and their registers already take 1 GiB, or `--memory` if that's more.
 Nor is the room to work on one summary: a call that reads all 64 MiB takes about 1.4 GiB in `report`,
 and 2.5 GiB in `calls`.

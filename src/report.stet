@@ -47,6 +47,8 @@ fn Report.memory_warning(self) -> Text {
   var names = forgotten.first_items(@top).map(index => @program.functions[index].name).join(", ")
   if forgotten.size > @top { names.add(" and {counted(forgotten.size - @top, "other")}") }
   "There may be more: earlier calls of {names} were forgotten to stay within --memory.\n"
+    + "Their cache sizes, near misses and gains from --overlook may be too high, "
+    + "and their advice may be wrong.\n"
 }
 
 fn Report.ranking(self) -> Text {
