@@ -25,3 +25,27 @@ f           524,289  524,288  1,572,864    1,048,578        0      4 B   2,621,4
 g         1,048,577  524,288    524,288    4,194,308        1  4.0 MiB  -3,670,020
 END
 diff expected out
+
+# Other runs of that kind, in which the $cold oldest entries are never hit. Each hit of f, or of g
+# itself, holds many small calls of g or one large one, which would drop those and more.
+for cold in 0 3; do
+  for inside in many large; do
+    for hit in 'f()' 'g(-9)'; do
+      echo "$cold cold entries, and $inside inside $hit"
+      case "$inside $hit" in  # g(-9) takes some of the room itself.
+        'many g(-9)') entries=524287 ;;
+        'large g(-9)') entries=$((524286 - cold)) ;;
+        *) entries=524288 ;;
+      esac
+      is_as_quick f,g "const n = $entries; const cold = $cold; var v[64]
+        fn g(a); if a == -9 goto wrap; if a != -8 goto done
+          more:; at = 8 * i; x = word[at]; x = word[at + 4]; i = i + 1; if i <= cold goto more
+          return a; wrap:; $inside(); done:; return a; end
+        fn many(); more:; i = i + 1; a = -9 - i; g(a); if i <= cold goto more; end
+        fn large(); g(-8); end
+        fn f(); $inside(); end
+        fn main(); $hit; fill:; g(i); i = i + 1; if i < n goto fill
+          j = cold; again:; g(j); $hit; j = j + 1; if j < n goto again; end"
+    done
+  done
+done
