@@ -193,7 +193,8 @@ which can add half to it. Later pairs are left out, and the report says so.
 `try` reads its input once, and runs the list and the list without each function side by side. With 120
 holes, the three caches above take 6 seconds, against 5 for `report`, and all seven take 36. Its memory
 goes by what the caches hold, and stops growing once they're full. Entries of 8 bytes take about 50 MiB
-in one full 1M cache, and 4.4 GiB in 16 of them, since each is then in 16 lists.
+in one full 1M cache, and 4.4 GiB in 16 of them, since each is then in 16 lists. A cache that's exactly
+full takes about as long as one that's a little larger.
 
 It also keeps the entries that a named call under way may yet go back to, or be compared with. Past
 twice a cache's size, they count toward the 1 GiB for calls under way. They're only counted now and
@@ -267,7 +268,8 @@ report's text.
   Each has to run, or get one message with its line.
 - test/memory.sh measures the built command's peak memory on runs of several kinds, and again when
   they're ten times as long, and on a runaway recursion. It's skipped without GNU time.
-- test/scale.sh limits each command's time on sources with 100,000 functions.
+- test/scale.sh limits each command's time on sources with 100,000 functions, and test/full.sh compares
+  `try`'s time on exactly full caches with its time on larger ones.
 
 Near misses are matched by 64-bit hashes, so a count there could very rarely be off. Two calls' step
 counts are compared by their low 32 bits.

@@ -23,6 +23,19 @@ pub spec fn entries_in(log: [Call], from: Int, end: Int) -> [Call] {
   if has_inputs(log, from + 1, end, log[from]) { rest } else { [log[from]] + rest }
 }
 
+pub spec fn starts_with_an_entry(log: [Call], from: Int, end: Int) -> Bool {
+  if 0 <= from < end <= log.size { not has_inputs(log, from + 1, end, log[from]) }
+}
+
+pub proof fn superseded_uses_add_nothing(log: [Call], from: Int, to: Int) {
+  require 0 <= from <= to <= log.size
+  require every at in from..to { has_inputs(log, at + 1, log.size, log[at]) }
+  decreases to - from
+  claim entries_in(log, from, log.size) == entries_in(log, to, log.size)
+
+  if from < to { superseded_uses_add_nothing(log, from + 1, to) }
+}
+
 pub proof fn entries_are_last_uses(log: [Call], from: Int, end: Int, call: Call) {
   require 0 <= from <= end <= log.size
   decreases end - from
@@ -81,6 +94,9 @@ pub proof fn only_entries_matter(log: [Call], kept: [Call], moved_to: [Size], fr
 
   decreases end - from
   claim entries_in(kept, moved_to[from], moved_to[end]) == entries_in(log, from, end)
+  claim if starts_with_an_entry(log, from, end) {
+    starts_with_an_entry(kept, moved_to[from], moved_to[end])
+  }
 
   if from < end {
     only_entries_matter(log, kept, moved_to, from + 1, end)

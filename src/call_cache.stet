@@ -5,9 +5,10 @@
 // enough to save the whole cache.
 //
 // A call's `level` is how many calls of named functions were under way when it started.
-import ./cache_rules { bytes_of, entries_in, fitted, with_newest }
+import ./cache_rules { bytes_of, entries_in, fitted, starts_with_an_entry, with_newest }
 import ./cache_rules {
   entries_are_last_uses, earlier_states_stay, one_more_use, only_entries_matter, is_selection,
+  superseded_uses_add_nothing,
 }
 import ./choices { CacheSize }
 import ./savings { bytes_per_value, steps_per_value }
@@ -23,7 +24,7 @@ pub data Figures {
   is_unsafe: Bool = false,
 }
 
-// The entries are in `oldest..end` of the log.
+// The entries are in `oldest..end` of the log. If there are any, the use at `oldest` is one.
 data State {
   figures: Figures = Figures {},
   oldest: Size = 0,
@@ -55,6 +56,7 @@ pub type Cache {
 spec fn State.is_sound(self, log: [Call], size: Int) -> Bool {
   entries = entries_in(log, @oldest, @end)
   @oldest <= @end <= log.size
+    and starts_with_an_entry(log, @oldest, @end)
     and bytes_of(entries) == @held_bytes
     and @held_bytes <= @figures.peak_bytes <= size
     and every entry in entries { entry.steps <= @most_steps }
@@ -220,9 +222,17 @@ fn Cache.use(edit self, call: Frozen<Call>) {
   @now.end += 1
   @now.most_steps = max(@now.most_steps, call.steps)
   @now.held_bytes += entry_bytes(call.value)
+
+  // All this is done again for each hit that it lies inside, so it only visits what it drops.
+  if superseded == @now.oldest {
+    proof superseded_uses_add_nothing(@log.calls, @now.oldest, @log.after(@now.oldest))
+    @now.oldest = @log.after(@now.oldest)
+  }
+
   spec all = entries_in(@log.calls, @now.oldest, @now.end)
   while @now.held_bytes > @size {
     invariant old @now.oldest <= @now.oldest <= @now.end
+    invariant starts_with_an_entry(@log.calls, @now.oldest, @now.end)
     invariant {
       left = entries_in(@log.calls, @now.oldest, @now.end)
       @now.held_bytes == bytes_of(left)
@@ -231,12 +241,10 @@ fn Cache.use(edit self, call: Frozen<Call>) {
         and every entry in left { entry.steps <= @now.most_steps }
     }
 
-    if not @log.is_superseded(@now.oldest, @now.end) {
-      @now.held_bytes -= entry_bytes(@log.call_at(@now.oldest).value)
-      @now.figures.dropped += 1
-    }
-
-    @now.oldest += 1
+    @now.held_bytes -= entry_bytes(@log.call_at(@now.oldest).value)
+    @now.figures.dropped += 1
+    proof superseded_uses_add_nothing(@log.calls, @now.oldest + 1, @log.after(@now.oldest))
+    @now.oldest = @log.after(@now.oldest)
   }
 
   @now.figures.peak_bytes = max(@now.figures.peak_bytes, @now.held_bytes)
@@ -286,7 +294,8 @@ pub fn Cache.compact(edit self, sharers: Size) {
   proof only_entries_matter(log, @log.calls, moved_to, @now.oldest, @now.end)
   prove every state in @saved {
     entries_in(@log.calls, moved_to[state.oldest], moved_to[state.end])
-      == entries_in(log, state.oldest, state.end)
+        == entries_in(log, state.oldest, state.end)
+      and starts_with_an_entry(@log.calls, moved_to[state.oldest], moved_to[state.end])
   } by {
     only_entries_matter(log, @log.calls, moved_to, state.oldest, state.end)
   }

@@ -1,5 +1,8 @@
 // A log of the calls that a cache has stored or hit, oldest first, which can be searched as it was
 // at any earlier size.
+//
+// A use is *current* until a later one has its inputs. The current uses are linked in order, so
+// that finding the next takes no search, however many have been superseded.
 import ./fingerprints
 import ./summary { Fact, Summary, sorted_facts }
 
@@ -35,8 +38,20 @@ pub spec fn same_inputs(a: Call, b: Call) -> Bool {
 
 data Use {
   call: Frozen<Call>,
-  earlier: u32?,  // This is the use before it with the same fingerprint.
-  next: u32?,     // This is the use after it with the same inputs.
+  earlier: u32,  // This is the use before it with the same fingerprint.
+  next: u32,     // This is the use after it with the same inputs.
+
+  // These are the current uses on each side. The last one's `newer` is the log's size. A superseded
+  // use keeps the links that it had, so that it can be put back.
+  older: u32,
+  newer: u32,
+}
+
+// A link to no use. Optionals would double the room that the links take.
+const no_use: u32 = 0xffff_ffff
+
+inline fn follow(link: u32) -> u32? {
+  if link == no_use { none } else { link }
 }
 
 // Returns about how much memory one use of the call takes, if this many logs share the call itself.
@@ -47,22 +62,34 @@ pub type UseLog {
   latest: Map<u32, u32> = Map(),  // This has the last use with each fingerprint.
   pub readonly calls: ProofOnly<List<Call>> = proof_only([]),
 }
-  claim are_chained(@uses, @calls)
+  claim are_chained(@uses, @calls) and are_linked(@uses) and @uses.size <= no_use
   claim every key: u32 { is_last_with(@latest.get(key), key, @calls, @calls.size) }
   claim every at, use in @uses {
-    if use.next is some(next) {
+    if follow(use.next) is some(next) {
       at < next < @calls.size and same_inputs(@calls[next], @calls[at])
     }
   }
   claim every later in 0..@calls.size {
     every at in 0..later {
-      if same_inputs(@calls[later], @calls[at]) { @uses[at].next is some(next) and next <= later }
+      if same_inputs(@calls[later], @calls[at]) { @uses[at].next <= later }
     }
   }
 
 spec fn are_chained(uses: [Use], calls: [Call]) -> Bool {
   uses.size == calls.size and every at, use in uses {
-    use.call.value == calls[at] and is_last_with(use.earlier, calls[at].fingerprint, calls, at)
+    use.call.value == calls[at]
+      and is_last_with(follow(use.earlier), calls[at].fingerprint, calls, at)
+  }
+}
+
+// Each use is linked to the nearest on each side that stayed current for as long as it did.
+spec fn are_linked(uses: [Use]) -> Bool {
+  every at, use in uses {
+    first = if use.older == no_use { 0 } else { use.older + 1 }
+    first <= at < use.newer <= uses.size
+      and (use.older == no_use or uses[use.older].next >= use.next)
+      and (use.newer == uses.size or uses[use.newer].next >= use.next)
+      and every between in first..use.newer { between == at or uses[between].next < use.next }
   }
 }
 
@@ -106,7 +133,22 @@ pub fn UseLog.call_at(self, at: Size) -> read Frozen<Call> {
 pub fn UseLog.is_superseded(self, at: Size, end: Size) -> Bool {
   claim at < @calls.size and result == has_inputs(@calls, at + 1, end, @calls[at])
 
-  @uses[at].next is some(next) and next < end
+  follow(@uses[at].next) is some(next) and next < end
+}
+
+// Passes over the superseded uses after this one. If it's current, or was until the last push, the
+// result is the next current use.
+pub fn UseLog.after(self, at: Size) -> Size {
+  claim at < result <= @calls.size
+  claim every between in at + 1..result {
+    has_inputs(@calls, between + 1, @calls.size, @calls[between])
+  }
+
+  claim if result < @calls.size and not has_inputs(@calls, at + 1, @calls.size - 1, @calls[at]) {
+    not has_inputs(@calls, result + 1, @calls.size, @calls[result])
+  }
+
+  @uses[at].newer
 }
 
 // Finds the last use before `end` that has the call's inputs.
@@ -131,7 +173,7 @@ fn search(uses: [Use], latest: u32?, call: Call, end: Size, calls: ProofOnly<Lis
     }
 
     if at < end and uses[at].call.inputs() == call.inputs() { return at }
-    candidate = uses[at].earlier
+    candidate = follow(uses[at].earlier)
   }
 
   none
@@ -145,10 +187,27 @@ pub fn UseLog.push(edit self, take call: Frozen<Call>) -> ignorable Size? {
   at = u32(@uses.size)
   earlier = @latest.put(call.fingerprint, at)
   superseded = search(@uses, earlier, call.value, at, @calls)
-  if superseded is some(found) { @uses[found].next = at }
   @calls = proof_only(@calls + [call.value])
-  @uses.push(Use { call, earlier, next: none })
+  older = if at == 0 { no_use } else { at - 1 }
+  @uses.push(Use { call, earlier: earlier else no_use, next: no_use, older, newer: at + 1 })
+  if superseded is some(found) { unlink(edit @uses, found) }
   superseded
+}
+
+// The last use supersedes this one.
+fn unlink(edit uses: [Use], at: Size) {
+  (older, newer) = (uses[at].older, uses[at].newer)
+  uses[at].next = u32(uses.size - 1)
+  uses[newer].older = older
+  if older != no_use { uses[older].newer = newer }
+}
+
+// Undoes the latest `unlink`.
+fn relink(edit uses: [Use], at: Size) {
+  (older, newer) = (uses[at].older, uses[at].newer)
+  uses[at].next = no_use
+  uses[newer].older = u32(at)
+  if older != no_use { uses[older].newer = u32(at) }
 }
 
 // Starts again with just these calls, in the memory that it already has.
@@ -170,13 +229,11 @@ pub fn UseLog.truncate(edit self, size: Size) {
 fn UseLog.pop(edit self) {
   claim old @calls.size > 0 and @calls == (old @calls)[..old @calls.size - 1]
 
+  at = @uses.size - 1
+  if @find(@uses[at].call.value, at) is some(found) { relink(edit @uses, found) }
   last = @uses.pop() else panic("only a use that was pushed is popped")
-  @calls = proof_only(@calls[..@uses.size])
-  if search(@uses, last.earlier, last.call.value, @uses.size, @calls) is some(found) {
-    @uses[found].next = none
-  }
-
-  if last.earlier is some(earlier) {
+  @calls = proof_only(@calls[..at])
+  if follow(last.earlier) is some(earlier) {
     @latest[last.call.fingerprint] = earlier
   } else {
     @latest.swap_remove(last.call.fingerprint)
