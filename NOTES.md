@@ -1,10 +1,6 @@
 # Notes
 
 ## Open questions about the spec
-- Is it right that `--overlook` counts each step once? Its ticket adds the near misses' steps to the
-  second line's, but that breaks rule 4 if a near miss holds a repeat, lies inside a repeat or another
-  overlooked call, or is counted under two listed variables. The sum can then pass 100%. So rule 4 is
-  kept, and in just those cases the figure is less than the ticket's sum.
 - Should "There may be more" also name a function that was forgotten, and then finished only calls with
   input or output? One of those might have shown a leak, so the advice can be `remember` in place of
   `never`, with no warning. No ticket has changed when that line appears, so it doesn't.
@@ -14,7 +10,8 @@
 2. What a call didn't really read never hides a repeat: an unused argument, its own scratch memory,
    a byte that it wrote first, or the byte next to one that it read.
 3. A call that does input or output, itself or through a callee, is never recommended.
-4. No step is saved twice. The overall total is the steps that lie inside at least one repeat.
+4. No step is saved twice. The overall total is the steps that lie inside at least one repeat, and
+   `--overlook` counts each step once too, however many repeats and overlooked calls it lies inside.
 5. An input is blamed for a near miss only if it changed, and nothing else that both calls read did.
 6. Watching a longer run doesn't take ever more memory.
 7. A wrong program gets a message with its line, and never crashes the command.
@@ -45,10 +42,14 @@
   a repeat and adds nothing to `cache`, and its function is never recommended.
 - The overall total counts every repeat, recommended or not, and takes nothing off for lookups.
 - A call is *new* if it did no input or output, and no kept earlier call of its function had the same
-  inputs. It's a near miss of the latest such call that matches it in all but one input.
+  inputs. Both comparisons for near misses pass over repeats, so a call is only compared with an earlier
+  new call.
+- A new call is a near miss of the latest kept new call that matches it in all but one input.
 - A new call is also compared with the latest kept new call of its function that read the same
   arguments, with the same values, or none. It's a near miss if the outside bytes that both read differ
   in just one variable, or just in the callers' scratch memory.
+- If a scratch address makes a call without I/O read an earlier call's inputs in another order, it's no
+  repeat, and the first comparison treats it as new.
 - A call that both comparisons blame on one input counts once, with the first one's earlier call. A
   row's example comes from its first near miss.
 - A call whose only input is one argument is never a near miss.

@@ -57,11 +57,14 @@ inputs and results, and neither did input or output. A *step* is one instruction
 | cache | 4 bytes for each of those values, in each different call |
 | advice | `remember` if the net saving is positive and the function is safe to remember |
 
-A *near miss* matches an earlier call in every input but one: an argument, a variable or its callers'
-scratch memory. The latest such call is the one that it's compared with.
+A call is *new* if it did no input or output, and no kept earlier call of its function had the same inputs.
+There are two comparisons for near misses. Both pass over repeats, so a call is only compared with an
+earlier new call, even if a repeat that matches it came later.
 
-An index or a flag also changes what else is read, so there's a second way to be a near miss. A call is
-*new* if it did no input or output, and no kept earlier call of its function had the same inputs. Each
+A *near miss* is a new call that matches an earlier new call in every input but one: an argument, a
+variable or its callers' scratch memory. The latest such call is the one that it's compared with.
+
+An index or a flag also changes what else is read, so there's a second way to be a near miss. Each
 new call is compared with the latest kept new call that read the same arguments, with the same values.
 If the outside bytes that both read differ in just one variable, or just in the callers' scratch memory,
 that input is blamed. Only that one earlier call is tried, and an argument that picks what else is read
@@ -96,7 +99,7 @@ The list has one or more different variables. The figure is the steps that lie i
   from any number of words to which both added the same amount. The call needn't be a near miss, and
   this adds no row.
 
-No step counts twice. So the gain is less than the overlooked calls' sum if one of them holds a repeat,
+Each step counts once. So the gain is less than the overlooked calls' sum if one of them holds a repeat,
 lies inside a repeat or another overlooked call, or is overlooked for two reasons.
 
 The figure misses a variable that's passed in as an argument, since it's then the argument that changed.
@@ -226,9 +229,9 @@ Proved:
   lookups' cost is only tested.
 - **Scratch addresses.** A call without I/O is seen to depend on one if the latest kept call with its hash
   had the same inputs, but other results or steps. A call with I/O is seen to if that call had the same
-  inputs, and only then. That it may have read them in another order is only tested. A comparison for near
-  misses sees a leak too, just if nothing that both calls read differed. That any of these findings
-  reaches the advice is only tested.
+  inputs in the same order, and never unless it had the same inputs. Finding them in another order is only
+  tested. A comparison for near misses sees a leak too, just if nothing that both calls read differed. That
+  any of these findings reaches the advice is only tested.
 - **Blame.** Comparing two calls blames an input just if both read some part of it and saw different
   things there, and nothing else that both read differed. These are only tested: finding the earlier call,
   that it's stored with one value for each word, which variable a byte belongs to, counting a call once,

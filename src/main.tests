@@ -824,6 +824,46 @@ test "variables that change together need the same result, and all have to be li
   expect_report(source, expected, "--overlook heat,pierces")
 }
 
+// The last call is compared with the second, whose result it has, and not with the third.
+test "a near miss passes over a repeat, to the latest new call" with scenarios {
+  source = """
+    var v[4]
+    fn f()
+      x = word[v]
+      x = x & 1
+      return x
+    end
+    fn main()
+      word[v] = 1
+      f()
+      word[v] = 2
+      f()
+      word[v] = 1
+      f()
+      word[v] = 4
+      f()
+    end
+    """
+
+  expected = """
+    The run took 21 steps and 5 finished calls.
+    Remembering results would skip 3 steps (14.3%).
+    Overlooking v would make that 6 steps (28.6%).
+
+    Functions, by repeated work
+    function  calls  repeats  steps  alone  in total  net saving  cache  advice
+    f             4        1      3  14.3%     14.3%         -13   24 B  too little to gain
+    main          1        0      0   0.0%      0.0%           -      -  no repeats
+
+    Near misses, by the one input that changed
+    function  spoiled by  calls  steps each  same result  for example
+    f         variable v      2           3            1  v: 1 -> 2
+
+    """
+
+  expect_report(source, expected, "--overlook v")
+}
+
 test "--overlook counts the rows that --top hides" with scenarios {
   source = """
     var mode = 0
