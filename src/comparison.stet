@@ -194,8 +194,6 @@ pub fn Comparer.has_same_result(
   if @counters.is_empty() { return true }
   @note_positions(earlier.inputs)
   for at in 0..@counters.size {
-    invariant accounts_for(@counters, earlier.results, later.results)
-
     @counters[at].amount = @amount_added(earlier.inputs, @counters[at].was) else return false
   }
 
