@@ -244,8 +244,9 @@ Proved:
   rows name just the inputs that counted a call under `same result`, and the figure takes it just if one
   of those is listed, or it's told that listed variables changed together. The check for that passes just
   if every change in what both calls read is in a listed variable, and their results are compared as
-  under "Same result". These are only tested: joining the parts, finding the earlier call, which variable
-  a byte belongs to, and that the rest of the report stays the same.
+  under "Same result". These are only tested: joining the parts, finding the earlier call, that it's
+  stored with one value for each word, whether a byte belongs to a listed variable, and that the rest of
+  the report stays the same.
 - **Forgetting.** The warning's list has just the functions that finished a call without I/O after they
   had been forgotten. Any other function's calls were each judged with none of its earlier ones dropped.
 - **The budget.** By the command's own count, the stored summaries and the rows of near misses are within
