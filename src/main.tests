@@ -1,6 +1,7 @@
 // These tests run the real main on a simulated computer.
 import random
-import server/scenarios { CommandResult, becomes_true, run_command, start_command, write_file }
+import server/scenarios { CommandResult, becomes_true }
+import ./commands/helpers { spotter, while_running }
 import ./model { Hazard, Sketch, function_count, random_sketch }
 
 const echo = """
@@ -39,25 +40,14 @@ const squares = """
   end
   """
 
-fn with_files(scene: fn()) {
-  files = [
-    ("echo.asm", echo),
-    ("typo.asm", "fn main()\n  output x\nend"),
-    ("fault.asm", "fn main()\n  output 33\n  x = 1 / 0\nend"),
-    ("squares.asm", squares),
-    ("in", "hello"),
-  ]
-
-  scenarios.run(main, autostart: false, files: files.map(x => (x.0, x.1.bytes)), scene)
-}
+const faulty = "fn main()\n  output 33\n  x = 1 / 0\nend"
 
 test "run gives a program its input and prints its output" with scenarios {
-  with_files(() => {
-    expect run_command("run echo.asm -i in") == CommandResult { stdout: "hello" }
-    expect run_command("run echo.asm -i -", input: "piped") == CommandResult { stdout: "piped" }
-    expect run_command("run echo.asm") == CommandResult {}
-    expect run_command("run echo.asm -i in --max-steps 7") == CommandResult { stdout: "he" }
-  })
+  expect spotter("run p.asm -i job", echo, job: "hello") == CommandResult { stdout: "hello" }
+  expect spotter("run p.asm -i -", echo, input: "piped") == CommandResult { stdout: "piped" }
+  expect spotter("run p.asm", echo) == CommandResult {}
+  expect spotter("run p.asm -i job --max-steps 7", echo, job: "hello")
+    == CommandResult { stdout: "he" }
 }
 
 test "report reads a job from standard input without -i" with scenarios {
@@ -91,25 +81,18 @@ test "report reads a job from standard input without -i" with scenarios {
 
     """
 
-  with_files(() => {
-    write_file("p.asm", source)
-    expect run_command("report p.asm", input: "9799\n") == CommandResult { stdout: expected }
-    write_file("planner.asm", planner)
-    expect run_command("report planner.asm", input: bracket.utf8_lossy()).stdout
-      .starts_with("The run took 5,092,112 steps")
-  })
+  expect spotter("report p.asm", source, input: "9799\n") == CommandResult { stdout: expected }
+  expect spotter("report p.asm", planner, input: bracket).stdout
+    .starts_with("The run took 5,092,112 steps")
 }
 
 test "the help says where a program's input comes from" with scenarios {
-  with_files(() => {
-    expect run_command("--help").stdout.contains("Without -i, PROGRAM reads standard input.")
-    expect run_command("report --help").stdout.contains("by default standard input")
-  })
+  expect spotter("--help", echo).stdout.contains("Without -i, PROGRAM reads standard input.")
+  expect spotter("report --help", echo).stdout.contains("by default standard input")
 }
 
 test "a program answers a line while its input is still open" with scenarios {
-  with_files(() => {
-    process = start_command(each("run echo.asm -i -", "run echo.asm"))
+  while_running(each("run p.asm -i -", "run p.asm"), echo, process => {
     process.type_text("hello\n")
     expect becomes_true(1s, () => process.stdout() == "hello\n")
     process.close_input()
@@ -123,11 +106,8 @@ test "it waits only for input that the program asks for" (seed: u64) with scenar
   plain = sketch.run(remembered: [])
   command =
     "{each("run", "report", "calls f0", "try f0,f3=16")} p.asm --max-steps {sketch.max_steps}"
-  with_files(() => {
-    write_file("p.asm", sketch.source())
-    write_file("job", sketch.input)
-    expected = run_command("{command} -i job")
-    process = start_command(command + each(" -i -", ""))
+  expected = spotter("{command} -i job", sketch.source(), sketch.input)
+  while_running(command + each(" -i -", ""), sketch.source(), process => {
     for byte in sketch.input[..plain.bytes_read] {
       expect process.wait_for_exit(10ms) is none
       process.type_bytes([byte])
@@ -139,44 +119,34 @@ test "it waits only for input that the program asks for" (seed: u64) with scenar
 }
 
 test "each kind of failure has its message and exit code" with scenarios {
-  with_files(() => {
-    expect run_command("run fault.asm") == CommandResult {
-      exit_code: 1,
-      stdout: "!",
-      stderr: "spotter: fault.asm:3: division by zero\n",
-    }
+  expect spotter("run p.asm", faulty)
+    == CommandResult { exit_code: 1, stdout: "!", stderr: "spotter: p.asm:3: division by zero\n" }
 
-    expect run_command("run typo.asm")
-      == CommandResult { exit_code: 2, stderr: "spotter: typo.asm:2: x isn't defined\n" }
-    expect run_command("run x")
-      == CommandResult { exit_code: 2, stderr: "spotter: \"x\": no such file or folder\n" }
-    expect run_command("run echo.asm --max-steps 0").exit_code == 2
-  })
+  expect spotter("run p.asm", "fn main()\n  output x\nend")
+    == CommandResult { exit_code: 2, stderr: "spotter: p.asm:2: x isn't defined\n" }
+  expect spotter("run x", echo)
+    == CommandResult { exit_code: 2, stderr: "spotter: \"x\": no such file or folder\n" }
+  expect spotter("run p.asm --max-steps 0", echo).exit_code == 2
 }
 
 test "calls prints a summary of each call" with scenarios {
-  with_files(() => {
-    expect run_command("calls main echo.asm -i in")
-      == CommandResult { stdout: "main() did I/O; returned 0; 23 steps\n" }
-    expect run_command("calls other echo.asm")
-      == CommandResult { exit_code: 2, stderr: "spotter: there's no function other\n" }
-  })
+  expect spotter("calls main p.asm -i job", echo, job: "hello")
+    == CommandResult { stdout: "main() did I/O; returned 0; 23 steps\n" }
+  expect spotter("calls other p.asm", echo)
+    == CommandResult { exit_code: 2, stderr: "spotter: there's no function other\n" }
 }
 
 test "calls prints each of a random program's calls once, in order" (seed: u64) with scenarios {
   sketch = random_sketch(seed, each(Hazard.all))
   finished = sketch.run(remembered: []).finished
-  with_files(() => {
-    write_file("p.asm", sketch.source())
-    write_file("job", sketch.input)
-    for function in 0..function_count {
-      printed = run_command("calls f{function} p.asm -i job --max-steps {sketch.max_steps}").stdout
-      expect printed.lines().map(line => Text(line.cut_text("returned ").1 else line))
-        == finished
-          .filter(call => call.function == function)
-          .map(call => "{i32.wrap(call.returned)}; {call.steps.with_noun("step", "steps")}")
-    }
-  })
+  for function in 0..function_count {
+    command = "calls f{function} p.asm -i job --max-steps {sketch.max_steps}"
+    printed = spotter(command, sketch.source(), sketch.input).stdout
+    expect printed.lines().map(line => Text(line.cut_text("returned ").1 else line))
+      == finished
+        .filter(call => call.function == function)
+        .map(call => "{i32.wrap(call.returned)}; {call.steps.with_noun("step", "steps")}")
+  }
 }
 
 test "report ranks the functions" with scenarios {
@@ -197,30 +167,20 @@ test "report ranks the functions" with scenarios {
 
     """
 
-  with_files(() => {
-    expect run_command("report squares.asm -i -", input: "dd!d!")
-      == CommandResult { stdout: expected }
-  })
+  expect spotter("report p.asm -i -", squares, input: "dd!d!") == CommandResult { stdout: expected }
 }
 
 test "a report says when it covers only a part" with scenarios {
-  with_files(() => {
-    expect run_command("report squares.asm -i in --top 1").stdout.contains("... and 2 more")
-    expect run_command("report squares.asm -i in --max-steps 10").stdout
-      .starts_with("The run stopped early, after 10 steps and 1 finished call.")
-    expect run_command("report fault.asm") == CommandResult {
-      exit_code: 1,
-      stdout: "The run stopped early, after 1 step and 0 finished calls.\n"
-        + "Remembering results would skip 0 steps (0.0%).\n",
-      stderr: "spotter: fault.asm:3: division by zero\n",
-    }
-  })
-}
-
-fn expect_report(source: Str, expected: Str, options: Str = "") {
-  scenarios.run(main, autostart: false, files: [("p.asm", source.bytes)], () => {
-    expect run_command("report p.asm {options}") == CommandResult { stdout: expected }
-  })
+  expect spotter("report p.asm -i job --top 1", squares, job: "hello").stdout
+    .contains("... and 2 more")
+  expect spotter("report p.asm -i job --max-steps 10", squares, job: "hello").stdout
+    .starts_with("The run stopped early, after 10 steps and 1 finished call.")
+  expect spotter("report p.asm", faulty) == CommandResult {
+    exit_code: 1,
+    stdout: "The run stopped early, after 1 step and 0 finished calls.\n"
+      + "Remembering results would skip 0 steps (0.0%).\n",
+    stderr: "spotter: p.asm:3: division by zero\n",
+  }
 }
 
 test "an index into a table is blamed" with scenarios {
@@ -257,7 +217,7 @@ test "an index into a table is blamed" with scenarios {
 
     """
 
-  expect_report(source, expected)
+  expect spotter("report p.asm", source) == CommandResult { stdout: expected }
 }
 
 test "a flag is blamed once for each call, among calls with the same arguments" with scenarios {
@@ -303,7 +263,7 @@ test "a flag is blamed once for each call, among calls with the same arguments" 
 
     """
 
-  expect_report(source, expected)
+  expect spotter("report p.asm", source) == CommandResult { stdout: expected }
 }
 
 test "a call is compared with neither a repeat nor a call with I/O" with scenarios {
@@ -347,7 +307,7 @@ test "a call is compared with neither a repeat nor a call with I/O" with scenari
 
     """
 
-  expect_report(source, expected)
+  expect spotter("report p.asm", source) == CommandResult { stdout: expected }
 }
 
 test "an index isn't blamed if it's an argument, or if another input changed too" with scenarios {
@@ -387,7 +347,7 @@ test "an index isn't blamed if it's an argument, or if another input changed too
 
     """
 
-  expect_report(source, expected)
+  expect spotter("report p.asm", source) == CommandResult { stdout: expected }
 }
 
 test "a function whose scratch address picks a variable isn't recommended" with scenarios {
@@ -430,7 +390,7 @@ test "a function whose scratch address picks a variable isn't recommended" with 
 
     """
 
-  expect_report(source, expected)
+  expect spotter("report p.asm", source) == CommandResult { stdout: expected }
 }
 
 // All of its calls have the same inputs, but the last prints.
@@ -469,7 +429,7 @@ test "a function whose scratch address decides whether it prints isn't recommend
 
     """
 
-  expect_report(beep, expected)
+  expect spotter("report p.asm", beep) == CommandResult { stdout: expected }
 }
 
 test "a function whose inputs decide whether it prints is still recommended" with scenarios {
@@ -512,7 +472,7 @@ test "a function whose inputs decide whether it prints is still recommended" wit
 
     """
 
-  expect_report(source, expected)
+  expect spotter("report p.asm", source) == CommandResult { stdout: expected }
 }
 
 test "there's no warning if nothing is called after it's forgotten" with scenarios {
@@ -546,7 +506,7 @@ test "there's no warning if nothing is called after it's forgotten" with scenari
 
     """
 
-  expect_report(source, expected, "--memory 1")
+  expect spotter("report p.asm --memory 1", source) == CommandResult { stdout: expected }
 }
 
 test "the warning names only what is called after it's forgotten" with scenarios {
@@ -583,12 +543,11 @@ test "the warning names only what is called after it's forgotten" with scenarios
 
     """
 
-  expect_report(source, expected, "--memory 1")
-  expect_report(
-    source,
-    expected.replace("There may", "Overlooking sheet would make that 1 step (0.0%).\nThere may"),
-    "--memory 1 --overlook sheet",
-  )
+  expect spotter("report p.asm --memory 1", source) == CommandResult { stdout: expected }
+  overlooked =
+    expected.replace("There may", "Overlooking sheet would make that 1 step (0.0%).\nThere may")
+  expect spotter("report p.asm --memory 1 --overlook sheet", source)
+    == CommandResult { stdout: overlooked }
 }
 
 const warming = """
@@ -634,7 +593,7 @@ test "--overlook adds the near misses with the same result" with scenarios {
 
     """
 
-  expect_report(warming, expected, "--overlook heat")
+  expect spotter("report p.asm --overlook heat", warming) == CommandResult { stdout: expected }
 }
 
 test "--overlook counts just the listed variables, and shows them in the order given"
@@ -698,7 +657,8 @@ test "--overlook counts just the listed variables, and shows them in the order g
 
     """
 
-  expect_report(source, expected, "--overlook pierces,heat")
+  expect spotter("report p.asm --overlook pierces,heat", source)
+    == CommandResult { stdout: expected }
 }
 
 test "--overlook has its line even if the variable spoils nothing" with scenarios {
@@ -718,7 +678,7 @@ test "--overlook has its line even if the variable spoils nothing" with scenario
 
     """
 
-  expect_report(warming, expected, "--overlook spare")
+  expect spotter("report p.asm --overlook spare", warming) == CommandResult { stdout: expected }
 }
 
 test "--overlook counts a call whose listed counters change together" with scenarios {
@@ -757,7 +717,8 @@ test "--overlook counts a call whose listed counters change together" with scena
 
     """
 
-  expect_report(source, expected, "--overlook cuts,pierces")
+  expect spotter("report p.asm --overlook cuts,pierces", source)
+    == CommandResult { stdout: expected }
 }
 
 test "variables that change together need the same result, and all have to be listed"
@@ -821,7 +782,8 @@ test "variables that change together need the same result, and all have to be li
 
     """
 
-  expect_report(source, expected, "--overlook heat,pierces")
+  expect spotter("report p.asm --overlook heat,pierces", source)
+    == CommandResult { stdout: expected }
 }
 
 // The last call is compared with the second, whose result it has, and not with the third.
@@ -861,7 +823,7 @@ test "a near miss passes over a repeat, to the latest new call" with scenarios {
 
     """
 
-  expect_report(source, expected, "--overlook v")
+  expect spotter("report p.asm --overlook v", source) == CommandResult { stdout: expected }
 }
 
 test "--overlook counts the rows that --top hides" with scenarios {
@@ -914,7 +876,8 @@ test "--overlook counts the rows that --top hides" with scenarios {
 
     """
 
-  expect_report(source, expected, "--overlook mode --top 1")
+  expect spotter("report p.asm --overlook mode --top 1", source)
+    == CommandResult { stdout: expected }
 }
 
 test "--overlook covers the calls before a fault, apart from those with I/O" with scenarios {
@@ -971,14 +934,11 @@ test "--overlook covers the calls before a fault, apart from those with I/O" wit
 
     """
 
-  with_files(() => {
-    write_file("p.asm", source)
-    expect run_command("report p.asm --overlook heat") == CommandResult {
-      exit_code: 1,
-      stdout: expected,
-      stderr: "spotter: p.asm:12: division by zero\n",
-    }
-  })
+  expect spotter("report p.asm --overlook heat", source) == CommandResult {
+    exit_code: 1,
+    stdout: expected,
+    stderr: "spotter: p.asm:12: division by zero\n",
+  }
 }
 
 test "--overlook covers the calls before --max-steps" with scenarios {
@@ -997,7 +957,8 @@ test "--overlook covers the calls before --max-steps" with scenarios {
 
     """
 
-  expect_report(warming, expected, "--overlook heat --max-steps 130")
+  expect spotter("report p.asm --overlook heat --max-steps 130", warming)
+    == CommandResult { stdout: expected }
 }
 
 test "a wrong list of variables is refused before anything runs" with scenarios {
@@ -1011,25 +972,19 @@ test "a wrong list of variables is refused before anything runs" with scenarios 
     ("heat,,spare", "a variable's name is missing from the list"),
   )
 
-  with_files(() => {
-    write_file("p.asm", warming)
-    expect run_command("report p.asm -i missing --overlook={list}")
-      == CommandResult { exit_code: 2, stderr: "spotter: {message}\n" }
-  })
+  expect spotter("report p.asm -i missing --overlook={list}", warming)
+    == CommandResult { exit_code: 2, stderr: "spotter: {message}\n" }
 }
 
 test "--overlook adds a third line to a random program's report, and that's all" (seed: u64)
     with scenarios {
   sketch = random_sketch(seed, each(Hazard.all))
   command = "report p.asm -i job --max-steps {sketch.max_steps}"
-  with_files(() => {
-    write_file("p.asm", sketch.source())
-    write_file("job", sketch.input)
-    answer = run_command("{command} --overlook v2,v0")
-    var lines = answer.stdout.split('\n').list()
-    expect lines.remove(2).starts_with("Overlooking v2, v0 would make that ")
-    expect CommandResult { ..answer, stdout: lines.join("\n") } == run_command(command)
-  })
+  answer = spotter("{command} --overlook v2,v0", sketch.source(), sketch.input)
+  var lines = answer.stdout.split('\n').list()
+  expect lines.remove(2).starts_with("Overlooking v2, v0 would make that ")
+  expect CommandResult { ..answer, stdout: lines.join("\n") }
+    == spotter(command, sketch.source(), sketch.input)
 }
 
 // The sources that call it begin with this.
@@ -1060,15 +1015,6 @@ const nested = slow + """
   end
   """
 
-fn try_list(list: Str, source: Str) -> CommandResult {
-  var result = CommandResult {}
-  scenarios.run(main, autostart: false, files: [("p.asm", source.bytes)], () => {
-    result = run_command("try {list} p.asm")
-  })
-
-  result
-}
-
 test "a cache's worth depends on the others" with scenarios {
   expected = """
     The run took 211 steps and 13 finished calls.
@@ -1081,7 +1027,7 @@ test "a cache's worth depends on the others" with scenarios {
 
     """
 
-  expect try_list("slow,outer", nested) == CommandResult { stdout: expected }
+  expect spotter("try slow,outer p.asm", nested) == CommandResult { stdout: expected }
 }
 
 test "a full cache drops its least recently used entry" with scenarios {
@@ -1106,7 +1052,7 @@ test "a full cache drops its least recently used entry" with scenarios {
 
     """
 
-  expect try_list("slow=16", slow + source) == CommandResult { stdout: expected }
+  expect spotter("try slow=16 p.asm", slow + source) == CommandResult { stdout: expected }
 }
 
 test "a call inside a hit doesn't push an entry out" with scenarios {
@@ -1136,7 +1082,7 @@ test "a call inside a hit doesn't push an entry out" with scenarios {
 
     """
 
-  expect try_list("outer=1K,slow=8", slow + source) == CommandResult { stdout: expected }
+  expect spotter("try outer=1K,slow=8 p.asm", slow + source) == CommandResult { stdout: expected }
 }
 
 test "a recursive call is judged by what its cache held when it started" with scenarios {
@@ -1168,7 +1114,7 @@ test "a recursive call is judged by what its cache held when it started" with sc
 
     """
 
-  expect try_list("fib=8", source) == CommandResult { stdout: expected }
+  expect spotter("try fib=8 p.asm", source) == CommandResult { stdout: expected }
 }
 
 test "try handles large calls, calls with I/O and a function that's never called" with scenarios {
@@ -1217,7 +1163,7 @@ test "try handles large calls, calls with I/O and a function that's never called
 
     """
 
-  expect try_list("total=24,show,unused", source) == CommandResult { stdout: expected }
+  expect spotter("try total=24,show,unused p.asm", source) == CommandResult { stdout: expected }
 }
 
 test "try says which functions are unsafe" with scenarios {
@@ -1248,7 +1194,7 @@ test "try says which functions are unsafe" with scenarios {
 
     """
 
-  expect try_list("where", source) == CommandResult { stdout: expected }
+  expect spotter("try where p.asm", source) == CommandResult { stdout: expected }
 }
 
 test "try says that a cache which would lose output is unsafe" with scenarios {
@@ -1263,7 +1209,7 @@ test "try says that a cache which would lose output is unsafe" with scenarios {
 
     """
 
-  expect try_list("beep", beep) == CommandResult { stdout: expected }
+  expect spotter("try beep p.asm", beep) == CommandResult { stdout: expected }
 }
 
 test "try counts the finished calls inside one that faults" with scenarios {
@@ -1291,7 +1237,7 @@ test "try counts the finished calls inside one that faults" with scenarios {
 
     """
 
-  expect try_list("job,slow", slow + source) == CommandResult {
+  expect spotter("try job,slow p.asm", slow + source) == CommandResult {
     exit_code: 1,
     stdout: expected,
     stderr: "spotter: p.asm:11: division by zero\n",
@@ -1305,7 +1251,8 @@ test "a wrong list is refused" with scenarios {
     ("slow=0", "slow=0: a size is a whole number of bytes, K or M, from 1 to 1024M"),
   )
 
-  expect try_list(list, nested) == CommandResult { exit_code: 2, stderr: "spotter: {message}\n" }
+  expect spotter("try {list} p.asm", nested)
+    == CommandResult { exit_code: 2, stderr: "spotter: {message}\n" }
 }
 
 const planner: [u8] = embed "../examples/planner.asm"
@@ -1318,29 +1265,23 @@ fn row(report: Str, start: Str) -> Text {
 }
 
 test "it finds the waste that was planted in the path planner" with scenarios {
-  scenarios.run(main, autostart: false, files: [("planner.asm", planner), ("job", bracket)], () => {
-    report = run_command("report planner.asm -i job").stdout
-    expect row(report, "distance").starts_with("distance 46,575 46,199 4,541,370 89.2%")
-    expect row(report, "outline_length").starts_with("outline_length 24 20")  // There are 4 radii.
-    expect row(report, "print").ends_with("never: does I/O")
-    expect row(report, "feed_rate variable") == "feed_rate variable heat 23 1,181 22 heat: 20 -> 21"
-  })
+  report = spotter("report p.asm -i job", planner, bracket).stdout
+  expect row(report, "distance").starts_with("distance 46,575 46,199 4,541,370 89.2%")
+  expect row(report, "outline_length").starts_with("outline_length 24 20")  // There are 4 radii.
+  expect row(report, "print").ends_with("never: does I/O")
+  expect row(report, "feed_rate variable") == "feed_rate variable heat 23 1,181 22 heat: 20 -> 21"
 }
 
 test "it says what heat and pierces cost the path planner" with scenarios {
-  scenarios.run(main, autostart: false, files: [("planner.asm", planner), ("job", bracket)], () => {
-    report = run_command("report planner.asm -i job --overlook heat,pierces").stdout
-    expect report.lines()[2] == "Overlooking heat, pierces would make that 4,871,594 steps (95.7%)."
-  })
+  report = spotter("report p.asm -i job --overlook heat,pierces", planner, bracket).stdout
+  expect report.lines()[2] == "Overlooking heat, pierces would make that 4,871,594 steps (95.7%)."
 }
 
 test "heat and pierces gain 28,302 steps if feed_rate reads both" with scenarios {
   source = planner.replace("fn feed_rate()\n", "fn feed_rate()\n  seen = word[pierces]\n")
-  scenarios.run(main, autostart: false, files: [("planner.asm", source), ("job", bracket)], () => {
-    lines = run_command("report planner.asm -i job --overlook heat,pierces").stdout.lines()
-    expect lines[1] == "Remembering results would skip 4,843,314 steps (95.1%)."
-    expect lines[2] == "Overlooking heat, pierces would make that 4,871,616 steps (95.7%)."
-  })
+  lines = spotter("report p.asm -i job --overlook heat,pierces", source, bracket).stdout.lines()
+  expect lines[1] == "Remembering results would skip 4,843,314 steps (95.1%)."
+  expect lines[2] == "Overlooking heat, pierces would make that 4,871,616 steps (95.7%)."
 }
 
 test "it tries three caches on the path planner" with scenarios {
@@ -1357,36 +1298,33 @@ test "it tries three caches on the path planner" with scenarios {
     """
 
   seven = "distance,between,square_root,tour_length,outline_length,corner,sine"
-  scenarios.run(main, autostart: false, files: [("planner.asm", planner), ("job", bracket)], () => {
-    expect run_command("try distance=2K,tour_length=1K,outline_length planner.asm -i job")
-      == CommandResult { stdout: expected }
-    expect row(run_command("try {seven} planner.asm -i job").stdout, "between").ends_with(" -6,608")
-  })
+  expect spotter("try distance=2K,tour_length=1K,outline_length p.asm -i job", planner, bracket)
+    == CommandResult { stdout: expected }
+  expect row(spotter("try {seven} p.asm -i job", planner, bracket).stdout, "between")
+    .ends_with(" -6,608")
 }
 
 test "a reader that goes away ends the command with 141" with scenarios {
-  with_files(() => {
-    process = start_command("{each("report", "run", "calls main", "try main")} echo.asm -i in")
+  command = each("report", "run", "calls main", "try main")
+  while_running("{command} p.asm -i job", echo, job: "hello", process => {
     process.close_output()
     expect process.wait_for_exit(1m) == 141
   })
 }
 
 test "the largest limits are accepted" with scenarios {
-  with_files(() => {
-    most = Int.max_value()
-    expect run_command("report squares.asm -i in --top {most} --max-steps {most} --memory 32768")
-      == run_command("report squares.asm -i in")
-  })
+  most = Int.max_value()
+  limits = "--top {most} --max-steps {most} --memory 32768"
+  expect spotter("report p.asm -i job {limits}", squares, job: "hello")
+    == spotter("report p.asm -i job", squares, job: "hello")
 }
 
 // Gives any source to all four commands, which have to end alike: quietly, or with one message
 // that names a line of code. Returns the exit code and that line.
-fn try_source(source: [u8]) -> (Int, Int?) {
-  write_file("p.asm", source)
-  write_file("job", "30 3 10 20 15 47 26 40 10 6 15")
+fn run_or_refuse(source: [u8]) -> (Int, Int?) {
+  job = "30 3 10 20 15 47 26 40 10 6 15"
   results = ["run", "report", "calls main", "try main"].map(command => {
-    run_command("{command} p.asm -i job --max-steps 5000")
+    spotter("{command} p.asm -i job --max-steps 5000", source, job)
   })
 
   (code, errors) = (results[0].exit_code, results[0].stderr)
@@ -1460,19 +1398,17 @@ fn draw_source(seed: u64) -> Text {
 }
 
 test "a drawn program runs, or gets a message with its line" (seed: u64) with scenarios {
-  with_files(() => { _ = try_source(draw_source(seed)) })
+  _ = run_or_refuse(draw_source(seed))
 }
 
 test "some drawn programs run, some fault and some are refused" with scenarios {
-  with_files(() => {
-    var codes = Set<Int>()
-    for seed in 0..30 { codes.add(try_source(draw_source(u64(seed))).0) }
-    expect codes.size == 3
-  })
+  var codes = Set<Int>()
+  for seed in 0..30 { codes.add(run_or_refuse(draw_source(u64(seed))).0) }
+  expect codes.size == 3
 }
 
 test "any bytes at all run, or get a message with their line" (source: List<u8>) with scenarios {
-  with_files(() => { _ = try_source(source) })
+  _ = run_or_refuse(source)
 }
 
 // Drops, copies or moves a line, changes one of its words, or cuts off the rest.
@@ -1495,7 +1431,7 @@ fn damage(edit lines: List<Text>, edit rng: random.Rng) {
 test "a damaged planner runs, or gets a message with its line" (seed: u64) with scenarios {
   var rng = random.new(seed), lines = planner.utf8_lossy().lines().map(line => Text(line))
   for _ in 0..1 + rng.below(2) { damage(edit lines, edit rng) }
-  with_files(() => { _ = try_source(lines.join("\n")) })
+  _ = run_or_refuse(lines.join("\n"))
 }
 
 test "one wrong line anywhere in the planner is the one that's named" (place: u16) with scenarios {
@@ -1504,12 +1440,10 @@ test "one wrong line anywhere in the planner is the one that's named" (place: u1
   wrong: List<List<u8>> =
     ["x = $", "x = nowhere", "goto 1", "var z[0]"].map(line => copy line.bytes) + [[0xe9]]
   lines.insert(at, each(wrong))
-  with_files(() => { expect try_source(lines.join("\r\n")) == (2, at + 1) })
+  expect run_or_refuse(lines.join("\r\n")) == (2, at + 1)
 }
 
 test "a byte that isn't UTF-8 is refused with its line, unless it's in a comment" with scenarios {
-  with_files(() => {
-    expect try_source([0x80]) == (2, 1)
-    expect try_source(concat(["fn main()\nend # caf", [0xe9]])) == (0, none)
-  })
+  expect run_or_refuse([0x80]) == (2, 1)
+  expect run_or_refuse(concat(["fn main()\nend # caf", [0xe9]])) == (0, none)
 }
