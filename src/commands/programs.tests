@@ -25,3 +25,30 @@ pub const beep = """
     deeper()
   end
   """
+
+// It squares each byte of its input slowly, and complains about an exclamation mark.
+pub const squares = """
+  fn main()
+  next:
+    c = input
+    if c < 0 goto done
+    square(c)
+    goto next
+  done:
+  end
+  fn square(n)
+    if n != 33 goto add
+    output n
+  add:
+    sum = plus(sum, n)
+    i = i + 1
+    if i < n goto add
+    return sum
+  end
+  fn plus(a, b)
+    sum = a + b
+    return sum
+  end
+  """
+
+pub const faulty = "fn main()\n  output 33\n  x = 1 / 0\nend"
