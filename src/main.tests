@@ -137,3 +137,93 @@ test "the largest limits are accepted" with scenarios {
   expect spotter("report p.asm -i job {limits}", squares, job: "hello")
     == spotter("report p.asm -i job", squares, job: "hello")
 }
+
+test "calls shows the arguments and bytes that were read, and any I/O" with scenarios {
+  source = """
+    var head = 0x0201, 9
+    fn move(to, speed, loud)
+      scratch s[4]
+      word[s] = 1
+      byte[head] = to
+      x = byte[head]
+      y = byte[head + 1]
+      y = word[head + 4]
+      word[head + 4] = to
+      if to == 3 goto done
+      output loud
+    done:
+      return y
+    end
+    fn main()
+      move(3, 50, 33)
+      move(4, 60, 33)
+    end
+    """
+
+  expected = """
+    move(to=3, _, _) read byte[head+1]=2 word[head+4]=9; wrote byte[head]=3 word[head+4]=3; returned 9; 8 steps
+    move(to=4, _, loud=33) read byte[head+1]=2 word[head+4]=3; wrote byte[head]=4 word[head+4]=4; did I/O; returned 3; 9 steps
+
+    """
+
+  expect spotter("calls move p.asm", source) == CommandResult { stdout: expected }
+}
+
+// It prints each number as a letter, with e for 0.
+test "shifts count modulo 32, >> keeps the sign, and / and % round toward zero" with scenarios {
+  source = """
+    fn show(n)
+      c = n + 101
+      output c
+    end
+    fn main()
+      x = 1 << 32
+      show(x)
+      x = 3 << 33
+      show(x)
+      x = -8 >> 1
+      show(x)
+      x = -7 / 2
+      show(x)
+      x = -7 % 2
+      show(x)
+      x = 0x7fffffff + 1
+      x = x >> 30
+      show(x)
+      output 10
+    end
+    """
+
+  expect spotter("run p.asm", source) == CommandResult { stdout: "fkabdc\n" }
+}
+
+test "-i takes the place of standard input, and output before a fault is printed" with scenarios {
+  source = """
+    fn main()
+    next:
+      c = input
+      left = c + 1
+      x = 1 / left
+      output c
+      goto next
+    end
+    """
+
+  expect spotter("run p.asm -i job", source, job: "file\n", input: "pipe\n") == CommandResult {
+    exit_code: 1,
+    stdout: "file\n",
+    stderr: "spotter: p.asm:5: division by zero\n",
+  }
+}
+
+test "a wrong source is refused before any of it runs" with scenarios {
+  source = """
+    fn main()
+      output 33
+      goto nowhere
+    end
+    """
+
+  expect spotter("run p.asm", source)
+    == CommandResult { exit_code: 2, stderr: "spotter: p.asm:3: nowhere isn't a label\n" }
+}

@@ -412,3 +412,43 @@ test "--overlook adds a third line to a random program's report, and that's all"
   expect CommandResult { ..answer, stdout: lines.join("\n") }
     == spotter(command, sketch.source(), sketch.input)
 }
+
+test "a running total passes for a counter, and a second --overlook replaces the first"
+    with scenarios {
+  source = """
+    var spare = 0
+    var total = 0
+    fn add()
+      x = word[total]
+      x = x + 5
+      word[total] = x
+    end
+    fn main()
+    next:
+      add()
+      i = i + 1
+      if i < 10 goto next
+      x = word[total]
+      output x
+    end
+    """
+
+  expected = """
+    The run took 73 steps and 11 finished calls.
+    Remembering results would skip 0 steps (0.0%).
+    Overlooking total would make that 36 steps (49.3%).
+
+    Functions, by repeated work
+    function  calls  repeats  steps  alone  in total  net saving  cache  advice
+    add          10        0      0   0.0%      0.0%           -      -  no repeats
+    main          1        0      0   0.0%      0.0%           -      -  never: does I/O
+
+    Near misses, by the one input that changed
+    function  spoiled by                       calls  steps each  same result  for example
+    add       variable total, which it writes      9           4            9  total: 0 -> 5
+
+    """
+
+  expect spotter("report p.asm --overlook spare --overlook total", source)
+    == CommandResult { stdout: expected }
+}

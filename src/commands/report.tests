@@ -380,3 +380,81 @@ test "the warning names only what is called after it's forgotten" with scenarios
   expect spotter("report p.asm --memory 1 --overlook sheet", source)
     == CommandResult { stdout: overlooked }
 }
+
+test "a caller's scratch is blamed only for the words that were read" with scenarios {
+  source = """
+    fn is_big(p)
+      x = word[p + 4]
+      x = x / 100
+      return x
+    end
+    fn main()
+      scratch s[8]
+      word[s + 4] = 7
+      is_big(s)
+      word[s] = 1
+      is_big(s)
+      word[s + 4] = 8
+      is_big(s)
+      word[s + 4] = 300
+      is_big(s)
+    end
+    """
+
+  expected = """
+    The run took 21 steps and 5 finished calls.
+    Remembering results would skip 3 steps (14.3%).
+
+    Functions, by repeated work
+    function  calls  repeats  steps  alone  in total  net saving  cache  advice
+    is_big        4        1      3  14.3%     14.3%         -21   36 B  too little to gain
+    main          1        0      0   0.0%      0.0%           -      -  no repeats
+
+    Near misses, by the one input that changed
+    function  spoiled by          calls  steps each  same result  for example
+    is_big    a caller's scratch      2           3            1  scratch+4: 7 -> 8
+
+    """
+
+  expect spotter("report p.asm", source) == CommandResult { stdout: expected }
+}
+
+// The second scan would have shown that it depends on a scratch address. README.md gives this
+// limit.
+test "there's no warning if only calls with I/O follow the forgetting" with scenarios {
+  source = """
+    var sheet[2000000]
+    fn scan()
+      scratch s[4]
+    next:
+      x = word[sheet + at]
+      at = at + 4
+      if at < 2000000 goto next
+      if s == 2000000 goto done
+      output 65
+    done:
+    end
+    fn deeper()
+      scratch t[4]
+      scan()
+    end
+    fn main()
+      scan()
+      deeper()
+    end
+    """
+
+  expected = """
+    The run took 3,000,010 steps and 4 finished calls.
+    Remembering results would skip 0 steps (0.0%).
+
+    Functions, by repeated work
+    function  calls  repeats  steps  alone  in total  net saving  cache  advice
+    deeper        1        0      0   0.0%      0.0%           -      -  never: does I/O
+    main          1        0      0   0.0%      0.0%           -      -  never: does I/O
+    scan          2        0      0   0.0%      0.0%           -      -  no repeats
+
+    """
+
+  expect spotter("report p.asm --memory 1", source) == CommandResult { stdout: expected }
+}

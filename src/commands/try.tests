@@ -270,3 +270,32 @@ test "a wrong list is refused" with scenarios {
   expect spotter("try {list} p.asm", nested)
     == CommandResult { exit_code: 2, stderr: "spotter: {message}\n" }
 }
+
+test "try covers the calls before --max-steps" with scenarios {
+  source = """
+    fn slow(n)
+    next:
+      sum = sum + n
+      i = i + 1
+      if i < 10 goto next
+      return sum
+    end
+    fn main()
+    again:
+      slow(1)
+      goto again
+    end
+    """
+
+  expected = """
+    The run stopped early, after 120 steps and 3 finished calls.
+    With these caches it would take 70 steps (58.3%).
+
+    Caches
+    function  lookups  hits  skipped  lookup cost  dropped  peak  worth
+    slow            3     2       62           12        0   8 B     50
+
+    """
+
+  expect spotter("try slow=8 p.asm --max-steps 120", source) == CommandResult { stdout: expected }
+}
