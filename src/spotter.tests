@@ -1,10 +1,10 @@
 import ./assembler { assemble }
 import ./comparison { Change }
-import ./machine { Machine, Problem }
+import ./machine { Problem }
 import ./model { Hazard, Sketch, function_count }
 import ./model { counting_sketch, leaky_sketch, noisy_sketch, random_sketch }
 import ./report { Report }
-import ./summary { Recorder }
+import ./watching { Setup, watch }
 
 // The program's lines have semicolons between them.
 fn spot(
@@ -13,24 +13,27 @@ fn spot(
   budget_bytes: Size = 1 << 30,
   overlooked: [Size] = [],
 ) -> Findings {
-  program = assemble(source.replace("; ", "\n"))
-  var recorder = Recorder.new(Spotter.new(program, budget_bytes, overlooked))
-  var machine = Machine.start(program, edit recorder)
-  machine.run(edit recorder, until: until)
-  if machine.fault is some(fault) { fail fault }
-  expect recorder.listener.histories.sum(history => history.held_bytes()) <= budget_bytes
-  recorder.listener.into_findings()
+  run = watch(source, program => Spotter.new(program, budget_bytes, overlooked), Setup {
+    max_steps: until,
+  })
+
+  if run.fault is some(fault) { fail fault }
+  findings_within(budget_bytes, take run.listener)
 }
 
 // The program may fault or be stopped.
 fn spot_sketch(sketch: Sketch, budget_bytes: Size = 1 << 30, overlooked: [Size] = []) -> Findings {
-  program = assemble(sketch.source())
-  var recorder = Recorder.new(Spotter.new(program, budget_bytes, overlooked))
-  var machine = Machine.start(program, edit recorder)
-  for byte in sketch.input { machine.input.push_back(byte) }
-  machine.run(edit recorder, until: sketch.max_steps)
-  expect recorder.listener.histories.sum(history => history.held_bytes()) <= budget_bytes
-  recorder.listener.into_findings()
+  run = watch(
+    sketch.source(),
+    program => Spotter.new(program, budget_bytes, overlooked),
+    Setup.of(sketch),
+  )
+  findings_within(budget_bytes, take run.listener)
+}
+
+fn findings_within(budget_bytes: Size, take spotter: Spotter) -> Findings {
+  expect spotter.histories.sum(history => history.held_bytes()) <= budget_bytes
+  spotter.into_findings()
 }
 
 fn repeats_across(change: Str) -> Int {
@@ -558,11 +561,9 @@ test "overlooking changes nothing else, and adds to the rows only calls that rea
 fn end_of_runaway(declaration: Str, statements: Str) -> Problem? {
   declarations = List.filled_by(100, n => declaration.replace("@", "{n}")).join("\n")
   body = List.filled_by(100, n => statements.replace("@", "{n}")).join("\n")
-  program = assemble("{declarations}\nfn main()\n{body}\nmain()\nend")
-  var recorder = Recorder.new(Spotter.new(program, 1 << 30))
-  var machine = Machine.start(program, edit recorder, max_stack_bytes: 1 << 20)
-  machine.run(edit recorder, until: 10_000_000)
-  machine.fault?.problem
+  source = "{declarations}\nfn main()\n{body}\nmain()\nend"
+  setup = Setup { max_steps: 10_000_000, max_stack_bytes: 1 << 20 }
+  watch(source, program => Spotter.new(program, 1 << 30), setup).fault?.problem
 }
 
 // Registers, touched words and the savings inside a call all count.

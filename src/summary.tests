@@ -1,21 +1,16 @@
-import ./assembler { assemble }
 import ./call_log { CallLog }
-import ./machine { Machine }
 import ./model { Hazard, Record, Stop, random_sketch }
+import ./watching { Setup, watch }
 
 // Runs a program whose lines have semicolons between them, and describes the calls of its first
 // function.
 fn calls(source: Str) -> Text {
-  program = assemble(source.replace("; ", "\n"))
-  var recorder = Recorder.new(CallLog { program, function: 0 })
-  var machine = Machine.start(program, edit recorder)
   var text = ""
-  while not machine.has_stopped() and machine.steps < 1000 {
-    machine.run(edit recorder, until: 1000)
-    if recorder.listener.line.take() is some(line) { text.add(line) }
-  }
+  run = watch(source, program => CallLog { program, function: 0 }, at_pause: (edit log) => {
+    if log.line.take() is some(line) { text.add(line) }
+  })
 
-  if machine.fault is some(fault) { fail fault }
+  if run.fault is some(fault) { fail fault }
   text.trim()
 }
 
@@ -90,20 +85,14 @@ test "each summary and the run's end agree with the model, however it's paused" 
   pause: u8,
 ) {
   sketch = random_sketch(seed, each(Hazard.all))
-  program = assemble(sketch.source())
-  var recorder = Recorder.new(Records {})
-  var machine = Machine.start(program, edit recorder)
-  for byte in sketch.input { machine.input.push_back(byte) }
-  while not machine.has_stopped() and machine.steps < sketch.max_steps {
-    machine.run(edit recorder, until: min(machine.steps + 1 + pause, sketch.max_steps))
-  }
-
-  stop: Stop? = match machine.fault {
+  setup = Setup { ..Setup.of(sketch), pause_every: 1 + Int(pause) }
+  run = watch(sketch.source(), _ => Records {}, setup)
+  stop: Stop? = match run.fault {
     some(fault) => :fault(fault.line, "{fault.problem}")
-    none => if machine.has_returned() { none } else { :out_of_steps }
+    none => if run.has_returned { none } else { :out_of_steps }
   }
 
   plain = sketch.run(remembered: [])
-  expect (stop, machine.steps, machine.output) == (plain.stop, plain.steps, plain.output)
-  expect recorder.listener.calls == plain.finished
+  expect (stop, run.steps, run.output) == (plain.stop, plain.steps, plain.output)
+  expect run.listener.calls == plain.finished
 }

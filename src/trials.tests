@@ -5,16 +5,11 @@ import ./machine { Machine, Unwatched }
 import ./model {
   Hazard, Sketch, Statement, function_count, leaky_sketch, noisy_sketch, random_sketch,
 }
-import ./summary { Recorder }
+import ./watching { Setup, Watched, watch }
 
-fn try_sketch(sketch: Sketch, sizes: [(Int, Int)]) -> Outcome {
-  program = assemble(sketch.source())
+fn try_sketch(sketch: Sketch, sizes: [(Int, Int)]) -> Watched<Trials> {
   plans = sizes.map(((function, size)) => Plan { function, size })
-  var recorder = Recorder.new(Trials.new(plans, program.functions.size))
-  var machine = Machine.start(program, edit recorder)
-  for byte in sketch.input { machine.input.push_back(byte) }
-  machine.run(edit recorder, until: sketch.max_steps)
-  recorder.listener.outcome()
+  watch(sketch.source(), program => Trials.new(plans, program.functions.size), Setup.of(sketch))
 }
 
 // Some of the functions, which may include main, in any order. Most caches hold only a few calls.
@@ -29,7 +24,7 @@ fn draw_sizes(seed: u64) -> List<(Int, Int)> {
 
 fn expect_the_model(sketch: Sketch, sizes: [(Int, Int)]) {
   plain = sketch.run(remembered: [])
-  outcome = try_sketch(sketch, sizes)
+  outcome = try_sketch(sketch, sizes).listener.outcome()
   expect outcome.finished_calls == plain.finished.size
   expect outcome.rows.map(row => row.figures) == try_caches(plain, sizes)
   steps = steps_with(plain, sizes)
@@ -50,7 +45,7 @@ test "they also agree when a scratch address leaks" (seed: u64) {
 test "the drawn caches hit, drop entries, are unsafe and change each other's worth" {
   rows = List
     .filled_by(60, seed => u64(seed))
-    .flat_map(seed => try_sketch(leaky_sketch(seed), draw_sizes(seed)).rows)
+    .flat_map(seed => try_sketch(leaky_sketch(seed), draw_sizes(seed)).listener.outcome().rows)
   expect rows.any(row => row.figures.hits > 0 and row.figures.dropped > 0)
   expect rows.any(row => row.figures.is_unsafe)
   expect rows.any(row => row.worth != row.figures.skipped_steps - row.figures.lookup_steps)
@@ -87,13 +82,12 @@ test "they agree over a long run, in which the logs are compacted many times" (s
 
 // The model can't check this one, since it has no limit on depth.
 test "a runaway recursion stops where it does unwatched" {
-  program = assemble(long_sketch(11, may_run_away: true).source())
-  plans = sizes_with_outer(11).map(((function, size)) => Plan { function, size })
-  var recorder = Recorder.new(Trials.new(plans, program.functions.size)), nobody = Unwatched {}
-  var watched = Machine.start(program, edit recorder)
+  sketch = Sketch { ..long_sketch(11, may_run_away: true), input: [] }
+  watched = try_sketch(sketch, sizes_with_outer(11))
+  program = assemble(sketch.source())
+  var nobody = Unwatched {}
   var unwatched = Machine.start(program, edit nobody)
-  watched.run(edit recorder, until: 100_000)
-  unwatched.run(edit nobody, until: 100_000)
+  unwatched.run(edit nobody, until: sketch.max_steps)
   expect watched.fault?.problem == :too_deep
   expect (watched.fault, watched.steps) == (unwatched.fault, unwatched.steps)
 }
