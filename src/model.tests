@@ -520,7 +520,7 @@ pub fn Run.jointly_overlooked_calls(self, variables: [Size]) -> List<Record> {
     latest = call.latest_with_same_arguments(new_calls[..at]) else continue
     changed = call.changed_inputs(latest)
     is_listed = changed.size >= 2 and changed.all(input => names.has(input))
-    if is_listed and call.differs_only_in_counters(latest) { overlooked.push(call) }
+    if is_listed and call.differing_counters(latest) is not none { overlooked.push(call) }
   }
 
   overlooked
@@ -535,28 +535,24 @@ pub fn Record.changed_inputs(self, other: Record) -> List<Text> {
   Set.of(changed.map(input_at)).keys()
 }
 
-// Whether doing what one call did would do for the other: return its value and make its writes, of
-// which one may be an addition.
-pub fn Record.has_same_result(self, other: Record) -> Bool {
+// Returns how many words the two calls wrote differently, if each is a counter: both added the same
+// amount to it. It's none if their results differ in any other way.
+fn Record.differing_counters(self, other: Record) -> Int? {
   addresses = @writes.keys().sorted()
-  if (@returned, addresses) != (other.returned, other.writes.keys().sorted()) { return false }
-  @writes == other.writes or addresses.any(counter => {
-    own = addresses.filter(address => address / 4 == counter / 4)
-    addresses.all(address => own.has(address) or @writes.get(address) == other.writes.get(address))
-      and @added_to(own) is some(amount)
-      and other.added_to(own) == amount
-  })
+  if (@returned, addresses) != (other.returned, other.writes.keys().sorted()) { return none }
+  differing = addresses.filter(address => @writes.get(address) != other.writes.get(address))
+  words = Set.of(differing.map(address => address / 4))
+  for word in words {
+    own = addresses.filter(address => address / 4 == word)
+    if (try @added_to(own)) != (try other.added_to(own)) { return none }
+  }
+
+  words.size
 }
 
-// This is the same, but any number of the writes may be additions.
-fn Record.differs_only_in_counters(self, other: Record) -> Bool {
-  addresses = @writes.keys().sorted()
-  if (@returned, addresses) != (other.returned, other.writes.keys().sorted()) { return false }
-  addresses.all(address => {
-    own = addresses.filter(each => each / 4 == address / 4)
-    @writes.get(address) == other.writes.get(address)
-      or (@added_to(own) is some(amount) and other.added_to(own) == amount)
-  })
+// Whether a near miss's row counts it under `same result`.
+pub fn Record.has_same_result(self, other: Record) -> Bool {
+  @differing_counters(other) is some(count) and count <= 1
 }
 
 // The bytes are the digits of a number that wraps. It's none unless the call read them all first.
