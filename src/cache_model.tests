@@ -51,7 +51,7 @@ fn PlainCache.look_up(edit self, call: Record) -> Bool {
   held = @entries[at]
   if call.did_io
       or (held.writes, held.returned, held.steps) != (call.writes, call.returned, call.steps) {
-    @figures.is_unsafe = true
+    @figures.has_leak = true
     return false
   }
 

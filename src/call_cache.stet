@@ -21,7 +21,7 @@ pub data Figures {
   lookup_steps: Size = 0,
   dropped: Size = 0,
   peak_bytes: Size = 0,
-  is_unsafe: Bool = false,
+  has_leak: Bool = false,  // A call had an entry's inputs, and yet wasn't a hit.
 }
 
 // The entries are in `oldest..end` of the log. If there are any, the use at `oldest` is one.
@@ -170,8 +170,8 @@ pub fn Cache.look_up(edit self, call: Frozen<Call>, level: Size) -> Bool {
   claim @view().figures.lookup_steps == had.figures.lookup_steps + 2 * call.facts.size
   claim @view().figures.skipped_steps
     == had.figures.skipped_steps + (if result { call.steps } else { 0 })
-  claim @view().figures.is_unsafe
-    == (had.figures.is_unsafe
+  claim @view().figures.has_leak
+    == (had.figures.has_leak
       or (not result and at_start.entries.any(entry => same_inputs(entry, call.value))))
 
   start = @state_at(level)
@@ -187,7 +187,7 @@ pub fn Cache.look_up(edit self, call: Frozen<Call>, level: Size) -> Bool {
     @now.figures.hits += 1
     @now.figures.skipped_steps += call.steps
   } else if found is not none {
-    @now.figures.is_unsafe = true
+    @now.figures.has_leak = true
   }
 
   if not call.did_io and entry_bytes(call.value) <= @size { @use(call) }

@@ -37,12 +37,12 @@ test "the least recently used entry is dropped, and a hit is a use" {
   }
 }
 
-test "other results or steps are unsafe, and replace the entry without dropping it" {
+test "other results or steps show a leak, and replace the entry without dropping it" {
   var cache = Cache.new(12)
   other = each(call_with(1, writes: 1), call_with(1, steps: 1 + (1 << 32)))
   expect cache.hits([1]).is_empty()
   expect not cache.look_up(other, 0) and cache.look_up(other, 0)
-  expect cache.figures().is_unsafe and cache.figures().dropped == 0
+  expect cache.figures().has_leak and cache.figures().dropped == 0
 }
 
 test "a call with I/O, or one that's too large, changes no entry" {
@@ -51,7 +51,7 @@ test "a call with I/O, or one that's too large, changes no entry" {
   expect cache.hits([1]).is_empty()
   expect not cache.look_up(other, 0) and not cache.look_up(other, 0)
   expect cache.hits([1]) == [1]
-  expect cache.figures().is_unsafe
+  expect cache.figures().has_leak
 }
 
 test "a call is judged by an entry that the calls inside it have dropped" {
@@ -59,14 +59,14 @@ test "a call is judged by an entry that the calls inside it have dropped" {
   steps = each(1, 2)
   expect cache.hits([1]).is_empty() and cache.hits([2, 3], level: 1).is_empty()
   expect cache.look_up(call_with(1, steps: steps), 0) == (steps == 1)
-  expect cache.figures().is_unsafe == (steps == 2)
+  expect cache.figures().has_leak == (steps == 2)
   expect cache.figures().dropped == if steps == 1 { 0 } else { 3 }
 }
 
 test "a call isn't judged by an entry that was stored inside it" {
   var cache = Cache.new(8)
   expect cache.hits([1], level: 1).is_empty()
-  expect not cache.look_up(call_with(1, steps: 5), 0) and not cache.figures().is_unsafe
+  expect not cache.look_up(call_with(1, steps: 5), 0) and not cache.figures().has_leak
 }
 
 test "calls that are undone leave no trace" (seed: u64) {

@@ -2,13 +2,15 @@
 import ./fingerprints { Fingerprint, Sighting, Table, key_for }
 import ./summary { Fact, Summary, are_in_order, sorted_facts }
 
+// A function *leaks* if it lets the address of some scratch memory affect what it does. That
+// address depends on who its callers are, and isn't an input, so a cache would give wrong answers.
+// The commands call this depending on a scratch address.
 pub type Verdict =
-  | did_io(is_unsteady: Bool)  // It's also unsteady if a call without I/O had these inputs.
-  | first                      // No earlier call had these inputs.
+  | first  // No earlier call had these inputs.
   | repeat
-  // No input has changed, but what it did with them has. The only way is for a call to let the
-  // address of some scratch memory affect its results, since that depends on who its callers are.
-  | unsteady
+  | leak  // No input has changed, but what it did with them has, which only a leak can cause.
+  | did_io
+  | leak_with_io  // It did I/O with the inputs of a call that did none.
 
 // `facts` has the summaries end to end. Each ends with its one fact of the kind `returned`.
 pub type History {
@@ -74,7 +76,7 @@ pub fn History.held_bytes(self) -> Int {
 pub fn History.record(edit self, summary: Summary, fingerprint: Fingerprint) -> Verdict {
   spec call = call_of(summary, fingerprint)
   proved require summary.is_in_order()
-  claim (result is :did_io(_)) == summary.did_io
+  claim (result is :did_io | :leak_with_io) == summary.did_io
 
   // A repeat has all the inputs and results of one earlier call, and no others.
   claim if result is :repeat {
@@ -87,29 +89,31 @@ pub fn History.record(edit self, summary: Summary, fingerprint: Fingerprint) -> 
   claim (result is :repeat) == (not summary.did_io and latest(old @calls, call.key) == call)
 
   // A call that does something else with the latest call's inputs is never overlooked.
-  claim (result is :unsteady)
+  claim (result is :leak)
     == (not summary.did_io
       and latest(old @calls, call.key) is some(earlier)
       and earlier != call
       and earlier.facts[..earlier.input_count] == summary.inputs())
 
   // Nor is one that does I/O with them, and no other call with I/O is taken for a leak.
-  claim if result is :did_io(is_unsteady) {
+  claim if summary.did_io {
     if latest(old @calls, call.key) is some(earlier) {
       had = earlier.facts[..earlier.input_count]
-      (if had == summary.inputs() { is_unsteady })
-        and (if is_unsteady { is_permutation(had, summary.inputs()) })
+      (if had == summary.inputs() { result is :leak_with_io })
+        and (if result is :leak_with_io { is_permutation(had, summary.inputs()) })
     } else {
-      not is_unsteady
+      result is :did_io
     }
   }
 
   // Only calls without I/O are kept.
   claim @calls == if summary.did_io { old @calls } else { old @calls + [call] }
   claim @facts
-    == if result is :did_io(_) | :repeat { old @facts } else { old @facts + summary.facts }
+    == if summary.did_io or result is :repeat { old @facts } else { old @facts + summary.facts }
 
-  if summary.did_io { return :did_io(@has_kept(summary.inputs(), fingerprint)) }
+  if summary.did_io {
+    return if @has_kept(summary.inputs(), fingerprint) { :leak_with_io } else { :did_io }
+  }
 
   // Comparing the steps stops a call from being the repeat of one that was nested inside it.
   outcome = u32.wrap(summary.steps)
@@ -122,7 +126,7 @@ pub fn History.record(edit self, summary: Summary, fingerprint: Fingerprint) -> 
       return :repeat
     }
 
-    if @inputs_of(sighting) == summary.inputs() { verdict = :unsteady }
+    if @inputs_of(sighting) == summary.inputs() { verdict = :leak }
   }
 
   @latest_start = u32(@facts.size)

@@ -23,9 +23,9 @@ test "a call is judged by the latest one with its inputs" (calls: List<Call>) {
     })
 
     expected: Verdict = match latest {
-      _ if call.did_io => :did_io(latest is not none)
+      _ if call.did_io => if latest is none { :did_io } else { :leak_with_io }
       none => :first
-      some(earlier) => if earlier == call { :repeat } else { :unsteady }
+      some(earlier) => if earlier == call { :repeat } else { :leak }
     }
 
     expect history.record_call(call, collides: false) == expected
@@ -43,7 +43,7 @@ test "even if every fingerprint collides, only an equal call is a repeat" (calls
 test "even if every fingerprint collides, I/O with other inputs shows no leak" (calls: List<Call>) {
   var history = History {}
   for at, call in calls {
-    if history.record_call(call, collides: true) is :did_io(true) {
+    if history.record_call(call, collides: true) is :leak_with_io {
       expect calls[..at].any(earlier => {
         not earlier.did_io and (earlier.argument, earlier.byte) == (call.argument, call.byte)
       })

@@ -72,14 +72,14 @@ spec fn NearMisses.lists_harmless_since(self, before: NearMisses, function: Size
   }
 }
 
-// Takes the call that the history has just stored as new. Returns false if it parted ways with an
-// earlier call though no input had changed, since only a scratch address can cause that.
+// Takes the call that the history has just stored as new. Returns whether it parted ways with an
+// earlier call though no input had changed, which shows a leak.
 pub fn NearMisses.check(edit self, summary: Summary, edit history: History) -> Bool {
   claim @lists_harmless_since(old self, summary.function)
 
   @harmless.clear()
   @far_miss = none
-  var is_steady = true
+  var shows_leak = false
   whole = @divide(summary)
   for at in 0..@shares.top().size {
     invariant @lists_harmless_since(old self, summary.function)
@@ -91,18 +91,18 @@ pub fn NearMisses.check(edit self, summary: Summary, edit history: History) -> B
     if summary.input_count == 1 and summary.facts[0].kind is :argument { continue }
     other_inputs = (whole -% entry.value.fingerprint) +% splitmix.mix(u64(entry.key) + 1)
     sighting = history.file_latest(other_inputs) else continue
-    if @compare(summary, history, sighting) is :nothing { is_steady = false }
+    if @compare(summary, history, sighting) is :nothing { shows_leak = true }
   }
 
   if history.file_by_arguments(summary) is some(sighting) {
     match @compare(summary, history, sighting) {
-      :nothing => is_steady = false
+      :nothing => shows_leak = true
       :one_input(_, _) => {}
       :several_inputs => @far_miss = sighting
     }
   }
 
-  is_steady
+  shows_leak
 }
 
 // Takes the call that was checked last. Returns whether two or more of the listed variables, and

@@ -146,7 +146,7 @@ pub fn caches_text(names: [Text], outcome: Outcome, steps: Size, is_complete: Bo
   ]
   for at, row in outcome.rows {
     figures = row.figures
-    if figures.is_unsafe {
+    if figures.has_leak {
       text.add("Unsafe: {names[at]} depends on a scratch address.\n")
     }
 

@@ -20,7 +20,7 @@ pub data Tally {
   calls: Size = 0,
   repeats: Size = 0,
   io_calls: Size = 0,
-  unsteady_calls: Size = 0,
+  leaking_calls: Size = 0,
   cache_bytes: Size = 0,
   alone: Estimate = Estimate {},
   steps_in_total: Size = 0,  // These are its repeats' steps that were inside no other repeat.
@@ -164,17 +164,19 @@ fn Tally.count(edit self, summary: Summary, verdict: Verdict, at_start: Estimate
   claim @repeats == old @repeats + Int(verdict is :repeat)
 
   // The advice rests on these.
-  claim @calls == old @calls + 1 and @io_calls == old @io_calls + Int(verdict is :did_io(_))
-  claim @unsteady_calls == old @unsteady_calls + Int(verdict is :unsteady | :did_io(true))
+  claim @calls == old @calls + 1
+    and @io_calls == old @io_calls + Int(verdict is :did_io | :leak_with_io)
+  claim @leaking_calls == old @leaking_calls + Int(verdict is :leak | :leak_with_io)
 
   @calls += 1
   match verdict {
-    :did_io(is_unsteady) => {
+    :did_io => @io_calls += 1
+    :leak_with_io => {
       @io_calls += 1
-      if is_unsteady { @unsteady_calls += 1 }
+      @leaking_calls += 1
     }
     :first => @cache_bytes += bytes_per_value * summary.facts.size
-    :unsteady => @unsteady_calls += 1
+    :leak => @leaking_calls += 1
     :repeat => {
       @repeats += 1
       @alone = Estimate { ..at_start, skipped_steps: at_start.skipped_steps + summary.steps }
@@ -221,7 +223,7 @@ pub table Advice | text: Str {
   too_cheap      | "too little to gain"
   no_repeats     | "no repeats"
   does_io        | "never: does I/O"
-  unsteady       | "never: depends on a scratch address"
+  leaks          | "never: depends on a scratch address"
 }
 
 pub fn Tally.advice(self) -> Advice {
@@ -229,10 +231,10 @@ pub fn Tally.advice(self) -> Advice {
   claim (result is :remember)
     == (@repeats > 0
       and @io_calls != @calls
-      and @unsteady_calls == 0
+      and @leaking_calls == 0
       and @alone.skipped_steps > @alone.lookup_steps)
 
-  if @unsteady_calls > 0 { return :unsteady }
+  if @leaking_calls > 0 { return :leaks }
   if @io_calls == @calls { return :does_io }
   if @repeats == 0 { return :no_repeats }
   if @alone.net_steps() > 0 { :remember } else { :too_cheap }

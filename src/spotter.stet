@@ -106,8 +106,8 @@ pub Spotter is Listener {
     is_first = verdict is :first
     if is_first {
       if @forgotten.has(summary.function) { @called_again.add(summary.function) }
-      is_steady = @near_misses.check(summary, edit history)
-      if not is_steady { verdict = :unsteady }
+      shows_leak = @near_misses.check(summary, edit history)
+      if shows_leak { verdict = :leak }
     }
 
     @held_bytes += history.held_bytes() - held_before

@@ -102,7 +102,7 @@ fn called_from_two_depths(result: Str) -> Tally {
 test "where a call's scratch memory lies matters only if that leaks into its results" {
   expect called_from_two_depths("word[s]").repeats == 1
   leaky = called_from_two_depths("s")
-  expect leaky.repeats == 0 and leaky.advice() is :unsteady
+  expect leaky.repeats == 0 and leaky.advice() is :leaks
 }
 
 test "a call isn't the repeat of one inside it" {
@@ -121,7 +121,7 @@ test "each function's tally agrees with the model" (seed: u64) {
     calls = plain.finished.filter(call => call.function == function)
     own_repeats = repeats.filter(call => call.function == function)
     expect tally.calls == calls.size and tally.repeats == own_repeats.size
-    expect tally.io_calls == calls.count(call => call.did_io) and tally.unsteady_calls == 0
+    expect tally.io_calls == calls.count(call => call.did_io) and tally.leaking_calls == 0
     expect tally.alone.skipped_steps == model.steps_covered(own_repeats)
     expect tally.steps_in_total
       == model.steps_covered(outermost.filter(call => call.function == function))
@@ -227,7 +227,7 @@ test "a variable isn't blamed when it was a scratch address that picked another 
   )
 
   expect findings.spoilers.is_empty()
-  expect findings.tallies[0].advice() is :unsteady  // A cache would return 1 in place of 2.
+  expect findings.tallies[0].advice() is :leaks  // A cache would return 1 in place of 2.
 }
 
 // The variables `fixed` and `other` never change, and nor does the argument `same`.
@@ -274,8 +274,8 @@ test "calls that part ways with nothing changed show a leak, and only a leak doe
     }
 
     leaks = plain.finished.count(call => call.function == function and call.has_leaked)
-    expect shown <= tally.unsteady_calls <= leaks
-    expect (tally.advice() is :unsteady) == (tally.unsteady_calls > 0)
+    expect shown <= tally.leaking_calls <= leaks
+    expect (tally.advice() is :leaks) == (tally.leaking_calls > 0)
   }
 }
 
@@ -289,8 +289,8 @@ test "a function is ruled out if its cache would lose I/O, and only if it leaks"
     }
 
     calls = plain.finished.filter(call => call.function == function)
-    if losses > 0 { expect tally.advice() is :unsteady }
-    expect losses <= tally.unsteady_calls <= calls.count(call => call.has_leaked)
+    if losses > 0 { expect tally.advice() is :leaks }
+    expect losses <= tally.leaking_calls <= calls.count(call => call.has_leaked)
     expect tally.io_calls == calls.count(call => call.did_io)
   }
 }
@@ -379,7 +379,7 @@ test "if forgetting raises a figure or changes advice, the report says that it m
     expect shown.0 == real.0 and shown.2 <= real.2
 
     // A call with I/O doesn't raise the warning, though it can show a leak.
-    expect shown.1 == real.1 or (tally.advice() is :unsteady and tally.io_calls > 0)
+    expect shown.1 == real.1 or (tally.advice() is :leaks and tally.io_calls > 0)
   }
 
   program = assemble(sketch.source())

@@ -143,7 +143,7 @@ fn Trial.compact(edit self, position: Size) {
   claim views(@caches) == views(old @caches)
 
   // A call that has outlasted all that its cache held will never be undone, so the other caches can
-  // forget how they were when it started. Its own cache still has to tell whether it's unsafe.
+  // forget how they were when it started. Its own cache still has to tell whether it leaks.
   for level, start in reverse @starts {
     may_hit = @caches[start.position].may_hit(level, @now - start.step)
     if start.position != position and not may_hit { @caches[position].forget(level) }

@@ -42,12 +42,12 @@ test "they also agree when a scratch address leaks" (seed: u64) {
   expect_the_model(each(leaky_sketch(seed), noisy_sketch(seed)), draw_sizes(seed))
 }
 
-test "the drawn caches hit, drop entries, are unsafe and change each other's worth" {
+test "the drawn caches hit, drop entries, show leaks and change each other's worth" {
   rows = List
     .filled_by(60, seed => u64(seed))
     .flat_map(seed => try_sketch(leaky_sketch(seed), draw_sizes(seed)).listener.outcome().rows)
   expect rows.any(row => row.figures.hits > 0 and row.figures.dropped > 0)
-  expect rows.any(row => row.figures.is_unsafe)
+  expect rows.any(row => row.figures.has_leak)
   expect rows.any(row => row.worth != row.figures.skipped_steps - row.figures.lookup_steps)
 }
 

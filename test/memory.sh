@@ -46,7 +46,7 @@ endless 'word[n] = i; a = i >> 1; f(a)' 'var n[4]; var t[2]
 stays_level "a changing index" 12 2000000 report --memory 1
 
 endless 'f(); g()' 'fn f(); scratch s[4]; return s; end; fn g(); scratch s[4]; f(); end'
-stays_level "unsteady calls" 12 2000000 report --memory 1
+stays_level "leaking calls" 12 2000000 report --memory 1
 
 # Each function fills the budget in its turn, and has to give that memory back.
 turns='i = 0' functions=''
