@@ -141,7 +141,7 @@ pub fn Cache.keep(edit self, level: Size) {
 }
 
 // Gives up the state of a call that's still under way, so that compaction can free its entries.
-pub fn Cache.forget(edit self, level: Size) {
+pub fn Cache.release(edit self, level: Size) {
   claim @view() == (old self).view() and @size == old @size
   claim every other: Size {
     @view_at(other) == (old self).view_at(if other == level { level + 1 } else { other })

@@ -42,10 +42,10 @@ fn Report.overlooking(self) -> Text {
 const spoilers_warning = "More inputs spoil near misses than could be counted within --memory.\n"
 
 fn Report.memory_warning(self) -> Text {
-  forgotten = @findings.forgotten[..]
-  if forgotten.is_empty() { return "" }
-  var names = forgotten.first_items(@top).map(index => @program.functions[index].name).join(", ")
-  if forgotten.size > @top { names.add(" and {counted(forgotten.size - @top, "other")}") }
+  warned_of = @findings.warned_of[..]
+  if warned_of.is_empty() { return "" }
+  var names = warned_of.first_items(@top).map(index => @program.functions[index].name).join(", ")
+  if warned_of.size > @top { names.add(" and {counted(warned_of.size - @top, "other")}") }
   "There may be more: earlier calls of {names} were forgotten to stay within --memory.\n"
     + "Their cache sizes, near misses and gains from --overlook may be too high, "
     + "and their advice may be wrong.\n"

@@ -14,6 +14,7 @@ pub type Spotter {
   budget_bytes: Size,
   held_bytes: Int = 0,
   held_by_each: Tournament,
+  // These functions' histories were dropped to stay within the budget.
   forgotten: Set<Size> = Set(),
   called_again: Set<Size> = Set(),  // These have finished a call without I/O since being forgotten.
   savings: Savings,
@@ -32,8 +33,8 @@ spec fn Spotter.warns_of(self, function: Size) -> Bool { @called_again.has(funct
 pub data Findings {
   tallies: List<Tally>,
   spoilers: List<Spoiler>,
-  forgotten: List<Size>,  // These were called again after being dropped to stay within the budget.
-  has_more_spoilers: Bool,  // Some were left out to stay within it.
+  warned_of: List<Size>,        // These functions were forgotten, and then called again.
+  has_more_spoilers: Bool,      // Some were left out to stay within the budget.
   saved_by_overlooking: Size?,  // This is the overall total with the variables overlooked, if any.
 }
 
@@ -144,12 +145,12 @@ fn Spotter.forget_largest(edit self) {
 pub fn Spotter.into_findings(take self) -> Findings {
   // The overall total is the steps that lie inside at least one repeat.
   claim result.total_steps_saved() == steps_covered(@savings.repeats, @savings.now, :all)
-  claim every function: Size { result.forgotten.has(function) == @warns_of(function) }
+  claim every function: Size { result.warned_of.has(function) == @warns_of(function) }
 
   Findings {
     tallies: @savings.into_tallies(),
     spoilers: @near_misses.list(),
-    forgotten: @forgotten.keys().filter(function => @called_again.has(function)),
+    warned_of: @forgotten.keys().filter(function => @called_again.has(function)),
     has_more_spoilers: @near_misses.has_left_out,
     saved_by_overlooking: @overlook?.skipped_steps,
   }

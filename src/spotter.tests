@@ -330,7 +330,7 @@ test "a function that never repeats doesn't crowd out one that does" {
   source = "fn fresh(n); return n; end; fn same(); end; "
     + "fn main(); next:; fresh(i); same(); i = i + 1; if i < 1000 goto next; end"
   findings = spot(source, budget_bytes: 2000)
-  expect findings.forgotten == [0] and findings.tallies[1].repeats == 999
+  expect findings.warned_of == [0] and findings.tallies[1].repeats == 999
 }
 
 test "a small budget can miss repeats, but says so, and invents none" (seed: u64, budget: u8) {
@@ -340,11 +340,11 @@ test "a small budget can miss repeats, but says so, and invents none" (seed: u64
   expect limited.total_steps_saved() <= full.total_steps_saved()
   for function, tally in limited.tallies {
     repeats = full.tallies[function].repeats
-    expect tally.repeats == repeats or (tally.repeats < repeats and limited.forgotten.has(function))
-    if limited.forgotten.has(function) { expect tally.calls - tally.io_calls >= 2 }
+    expect tally.repeats == repeats or (tally.repeats < repeats and limited.warned_of.has(function))
+    if limited.warned_of.has(function) { expect tally.calls - tally.io_calls >= 2 }
   }
 
-  for spoiler in full.spoilers.filter(each => not limited.forgotten.has(each.function)) {
+  for spoiler in full.spoilers.filter(each => not limited.warned_of.has(each.function)) {
     found = limited.spoilers.first_where(
       each => (each.function, each.input) == (spoiler.function, spoiler.input)
     )
@@ -370,11 +370,11 @@ test "if forgetting raises a figure or changes advice, the report says that it m
   full = spot_sketch(sketch, overlooked: overlooked)
   findings = spot_sketch(sketch, 16 * Int(budget), overlooked)
   if findings.gain() is some(gain) and full.gain() is some(real) and gain > real {
-    expect not findings.forgotten.is_empty()
+    expect not findings.warned_of.is_empty()
   }
 
   for function, tally in full.tallies {
-    if findings.forgotten.has(function) { continue }
+    if findings.warned_of.has(function) { continue }
     (shown, real) = (findings.figures_of(function), full.figures_of(function))
     expect shown.0 == real.0 and shown.2 <= real.2
 
@@ -385,7 +385,7 @@ test "if forgetting raises a figure or changes advice, the report says that it m
   program = assemble(sketch.source())
   lines =
     Report { program, findings, steps: 1, is_complete: true, top: 20, overlooked }.text().lines()
-  is_warned = not findings.forgotten.is_empty()
+  is_warned = not findings.warned_of.is_empty()
   warning = lines.find_where(line => line.starts_with("There may be more"))
   caution =
     lines.find_where(line => line.contains("may be too high, and their advice may be wrong"))
@@ -397,7 +397,7 @@ test "spoilers that don't fit are left out and noted, and the rest are counted i
     + "fn main(); next:; p = i % 3; p = p * 4; word[p] = i; f(p); i = i + 1; if i < 9 goto next; end"
   room = each(2, 3)
   findings = spot(source, budget_bytes: room * 1024)
-  expect findings.forgotten.is_empty() and findings.has_more_spoilers == (room == 2)
+  expect findings.warned_of.is_empty() and findings.has_more_spoilers == (room == 2)
   expect findings.spoilers.map(spoiler => spoiler.near_misses) == List.filled(room, 2)
   expect spot(source, budget_bytes: room * 1024, overlooked: [0, 1, 2]).saved_by_overlooking
     == room * 4

@@ -32,7 +32,7 @@ pub type Trial {
   claim every inner in 0..@starts.size {
     every outer in 0..inner { @starts[outer].step <= @starts[inner].step }
   }
-  // A cache only forgets how it was for another function's call, which can't be a hit.
+  // A cache only releases its state for another function's call, which can't be a hit.
   claim every level, start in @starts {
     start.position < @caches.size == @copies[level].size
       and start.step <= @now
@@ -143,10 +143,11 @@ fn Trial.compact(edit self, position: Size) {
   claim views(@caches) == views(old @caches)
 
   // A call that has outlasted all that its cache held will never be undone, so the other caches can
-  // forget how they were when it started. Its own cache still has to tell whether it leaks.
+  // release the states that they had when it started. Its own cache still has to tell whether it
+  // leaks.
   for level, start in reverse @starts {
     may_hit = @caches[start.position].may_hit(level, @now - start.step)
-    if start.position != position and not may_hit { @caches[position].forget(level) }
+    if start.position != position and not may_hit { @caches[position].release(level) }
   }
 
   @caches[position].compact(@sharers)
