@@ -1,21 +1,21 @@
 // What a cache should hold, for the proofs: a plain list, with the least recently used entry first.
 // The lemmas tie that to the log that the real one keeps.
-import ./use_log { Call, has_inputs, is_last_use, same_inputs }
+import ./use_log { SortedCall, has_inputs, is_last_use, same_inputs }
 
-pub spec fn bytes_of(entries: [Call]) -> Int { entries.sum(entry => 4 * entry.facts.size) }
+pub spec fn bytes_of(entries: [SortedCall]) -> Int { entries.sum(entry => 4 * entry.facts.size) }
 
 // The call replaces any entry with its inputs.
-pub spec fn with_newest(entries: [Call], call: Call) -> [Call] {
+pub spec fn with_newest(entries: [SortedCall], call: SortedCall) -> [SortedCall] {
   entries.filter(entry => not same_inputs(entry, call)) + [call]
 }
 
 // The least recently used entries are dropped until the rest fit.
-pub spec fn fitted(entries: [Call], size: Int) -> [Call] {
+pub spec fn fitted(entries: [SortedCall], size: Int) -> [SortedCall] {
   if entries.is_empty() or bytes_of(entries) <= size { entries } else { fitted(entries[1..], size) }
 }
 
 // The entries that a stretch of the log stands for.
-pub spec fn entries_in(log: [Call], from: Int, end: Int) -> [Call] {
+pub spec fn entries_in(log: [SortedCall], from: Int, end: Int) -> [SortedCall] {
   decreases end - from
 
   if not 0 <= from < end <= log.size { return [] }
@@ -23,11 +23,11 @@ pub spec fn entries_in(log: [Call], from: Int, end: Int) -> [Call] {
   if has_inputs(log, from + 1, end, log[from]) { rest } else { [log[from]] + rest }
 }
 
-pub spec fn starts_with_an_entry(log: [Call], from: Int, end: Int) -> Bool {
+pub spec fn starts_with_an_entry(log: [SortedCall], from: Int, end: Int) -> Bool {
   if 0 <= from < end <= log.size { not has_inputs(log, from + 1, end, log[from]) }
 }
 
-pub proof fn superseded_uses_add_nothing(log: [Call], from: Int, to: Int) {
+pub proof fn superseded_uses_add_nothing(log: [SortedCall], from: Int, to: Int) {
   require 0 <= from <= to <= log.size
   require every at in from..to { has_inputs(log, at + 1, log.size, log[at]) }
   decreases to - from
@@ -36,7 +36,7 @@ pub proof fn superseded_uses_add_nothing(log: [Call], from: Int, to: Int) {
   if from < to { superseded_uses_add_nothing(log, from + 1, to) }
 }
 
-pub proof fn entries_are_last_uses(log: [Call], from: Int, end: Int, call: Call) {
+pub proof fn entries_are_last_uses(log: [SortedCall], from: Int, end: Int, call: SortedCall) {
   require 0 <= from <= end <= log.size
   decreases end - from
   claim entries_in(log, from, end).has(call)
@@ -48,14 +48,14 @@ pub proof fn entries_are_last_uses(log: [Call], from: Int, end: Int, call: Call)
   if from < end { entries_are_last_uses(log, from + 1, end, call) }
 }
 
-pub proof fn earlier_states_stay(log: [Call], longer: [Call]) {
+pub proof fn earlier_states_stay(log: [SortedCall], longer: [SortedCall]) {
   require log.is_prefix_of(longer)
   claim every end in 0..log.size + 1 {
     every from in 0..end + 1 { entries_in(longer, from, end) == entries_in(log, from, end) }
   }
 }
 
-pub proof fn one_more_use(log: [Call], from: Int, call: Call, replaced: Size?) {
+pub proof fn one_more_use(log: [SortedCall], from: Int, call: SortedCall, replaced: Size?) {
   require 0 <= from <= log.size, is_last_use(replaced, call, log, log.size)
   decreases log.size - from
 
@@ -75,7 +75,7 @@ pub proof fn one_more_use(log: [Call], from: Int, call: Call, replaced: Size?) {
 }
 
 // `kept` has some of the log's first uses, in order, and `moved_to` counts those before each.
-pub spec fn is_selection(kept: [Call], log: [Call], moved_to: [Size]) -> Bool {
+pub spec fn is_selection(kept: [SortedCall], log: [SortedCall], moved_to: [Size]) -> Bool {
   0 < moved_to.size <= log.size + 1
     and every later in 0..moved_to.size {
       every at in 0..later + 1 { moved_to[at] <= moved_to[later] <= kept.size }
@@ -86,7 +86,13 @@ pub spec fn is_selection(kept: [Call], log: [Call], moved_to: [Size]) -> Bool {
     }
 }
 
-pub proof fn only_entries_matter(log: [Call], kept: [Call], moved_to: [Size], from: Int, end: Int) {
+pub proof fn only_entries_matter(
+  log: [SortedCall],
+  kept: [SortedCall],
+  moved_to: [Size],
+  from: Int,
+  end: Int,
+) {
   require 0 <= from <= end < moved_to.size, is_selection(kept, log, moved_to)
   require every at in from..end {
     moved_to[at + 1] > moved_to[at] or has_inputs(log, at + 1, end, log[at])

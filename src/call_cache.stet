@@ -12,7 +12,7 @@ import ./cache_rules {
 }
 import ./choices { CacheSize }
 import ./savings { bytes_per_value, steps_per_value }
-import ./use_log { Call, UseLog, has_inputs, same_inputs }
+import ./use_log { SortedCall, UseLog, has_inputs, same_inputs }
 
 pub data Figures {
   lookups: Size = 0,
@@ -53,7 +53,7 @@ pub type Cache {
   }
 
 // No cache exceeds its size.
-spec fn State.is_sound(self, log: [Call], size: Int) -> Bool {
+spec fn State.is_sound(self, log: [SortedCall], size: Int) -> Bool {
   entries = entries_in(log, @oldest, @end)
   @oldest <= @end <= log.size
     and starts_with_an_entry(log, @oldest, @end)
@@ -67,7 +67,7 @@ spec fn State.is_before(self, later: State) -> Bool {
 }
 
 // A cache as its user would see it.
-pub spec data View { entries: List<Call>, figures: Figures }
+pub spec data View { entries: List<SortedCall>, figures: Figures }
 
 spec fn View.is_untouched(self, had: View) -> Bool {
   @entries == had.entries
@@ -75,14 +75,14 @@ spec fn View.is_untouched(self, had: View) -> Bool {
     and @figures.peak_bytes == had.figures.peak_bytes
 }
 
-spec fn View.has_stored(self, call: Call, had: View, size: Int) -> Bool {
+spec fn View.has_stored(self, call: SortedCall, had: View, size: Int) -> Bool {
   all = with_newest(had.entries, call)
   @entries == fitted(all, size)
     and @figures.dropped == had.figures.dropped + all.size - @entries.size
     and @figures.peak_bytes == max(had.figures.peak_bytes, bytes_of(@entries))
 }
 
-spec fn State.view(self, log: [Call]) -> View {
+spec fn State.view(self, log: [SortedCall]) -> View {
   View { entries: entries_in(log, @oldest, @end), figures: @figures }
 }
 
@@ -152,7 +152,7 @@ pub fn Cache.release(edit self, level: Size) {
 
 // Judges a call that has just finished by what the cache held when it started. Returns whether it's
 // a hit.
-pub fn Cache.look_up(edit self, call: Frozen<Call>, level: Size) -> Bool {
+pub fn Cache.look_up(edit self, call: Frozen<SortedCall>, level: Size) -> Bool {
   spec at_start = (old self).view_at(level)
   claim result == (not call.did_io and at_start.entries.has(call.value))
   claim @is_back_at(level, old self)
@@ -195,13 +195,13 @@ pub fn Cache.look_up(edit self, call: Frozen<Call>, level: Size) -> Bool {
 }
 
 // Finds the entry with the call's inputs.
-fn Cache.find(self, call: Call, state: State) -> Size? {
+fn Cache.find(self, call: SortedCall, state: State) -> Size? {
   at = try @log.find(call, state.end)
   if at >= state.oldest { at } else { none }
 }
 
 // Makes the call the most recently used entry, in place of any with its inputs.
-fn Cache.use(edit self, call: Frozen<Call>) {
+fn Cache.use(edit self, call: Frozen<SortedCall>) {
   claim @view().has_stored(call.value, (old self).view(), @size)
   claim @now.figures == Figures {
     ..old @now.figures,
@@ -262,7 +262,7 @@ pub fn Cache.compact(edit self, sharers: Size) {
   claim every level: Size { @view_at(level) == (old self).view_at(level) }
 
   spec log = @log.calls
-  var kept = List<Frozen<Call>>(), kept_bytes = 0, level = 0
+  var kept = List<Frozen<SortedCall>>(), kept_bytes = 0, level = 0
   var moved_to: List<Size> = [0]
   @stack_bytes = 0
   for at in 0..@now.end {
@@ -308,7 +308,7 @@ pub fn Cache.compact(edit self, sharers: Size) {
 }
 
 // Whether each of its entries so far has been kept.
-spec fn State.survives(self, log: [Call], moved_to: [Size]) -> Bool {
+spec fn State.survives(self, log: [SortedCall], moved_to: [Size]) -> Bool {
   every at, call in log {
     if @oldest <= at < min(@end, moved_to.size - 1) {
       moved_to[at + 1] > moved_to[at] or has_inputs(log, at + 1, @end, call)
@@ -320,4 +320,4 @@ fn State.moved(self, moved_to: [Size]) -> State {
   State { ..self, oldest: moved_to[@oldest], end: moved_to[@end] }
 }
 
-fn entry_bytes(call: Call) -> Int { bytes_per_value * call.facts.size }
+fn entry_bytes(call: SortedCall) -> Int { bytes_per_value * call.facts.size }

@@ -7,11 +7,11 @@ fn call_with(
   writes: Int = 0,
   steps: Size = 1,
   did_io: Bool = false,
-) -> Frozen<Call> {
+) -> Frozen<SortedCall> {
   facts = [Fact { kind: :argument, value: u32(argument) }].list()
     + List.filled_by(writes, at => Fact { kind: :wrote, place: u32(at), value: 0 })
     + [Fact { kind: :returned, value: 0 }]
-  Frozen.of(Call.of(Summary { function: 0, facts, input_count: 1, steps, did_io }))
+  Frozen.of(SortedCall.of(Summary { function: 0, facts, input_count: 1, steps, did_io }))
 }
 
 fn Cache.hits(edit self, arguments: [Int], level: Size = 0) -> List<Int> {

@@ -1,21 +1,21 @@
 type Small = u32 where it <= 1
-data Call { argument: Small?, byte: Small?, returned: Small, steps: Small, did_io: Bool }
+data DrawnCall { argument: Small?, byte: Small?, returned: Small, steps: Small, did_io: Bool }
 
-fn Call.facts(self) -> List<Fact> {
+fn DrawnCall.facts(self) -> List<Fact> {
   var facts = List<Fact>()
   if @argument is some(value) { facts.push(Fact { kind: :argument, value }) }
   if @byte is some(value) { facts.push(Fact { kind: :read, bytes: 1, value }) }
   facts + [Fact { kind: :returned, value: @returned }]
 }
 
-fn History.record_call(edit self, call: Call, collides: Bool) -> Verdict {
+fn History.record_call(edit self, call: DrawnCall, collides: Bool) -> Verdict {
   facts = call.facts()
   input_count = facts.size - 1
   summary = Summary { function: 0, facts, input_count, steps: call.steps, did_io: call.did_io }
   @record(summary, if collides { 0 } else { fingerprints.of_facts(summary.inputs()) })
 }
 
-test "a call is judged by the latest one with its inputs" (calls: List<Call>) {
+test "a call is judged by the latest one with its inputs" (calls: List<DrawnCall>) {
   var history = History {}
   for at, call in calls {
     latest = calls[..at].last_where(earlier => {
@@ -32,7 +32,7 @@ test "a call is judged by the latest one with its inputs" (calls: List<Call>) {
   }
 }
 
-test "even if every fingerprint collides, only an equal call is a repeat" (calls: List<Call>) {
+test "even if every fingerprint collides, only an equal call is a repeat" (calls: List<DrawnCall>) {
   var history = History {}
   for at, call in calls {
     is_repeat = history.record_call(call, collides: true) is :repeat
@@ -40,7 +40,9 @@ test "even if every fingerprint collides, only an equal call is a repeat" (calls
   }
 }
 
-test "even if every fingerprint collides, I/O with other inputs shows no leak" (calls: List<Call>) {
+test "even if every fingerprint collides, I/O with other inputs shows no leak" (
+  calls: List<DrawnCall>,
+) {
   var history = History {}
   for at, call in calls {
     if history.record_call(call, collides: true) is :leak_with_io {

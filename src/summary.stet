@@ -97,13 +97,14 @@ pub trait Listener: Owned {
   is_full(self) -> Bool { false }
 }
 
-data Call { first_scratch_word: Size, io_count_at_start: Size }
+// A call that's under way.
+data OpenCall { first_scratch_word: Size, io_count_at_start: Size }
 
 pub type Recorder<L> {
   pub listener: L,
   touches: Layers<Touch> = Layers.new(Touch { before: 0 }),
-  current: Call = Call { first_scratch_word: 0, io_count_at_start: 0 },
-  callers: List<Call> = [],
+  current: OpenCall = OpenCall { first_scratch_word: 0, io_count_at_start: 0 },
+  callers: List<OpenCall> = [],
   io_count: Size = 0,
   facts: List<Fact> = [],  // Each summary is built here, to save allocating.
 
@@ -142,7 +143,7 @@ pub Recorder<L: Listener> is Watcher {
     if first_scratch_word < @current.first_scratch_word { panic("scratch memory grows upward") }
     @logs = proof_only(@logs + [[]])
     @callers.push(@current)
-    @current = Call { first_scratch_word, io_count_at_start: @io_count }
+    @current = OpenCall { first_scratch_word, io_count_at_start: @io_count }
     @touches.open()
     @listener.started(function, step)
   }

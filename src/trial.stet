@@ -5,7 +5,7 @@
 import ./call_cache { Cache, Figures, View }
 import ./choices { CacheSize }
 import ./coverage { Repeat, one_more_repeat, steps_covered }
-import ./use_log { Call }
+import ./use_log { SortedCall }
 
 pub data Plan { function: Size, size: CacheSize }
 
@@ -82,7 +82,7 @@ inline fn Trial.advance_to(edit self, step: Size) {
   @now = step
 }
 
-pub fn Trial.finish(edit self, function: Size, call: Frozen<Call>) {
+pub fn Trial.finish(edit self, function: Size, call: Frozen<SortedCall>) {
   claim if not @functions.has(function) { identical(self, old self) }
   claim if @functions.has(function) {
     level = old @starts.size - 1

@@ -3,7 +3,7 @@
 import ./call_cache { Figures }
 import ./summary { Listener, Summary }
 import ./trial { Plan, Trial }
-import ./use_log { Call }
+import ./use_log { SortedCall }
 
 pub type Trials {
   is_named: List<Bool>,  // There's one for each function.
@@ -38,7 +38,7 @@ pub Trials is Listener {
   fn finished(edit self, summary: Summary) {
     @finished_calls += 1
     if not @is_named[summary.function] { return }
-    call = Frozen.of(Call.of(summary))
+    call = Frozen.of(SortedCall.of(summary))
     @whole.finish(summary.function, call)
     for edit other in @without_each { other.finish(summary.function, call) }
   }

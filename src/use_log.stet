@@ -8,7 +8,7 @@ import ./summary { Fact, Summary, sorted_facts }
 
 // A finished call. Its facts are sorted, since a scratch address can make two like calls read and
 // write in different orders.
-pub type Call {
+pub type SortedCall {
   pub readonly facts: List<Fact>,
   pub readonly steps: Size,
   pub readonly did_io: Bool,
@@ -16,12 +16,12 @@ pub type Call {
   fingerprint: u32,  // It only says where to look, so half of one is enough.
 } where input_count <= facts.size
 
-pub fn Call.of(summary: Summary) -> Call {
+pub fn SortedCall.of(summary: Summary) -> SortedCall {
   claim result.did_io == summary.did_io and result.steps == summary.steps
   claim is_permutation(result.facts, summary.facts)
 
   facts = sorted_facts(summary.facts)
-  Call {
+  SortedCall {
     fingerprint: u32.wrap(fingerprints.of_facts(facts[..summary.input_count])),
     facts,
     steps: summary.steps,
@@ -30,14 +30,14 @@ pub fn Call.of(summary: Summary) -> Call {
   }
 }
 
-pub fn Call.inputs(self) -> [Fact] { @facts[..@input_count] }
+pub fn SortedCall.inputs(self) -> [Fact] { @facts[..@input_count] }
 
-pub spec fn same_inputs(a: Call, b: Call) -> Bool {
+pub spec fn same_inputs(a: SortedCall, b: SortedCall) -> Bool {
   a.fingerprint == b.fingerprint and a.inputs() == b.inputs()
 }
 
 data Use {
-  call: Frozen<Call>,
+  call: Frozen<SortedCall>,
   earlier: u32,  // This is the use before it with the same fingerprint.
   next: u32,     // This is the use after it with the same inputs.
 
@@ -55,12 +55,12 @@ inline fn follow(link: u32) -> u32? {
 }
 
 // Returns about how much memory one use of the call takes, if this many logs share the call itself.
-pub fn Call.footprint(self, sharers: Size) -> Int { 40 + (80 + 12 * @facts.size) / sharers }
+pub fn SortedCall.footprint(self, sharers: Size) -> Int { 40 + (80 + 12 * @facts.size) / sharers }
 
 pub type UseLog {
   uses: List<Use> = [],
   latest: Map<u32, u32> = Map(),  // This has the last use with each fingerprint.
-  pub readonly calls: ProofOnly<List<Call>> = proof_only([]),
+  pub readonly calls: ProofOnly<List<SortedCall>> = proof_only([]),
 }
   claim are_chained(@uses, @calls) and are_linked(@uses) and @uses.size <= no_use
   claim every key: u32 { is_last_with(@latest.get(key), key, @calls, @calls.size) }
@@ -75,7 +75,7 @@ pub type UseLog {
     }
   }
 
-spec fn are_chained(uses: [Use], calls: [Call]) -> Bool {
+spec fn are_chained(uses: [Use], calls: [SortedCall]) -> Bool {
   uses.size == calls.size and every at, use in uses {
     use.call.value == calls[at]
       and is_last_with(follow(use.earlier), calls[at].fingerprint, calls, at)
@@ -93,7 +93,7 @@ spec fn are_linked(uses: [Use]) -> Bool {
   }
 }
 
-spec fn is_last_with(link: u32?, fingerprint: u32, calls: [Call], end: Int) -> Bool {
+spec fn is_last_with(link: u32?, fingerprint: u32, calls: [SortedCall], end: Int) -> Bool {
   (if link is some(at) {
     at < end <= calls.size and calls[at].fingerprint == fingerprint
   })
@@ -103,11 +103,11 @@ spec fn is_last_with(link: u32?, fingerprint: u32, calls: [Call], end: Int) -> B
 }
 
 // Whether a call in `from..end` has this one's inputs.
-pub spec fn has_inputs(calls: [Call], from: Int, end: Int, call: Call) -> Bool {
+pub spec fn has_inputs(calls: [SortedCall], from: Int, end: Int, call: SortedCall) -> Bool {
   any at, other in calls { from <= at < end and same_inputs(other, call) }
 }
 
-pub spec fn is_last_use(found: Size?, call: Call, calls: [Call], end: Int) -> Bool {
+pub spec fn is_last_use(found: Size?, call: SortedCall, calls: [SortedCall], end: Int) -> Bool {
   at = found else return not has_inputs(calls, 0, end, call)
   at < end
     and at < calls.size
@@ -123,7 +123,7 @@ pub fn UseLog.new() -> UseLog {
 
 pub fn UseLog.size(self) -> Size { @uses.size }
 
-pub fn UseLog.call_at(self, at: Size) -> read Frozen<Call> {
+pub fn UseLog.call_at(self, at: Size) -> read Frozen<SortedCall> {
   claim at < @calls.size and result.value == @calls[at]
 
   @uses[at].call
@@ -152,13 +152,19 @@ pub fn UseLog.after(self, at: Size) -> Size {
 }
 
 // Finds the last use before `end` that has the call's inputs.
-pub fn UseLog.find(self, call: Call, end: Size) -> Size? {
+pub fn UseLog.find(self, call: SortedCall, end: Size) -> Size? {
   claim is_last_use(result, call, @calls, end)
 
   search(@uses, @latest.get(call.fingerprint), call, end, @calls)
 }
 
-fn search(uses: [Use], latest: u32?, call: Call, end: Size, calls: ProofOnly<List<Call>>) -> Size? {
+fn search(
+  uses: [Use],
+  latest: u32?,
+  call: SortedCall,
+  end: Size,
+  calls: ProofOnly<List<SortedCall>>,
+) -> Size? {
   proved require are_chained(uses, calls), is_last_with(latest, call.fingerprint, calls, calls.size)
   claim is_last_use(result, call, calls, end)
 
@@ -180,7 +186,7 @@ fn search(uses: [Use], latest: u32?, call: Call, end: Size, calls: ProofOnly<Lis
 }
 
 // Returns the use that this one supersedes.
-pub fn UseLog.push(edit self, take call: Frozen<Call>) -> ignorable Size? {
+pub fn UseLog.push(edit self, take call: Frozen<SortedCall>) -> ignorable Size? {
   claim @calls == old @calls + [old call.value]
   claim is_last_use(result, old call.value, old @calls, old @calls.size)
 
@@ -211,7 +217,7 @@ fn relink(edit uses: [Use], at: Size) {
 }
 
 // Starts again with just these calls, in the memory that it already has.
-pub fn UseLog.refill(edit self, calls: [Frozen<Call>]) {
+pub fn UseLog.refill(edit self, calls: [Frozen<SortedCall>]) {
   claim @calls.size == calls.size and every at, call in calls { @calls[at] == call.value }
 
   @calls = proof_only([])

@@ -1,16 +1,16 @@
 type Argument = u32 where it <= 2
 type Step = push(Argument) | truncate(u8)
 
-fn call_with(inputs: [Fact]) -> Call {
+fn call_with(inputs: [Fact]) -> SortedCall {
   facts = inputs + [Fact { kind: :returned, value: 0 }]
-  Call.of(Summary { function: 0, facts, input_count: inputs.size, steps: 1, did_io: false })
+  SortedCall.of(Summary { function: 0, facts, input_count: inputs.size, steps: 1, did_io: false })
 }
 
 test "it agrees with a plain list, even if every fingerprint collides" (steps: List<Step>) {
   collides = each(false, true)
   calls = List.filled_by(3, value => {
     call = call_with([Fact { kind: :argument, value: u32(value) }])
-    if collides { Call { ..call, fingerprint: 0 } } else { call }
+    if collides { SortedCall { ..call, fingerprint: 0 } } else { call }
   })
 
   var log = UseLog.new(), plain = List<Int>()
