@@ -12,7 +12,7 @@ import ./spotter { Spotter }
 import ./summary { Recorder }
 import ./tokens { SourceError }
 import ./trial { Plan }
-import ./trials { Trials }
+import ./experiment { Experiment }
 
 // Finds functions that are called again with the same effective inputs.
 // Without -i, PROGRAM reads standard input. If it never asks for input, it never waits for it.
@@ -105,7 +105,7 @@ fn try_caches(job: Job, list: Str) -> Fault? {
   program = load(job)
   plans =
     chosen.map(choice => Plan { function: find_function(program, choice.name), size: choice.size })
-  var recorder = Recorder.new(Trials.new(plans, program.functions.size))
+  var recorder = Recorder.new(Experiment.new(plans, program.functions.size))
   ending = execute(job, program, edit recorder, (_, edit _) => {})
   names = chosen.map(choice => choice.name)
   io.write_stdout(caches_text(names, recorder.listener.outcome(), ending.steps, ending.is_complete))

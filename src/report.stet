@@ -5,7 +5,7 @@ import ./near_misses { Spoiler }
 import ./program { Program }
 import ./savings { Tally }
 import ./spotter { Findings }
-import ./trials { Outcome }
+import ./experiment { Outcome }
 
 pub data Report {
   program: Program,

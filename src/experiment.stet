@@ -1,11 +1,11 @@
-// Tries a list of caches, and also that list without each one, to find what it's worth. They all
-// watch the same run, since its input may be a pipe that can't be read again.
+// Runs one trial of a list of caches, and one of that list without each cache, to find what it's
+// worth. They all watch the same run, since its input may be a pipe that can't be read again.
 import ./call_cache { Figures }
 import ./summary { Listener, Summary }
 import ./trial { Plan, Trial }
 import ./use_log { SortedCall }
 
-pub type Trials {
+pub type Experiment {
   is_named: List<Bool>,  // There's one for each function.
   whole: Trial,
   without_each: List<Trial>,
@@ -15,8 +15,8 @@ pub type Trials {
 pub data Row { figures: Figures, worth: Int }
 pub data Outcome { finished_calls: Size, net_saving: Int, rows: List<Row> }
 
-pub fn Trials.new(plans: [Plan], function_count: Size) -> Trials {
-  Trials {
+pub fn Experiment.new(plans: [Plan], function_count: Size) -> Experiment {
+  Experiment {
     is_named: List.filled_by(
       function_count,
       function => plans.any(plan => plan.function == function),
@@ -28,7 +28,7 @@ pub fn Trials.new(plans: [Plan], function_count: Size) -> Trials {
   }
 }
 
-pub Trials is Listener {
+pub Experiment is Listener {
   fn started(edit self, function: Size, step: Size) {
     if not @is_named[function] { return }
     @whole.start(function, step)
@@ -48,7 +48,7 @@ pub Trials is Listener {
   }
 }
 
-pub fn Trials.outcome(self) -> Outcome {
+pub fn Experiment.outcome(self) -> Outcome {
   net_saving = @whole.net_saving()
   figures = @whole.figures()
   rows = List.filled_by(figures.size, at => {

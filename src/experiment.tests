@@ -7,9 +7,9 @@ import ./model {
 }
 import ./watching { Setup, Watched, watch }
 
-fn try_sketch(sketch: Sketch, sizes: [(Int, Int)]) -> Watched<Trials> {
+fn try_sketch(sketch: Sketch, sizes: [(Int, Int)]) -> Watched<Experiment> {
   plans = sizes.map(((function, size)) => Plan { function, size })
-  watch(sketch.source(), program => Trials.new(plans, program.functions.size), Setup.of(sketch))
+  watch(sketch.source(), program => Experiment.new(plans, program.functions.size), Setup.of(sketch))
 }
 
 // Some of the functions, which may include main, in any order. Most caches hold only a few calls.
