@@ -3,7 +3,7 @@
 // That's the repeats, and the calls to which a change in one or more of those variables made no
 // difference. Such calls can lie inside each other, so a skipped call's steps replace all that was
 // counted in it.
-import ./coverage { Repeat, one_more_repeat, steps_covered }
+import ./coverage { Span, one_more_span, steps_covered }
 import ./inputs { Input }
 
 // `skipped_steps` is what the figure was when the call started.
@@ -14,7 +14,7 @@ pub type Overlook {
   starts: List<Start> = [],  // Each call under way has one.
   pub readonly skipped_steps: Size = 0,
   now: Size = 0,  // This is the step at which a call last started or finished.
-  skipped: ProofOnly<List<Repeat>> = proof_only([]),
+  skipped: ProofOnly<List<Span>> = proof_only([]),
 }
   // No step is saved twice: the figure is the steps that lie inside at least one skipped call.
   claim @skipped_steps == steps_covered(@skipped, @now, :all)
@@ -55,7 +55,7 @@ pub fn Overlook.finish(
   harmless: [Input],
 ) {
   spec first_step = (old @starts).last()?.step else 0
-  spec call = Repeat { function, start: first_step, end: first_step + steps }
+  spec call = Span { function, start: first_step, end: first_step + steps }
   spec is_overlooked = is_joint or any index in old @variables { harmless.has(:variable(index)) }
 
   // It skips the repeats and the overlooked calls, and no others.
@@ -72,7 +72,7 @@ pub fn Overlook.finish(
       steps_covered(@skipped + [call], until, :all)
         == steps_covered(@skipped, min(until, call.start), :all) + max(until - call.start, 0)
     } by {
-      one_more_repeat(@skipped, call, until, :all)
+      one_more_span(@skipped, call, until, :all)
     }
 
     @skipped = proof_only(@skipped + [call])

@@ -2,7 +2,7 @@
 //
 // A call is only known to be a repeat once it returns, and by then the repeats inside it have been
 // counted. Had it been remembered they would never have run, so its steps replace theirs.
-import ./coverage { Repeat, Scope, later_steps_add_nothing, one_more_repeat, steps_covered }
+import ./coverage { Span, Scope, later_steps_add_nothing, one_more_span, steps_covered }
 import ./history { Verdict }
 import ./layers { Layers }
 import ./summary { Summary }
@@ -34,7 +34,7 @@ pub type Savings {
   starts: List<Start> = [],  // Each call under way has one.
   credits: Layers<Int> = Layers.new(Int(0)),  // Each has the steps saved inside it, by function.
   pub readonly now: Size = 0,  // This is the step at which a call last started or finished.
-  pub readonly repeats: ProofOnly<List<Repeat>> = proof_only([]),
+  pub readonly repeats: ProofOnly<List<Span>> = proof_only([]),
 }
   claim @credits.depth() == @starts.size
   claim every repeat in @repeats { repeat.end <= @now }
@@ -82,7 +82,7 @@ pub fn Savings.start(edit self, function: Size, step: Size) {
 
 pub fn Savings.finish(edit self, summary: Summary, verdict: Verdict) {
   spec first_step = (old self).first_step(old @starts.size)
-  spec span = Repeat {
+  spec span = Span {
     function: summary.function,
     start: first_step,
     end: first_step + summary.steps,
@@ -107,7 +107,7 @@ pub fn Savings.finish(edit self, summary: Summary, verdict: Verdict) {
           }
       }
     } by {
-      one_more_repeat(@repeats, span, until, scope)
+      one_more_span(@repeats, span, until, scope)
     }
 
     @repeats = proof_only(@repeats + [span])

@@ -4,7 +4,7 @@
 // were a miss, and that's undone if it wasn't.
 import ./call_cache { Cache, Figures, View }
 import ./choices { CacheSize }
-import ./coverage { Repeat, one_more_repeat, steps_covered }
+import ./coverage { Span, one_more_span, steps_covered }
 import ./use_log { SortedCall }
 
 pub data Plan { function: Size, size: CacheSize }
@@ -22,7 +22,7 @@ pub type Trial {
 
   // For each call under way, this has a copy of every cache as it started.
   copies: ProofOnly<List<List<View>>> = proof_only([]),
-  hits: ProofOnly<List<Repeat>> = proof_only([]),
+  hits: ProofOnly<List<Span>> = proof_only([]),
 }
   claim @functions.size == @caches.size
   claim @copies.size == @starts.size and every hit in @hits { hit.end <= @now }
@@ -88,7 +88,7 @@ pub fn Trial.finish(edit self, function: Size, call: Frozen<SortedCall>) {
     level = old @starts.size - 1
     (start, at_start) = ((old @starts)[level], (old @copies)[level])
     is_hit = not call.did_io and at_start[start.position].entries.has(call.value)
-    hit = Repeat { function, start: start.step, end: start.step + call.steps }
+    hit = Span { function, start: start.step, end: start.step + call.steps }
 
     // The calls inside a hit leave no trace in the other caches, and those inside a miss all stand.
     others = if is_hit { at_start } else { views(old @caches) }
@@ -110,14 +110,14 @@ pub fn Trial.finish(edit self, function: Size, call: Frozen<SortedCall>) {
   settle(edit @caches, level, is_hit)
 
   spec had = if is_hit { @copies[level] } else { before }
-  spec hit = Repeat { function, start: start.step, end: @now }
+  spec hit = Span { function, start: start.step, end: @now }
   prove views(@caches) == had.with_item_at(start.position, @caches[start.position].view())
   prove skipped(views(@caches)) == skipped(had) + (if is_hit { call.steps } else { 0 })
   prove every until in 0..@now + 1 {
     steps_covered(@hits + [hit], until, :all)
       == steps_covered(@hits, min(until, hit.start), :all) + max(until - hit.start, 0)
   } by {
-    one_more_repeat(@hits, hit, until, :all)
+    one_more_span(@hits, hit, until, :all)
   }
 
   @copies = proof_only(@copies[..level])
