@@ -3,8 +3,9 @@
 // That's the repeats, and the calls to which a change in one or more of those variables made no
 // difference. Such calls can lie inside each other, so a skipped call's steps replace all that was
 // counted in it.
-import ./coverage { Span, one_more_span, steps_covered }
+import ./coverage { Span }
 import ./inputs { Input }
+import ./timeline { Timeline }
 
 // `skipped_steps` is what the figure was when the call started.
 data Start { step: Size, skipped_steps: Size }
@@ -13,34 +14,32 @@ pub type Overlook {
   pub readonly variables: Set<Size>,
   starts: List<Start> = [],  // Each call under way has one.
   pub readonly skipped_steps: Size = 0,
-  now: Size = 0,  // This is the step at which a call last started or finished.
-  skipped: ProofOnly<List<Span>> = proof_only([]),
+  timeline: Timeline = Timeline.new(),  // It skips the repeats and the overlooked calls.
 }
   // No step is saved twice: the figure is the steps that lie inside at least one skipped call.
-  claim @skipped_steps == steps_covered(@skipped, @now, :all)
+  claim @skipped_steps == @timeline.covered(:all)
   // It never promises to skip more steps than have run.
-  claim @skipped_steps <= @now
-  claim every call in @skipped { call.end <= @now }
+  claim @skipped_steps <= @timeline.now
   claim every start in @starts {
-    start.skipped_steps <= start.step <= @now
-      and start.skipped_steps == steps_covered(@skipped, start.step, :all)
+    start.skipped_steps <= start.step <= @timeline.now
+      and start.skipped_steps == @timeline.covered_before(start.step, :all)
   }
   claim every inner in 0..@starts.size {
     every outer in 0..inner { @starts[outer].step <= @starts[inner].step }
   }
 
 pub fn Overlook.new(variables: [Size]) -> Overlook {
-  claim result.skipped.is_empty()
+  claim result.timeline.skipped.is_empty()
   claim every index: Size { result.variables.has(index) == variables.has(index) }
 
   Overlook { variables: Set.of(variables) }
 }
 
 pub fn Overlook.start(edit self, step: Size) {
-  claim @skipped == old @skipped and @variables == old @variables
+  claim @timeline.skipped == old @timeline.skipped and @variables == old @variables
   claim @starts == old @starts + [Start { step, skipped_steps: @skipped_steps }]
 
-  @advance_to(step)
+  @timeline.advance_to(step)
   @starts.push(Start { step, skipped_steps: @skipped_steps })
 }
 
@@ -59,29 +58,21 @@ pub fn Overlook.finish(
   spec is_overlooked = is_joint or any index in old @variables { harmless.has(:variable(index)) }
 
   // It skips the repeats and the overlooked calls, and no others.
-  claim @skipped == if is_repeat or is_overlooked { old @skipped + [call] } else { old @skipped }
+  claim @timeline.skipped
+    == if is_repeat or is_overlooked {
+      old @timeline.skipped + [call]
+    } else {
+      old @timeline.skipped
+    }
+
   claim @starts == (old @starts)[..old @starts.size - 1] and @variables == old @variables
 
   start = @starts.pop() else panic("a call starts before it finishes")
-  @advance_to(start.step + steps)
+  @timeline.advance_to(start.step + steps)
   if is_repeat
       or is_joint
       or harmless.any(input => input is :variable(index) and @variables.has(index)) {
     @skipped_steps = start.skipped_steps + steps
-    prove every until in 0..@now + 1 {
-      steps_covered(@skipped + [call], until, :all)
-        == steps_covered(@skipped, min(until, call.start), :all) + max(until - call.start, 0)
-    } by {
-      one_more_span(@skipped, call, until, :all)
-    }
-
-    @skipped = proof_only(@skipped + [call])
+    @timeline.skip(function, start.step)
   }
-}
-
-inline fn Overlook.advance_to(edit self, step: Size) {
-  require step >= @now
-  claim @now == step
-
-  @now = step
 }

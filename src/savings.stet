@@ -2,10 +2,11 @@
 //
 // A call is only known to be a repeat once it returns, and by then the repeats inside it have been
 // counted. Had it been remembered they would never have run, so its steps replace theirs.
-import ./coverage { Span, Scope, later_steps_add_nothing, one_more_span, steps_covered }
+import ./coverage { Span }
 import ./history { Verdict }
 import ./layers { Layers }
 import ./summary { Summary }
+import ./timeline { Timeline }
 
 // A cache has to load and then compare or store each input and result, on a hit or a miss.
 pub const steps_per_value = 2
@@ -33,30 +34,28 @@ pub type Savings {
   pub readonly tallies: List<Tally>,
   starts: List<Start> = [],  // Each call under way has one.
   credits: Layers<Int> = Layers.new(Int(0)),  // Each has the steps saved inside it, by function.
-  pub readonly now: Size = 0,  // This is the step at which a call last started or finished.
-  pub readonly repeats: ProofOnly<List<Span>> = proof_only([]),
+  pub readonly timeline: Timeline = Timeline.new(),  // It skips the repeats.
 }
   claim @credits.depth() == @starts.size
-  claim every repeat in @repeats { repeat.end <= @now }
   claim every inner in 0..@starts.size + 2 {
     every outer in 0..inner { @first_step(outer) <= @first_step(inner) }
   }
   // Each layer of credits has the covered steps from its call's start to the next one's.
   claim every level in 0..@starts.size + 1 {
     credited(@credits, level, @tallies.size)
-      == steps_covered(@repeats, @first_step(level + 1), :all)
-        - steps_covered(@repeats, @first_step(level), :all)
+      == @timeline.covered_before(@first_step(level + 1), :all)
+        - @timeline.covered_before(@first_step(level), :all)
   }
   claim every function, tally in @tallies {
-    tally.alone.skipped_steps == steps_covered(@repeats, @now, :only(function))
+    tally.alone.skipped_steps == @timeline.covered(:only(function))
   }
   claim every start in @starts {
-    start.estimate.skipped_steps == steps_covered(@repeats, start.step, :only(start.function))
+    start.estimate.skipped_steps == @timeline.covered_before(start.step, :only(start.function))
   }
 
 // Where the steps of a layer of credits begin. Past the top layer, this is where they all end.
 spec fn Savings.first_step(self, level: Int) -> Int {
-  if level == 0 { 0 } else { @starts.get(level - 1)?.step else @now }
+  if level == 0 { 0 } else { @starts.get(level - 1)?.step else @timeline.now }
 }
 
 spec fn credited(credits: Layers<Int>, level: Int, function_count: Int) -> Int {
@@ -64,7 +63,7 @@ spec fn credited(credits: Layers<Int>, level: Int, function_count: Int) -> Int {
 }
 
 pub fn Savings.new(function_count: Size) -> Savings {
-  claim result.repeats.is_empty()
+  claim result.timeline.skipped.is_empty()
 
   Savings { tallies: List.filled(function_count, Tally {}) }
 }
@@ -72,10 +71,10 @@ pub fn Savings.new(function_count: Size) -> Savings {
 pub fn Savings.stack_bytes(self) -> Int { @credits.held_bytes() }
 
 pub fn Savings.start(edit self, function: Size, step: Size) {
-  claim @repeats == old @repeats and @first_step(@starts.size) == step
+  claim @timeline.skipped == old @timeline.skipped and @first_step(@starts.size) == step
   claim @starts.size == old @starts.size + 1 and (old @starts).is_prefix_of(@starts)
 
-  @advance_to(step)
+  @timeline.advance_to(step)
   @starts.push(Start { function, step, estimate: @tallies[function].alone })
   @credits.open()
 }
@@ -88,45 +87,20 @@ pub fn Savings.finish(edit self, summary: Summary, verdict: Verdict) {
     end: first_step + summary.steps,
   }
 
-  claim @repeats == if verdict is :repeat { old @repeats + [span] } else { old @repeats }
+  claim @timeline.skipped
+    == if verdict is :repeat { old @timeline.skipped + [span] } else { old @timeline.skipped }
   claim @starts.size == old @starts.size - 1 and @starts.is_prefix_of(old @starts)
 
   start = @starts.last() else panic("a call starts before it finishes")
   if start.function != summary.function { panic("the innermost call finishes first") }
-  @advance_to(start.step + summary.steps)
+  @timeline.advance_to(start.step + summary.steps)
   @tallies[summary.function].count(summary, verdict, start.estimate)
   if verdict is :repeat {
     replace_credits(edit @credits, summary.function, summary.steps, @tallies.size)
-    prove every until in 0..@now + 1 {
-      every scope: Scope {
-        steps_covered(@repeats + [span], until, scope)
-          == if span.is_in(scope) and until > span.start {
-            steps_covered(@repeats, span.start, scope) + until - span.start
-          } else {
-            steps_covered(@repeats, until, scope)
-          }
-      }
-    } by {
-      one_more_span(@repeats, span, until, scope)
-    }
-
-    @repeats = proof_only(@repeats + [span])
+    @timeline.skip(summary.function, start.step)
   }
 
   @close_call()
-}
-
-inline fn Savings.advance_to(edit self, step: Size) {
-  require step >= @now
-  claim @now == step
-
-  prove every scope: Scope {
-    steps_covered(@repeats, step, scope) == steps_covered(@repeats, @now, scope)
-  } by {
-    later_steps_add_nothing(@repeats, @now, step, scope)
-  }
-
-  @now = step
 }
 
 inline fn replace_credits(
@@ -188,7 +162,7 @@ fn Tally.count(edit self, summary: Summary, verdict: Verdict, at_start: Estimate
 
 // Passes the innermost call's credits to its caller.
 fn Savings.close_call(edit self) {
-  claim @repeats == old @repeats and @now == old @now and @tallies == old @tallies
+  claim @timeline == old @timeline and @tallies == old @tallies
   claim @starts.size == old @starts.size - 1
 
   _ = @starts.pop()
@@ -198,13 +172,13 @@ fn Savings.close_call(edit self) {
 // Returns each function's tally. A call that never returned isn't counted, but those inside it are.
 pub fn Savings.into_tallies(take self) -> List<Tally> {
   // No step is saved twice, and none is left out, in the total or in a function's own figure.
-  claim result.sum(tally => tally.steps_in_total) == steps_covered(@repeats, @now, :all)
+  claim result.sum(tally => tally.steps_in_total) == @timeline.covered(:all)
   claim every function, tally in result {
-    tally.alone.skipped_steps == steps_covered(@repeats, @now, :only(function))
+    tally.alone.skipped_steps == @timeline.covered(:only(function))
   }
 
   // It never promises to skip more steps than have run.
-  claim result.sum(tally => tally.steps_in_total) <= @now
+  claim result.sum(tally => tally.steps_in_total) <= @timeline.now
 
   var savings = take self
   while not savings.starts.is_empty() { savings.close_call() }
@@ -213,8 +187,7 @@ pub fn Savings.into_tallies(take self) -> List<Tally> {
     Tally { ..savings.tallies[function], steps_in_total: savings.credits.get_top(function) else 0 }
   })
 
-  prove credited(savings.credits, 0, tallies.size)
-    == steps_covered(savings.repeats, savings.now, :all)
+  prove credited(savings.credits, 0, tallies.size) == savings.timeline.covered(:all)
   tallies
 }
 

@@ -1,5 +1,4 @@
 // Judges each call as it returns, and collects what the report needs.
-import ./coverage { steps_covered }
 import ./fingerprints
 import ./history { History, call_of, latest }
 import ./near_misses { NearMisses, Spoiler }
@@ -69,9 +68,12 @@ pub Spotter is Listener {
 
     // A call only saves steps if it did no I/O, and an earlier call of its function was just like
     // it.
-    claim if @savings.repeats != old @savings.repeats { not summary.did_io and earlier.has(call) }
+    claim if @savings.timeline.skipped != old @savings.timeline.skipped {
+      not summary.did_io and earlier.has(call)
+    }
+
     claim if not summary.did_io and latest(earlier, call.key) == call {
-      @savings.repeats != old @savings.repeats
+      @savings.timeline.skipped != old @savings.timeline.skipped
     }
 
     // A function's history has only its own calls. If they're dropped, that's noted.
@@ -144,7 +146,7 @@ fn Spotter.forget_largest(edit self) {
 
 pub fn Spotter.into_findings(take self) -> Findings {
   // The overall total is the steps that lie inside at least one repeat.
-  claim result.total_steps_saved() == steps_covered(@savings.repeats, @savings.now, :all)
+  claim result.total_steps_saved() == @savings.timeline.covered(:all)
   claim every function: Size { result.warned_of.has(function) == @warns_of(function) }
 
   Findings {

@@ -4,7 +4,8 @@
 // were a miss, and that's undone if it wasn't.
 import ./call_cache { Cache, Figures, View }
 import ./choices { CacheSize }
-import ./coverage { Span, one_more_span, steps_covered }
+import ./coverage { Span }
+import ./timeline { Timeline }
 import ./use_log { SortedCall }
 
 pub data Plan { function: Size, size: CacheSize }
@@ -17,15 +18,14 @@ pub type Trial {
   caches: List<Cache>,
   sharers: Size,  // This many trials have a cache for each function.
   starts: List<Start> = [],
-  now: Size = 0,  // This is the step at which a call last started or finished.
+  timeline: Timeline = Timeline.new(),  // It skips the hits.
   pub readonly stack_bytes: Int = 0,
 
   // For each call under way, this has a copy of every cache as it started.
   copies: ProofOnly<List<List<View>>> = proof_only([]),
-  hits: ProofOnly<List<Span>> = proof_only([]),
 }
   claim @functions.size == @caches.size
-  claim @copies.size == @starts.size and every hit in @hits { hit.end <= @now }
+  claim @copies.size == @starts.size
   claim every cache in @caches {
     every level: Size { level < @starts.size or cache.view_at(level) == cache.view() }
   }
@@ -35,17 +35,17 @@ pub type Trial {
   // A cache only releases its state for another function's call, which can't be a hit.
   claim every level, start in @starts {
     start.position < @caches.size == @copies[level].size
-      and start.step <= @now
+      and start.step <= @timeline.now
       and every position, cache in @caches {
         cache.view_at(level) == @copies[level][position]
           or (position != start.position
-            and has_outlasted(@now - start.step, @copies[level][start.position]))
+            and has_outlasted(@timeline.now - start.step, @copies[level][start.position]))
       }
   }
   // No step is skipped twice: the rows add up to the steps that lie inside at least one hit.
-  claim skipped(views(@caches)) == steps_covered(@hits, @now, :all)
+  claim skipped(views(@caches)) == @timeline.covered(:all)
   claim every level, start in @starts {
-    skipped(@copies[level]) == steps_covered(@hits, start.step, :all)
+    skipped(@copies[level]) == @timeline.covered_before(start.step, :all)
   }
 
 spec fn views(caches: [Cache]) -> [View] { caches.map(cache => cache.view()) }
@@ -65,21 +65,14 @@ pub fn Trial.new(plans: [Plan], sharers: Size) -> Trial {
 }
 
 pub fn Trial.start(edit self, function: Size, step: Size) {
-  claim views(@caches) == views(old @caches) and @hits == old @hits
+  claim views(@caches) == views(old @caches) and @timeline.skipped == old @timeline.skipped
   claim @copies
     == if @functions.has(function) { old @copies + [views(@caches)] } else { old @copies }
 
   position = @functions.find(function) else return
-  @advance_to(step)
+  @timeline.advance_to(step)
   @starts.push(Start { position, step })
   @copies = proof_only(@copies + [views(@caches)])
-}
-
-inline fn Trial.advance_to(edit self, step: Size) {
-  require step >= @now
-  claim @now == step
-
-  @now = step
 }
 
 pub fn Trial.finish(edit self, function: Size, call: Frozen<SortedCall>) {
@@ -93,7 +86,8 @@ pub fn Trial.finish(edit self, function: Size, call: Frozen<SortedCall>) {
     // The calls inside a hit leave no trace in the other caches, and those inside a miss all stand.
     others = if is_hit { at_start } else { views(old @caches) }
     @copies == (old @copies)[..level]
-      and @hits == (if is_hit { old @hits + [hit] } else { old @hits })
+      and @timeline.skipped
+        == (if is_hit { old @timeline.skipped + [hit] } else { old @timeline.skipped })
       and every position, cache in @caches {
         position == start.position or cache.view() == others[position]
       }
@@ -102,7 +96,7 @@ pub fn Trial.finish(edit self, function: Size, call: Frozen<SortedCall>) {
   if not @functions.has(function) { return }
   start = @starts.last() else panic("a call starts before it finishes")
   if @functions[start.position] != function { panic("the innermost call finishes first") }
-  @advance_to(start.step + call.steps)
+  @timeline.advance_to(start.step + call.steps)
   spec before = views(@caches)
   _ = @starts.pop()
   level = @starts.size
@@ -110,18 +104,10 @@ pub fn Trial.finish(edit self, function: Size, call: Frozen<SortedCall>) {
   settle(edit @caches, level, is_hit)
 
   spec had = if is_hit { @copies[level] } else { before }
-  spec hit = Span { function, start: start.step, end: @now }
   prove views(@caches) == had.with_item_at(start.position, @caches[start.position].view())
   prove skipped(views(@caches)) == skipped(had) + (if is_hit { call.steps } else { 0 })
-  prove every until in 0..@now + 1 {
-    steps_covered(@hits + [hit], until, :all)
-      == steps_covered(@hits, min(until, hit.start), :all) + max(until - hit.start, 0)
-  } by {
-    one_more_span(@hits, hit, until, :all)
-  }
-
   @copies = proof_only(@copies[..level])
-  if is_hit { @hits = proof_only(@hits + [hit]) }
+  if is_hit { @timeline.skip(function, start.step) }
 
   if @caches[start.position].needs_compaction() { @compact(start.position) }
 }
@@ -146,7 +132,7 @@ fn Trial.compact(edit self, position: Size) {
   // release the states that they had when it started. Its own cache still has to tell whether it
   // leaks.
   for level, start in reverse @starts {
-    may_hit = @caches[start.position].may_hit(level, @now - start.step)
+    may_hit = @caches[start.position].may_hit(level, @timeline.now - start.step)
     if start.position != position and not may_hit { @caches[position].release(level) }
   }
 
@@ -156,10 +142,10 @@ fn Trial.compact(edit self, position: Size) {
 
 // A call that never returned isn't counted, but those inside it are.
 pub fn Trial.figures(self) -> List<Figures> {
-  claim result.sum(row => row.skipped_steps) == steps_covered(@hits, @now, :all)
+  claim result.sum(row => row.skipped_steps) == @timeline.covered(:all)
 
   // It never promises to skip more steps than have run, or shows more than a cache's size.
-  claim result.sum(row => row.skipped_steps) <= @now
+  claim result.sum(row => row.skipped_steps) <= @timeline.now
   claim result.size == @caches.size
     and every at, row in result { row.peak_bytes <= @caches[at].size }
 
