@@ -2,9 +2,7 @@
 import ./inputs { input_number, input_numbered }
 import ./machine { whole_word }
 import ./program { Variable, max_parameters }
-import ./summary { Fact, keep_bytes }
-
-pub data CallFacts { inputs: [Fact], results: [Fact] }
+import ./summary { CallFacts, Fact, keep_bytes }
 
 // One argument, word or byte that differed. An argument has no address.
 pub data Change { address: Int?, was: Int, now: Int }

@@ -18,10 +18,10 @@ pub fn of_facts(facts: [Fact]) -> Fingerprint {
   sum
 }
 
-// `start` is where the call's facts are kept. `outcome` is for the table's user to choose.
-pub data Sighting { start: u32, outcome: u32 }
+// A kept call. `start` is where its facts are, and `steps` has the low 32 bits of its count.
+pub data Sighting { start: u32, steps: u32 }
 
-data Slot { key: Fingerprint = 0, sighting: Sighting = Sighting { start: 0, outcome: 0 } }
+data Slot { key: Fingerprint = 0, sighting: Sighting = Sighting { start: 0, steps: 0 } }
 
 const slot_bytes = 16
 

@@ -1,12 +1,16 @@
 // Keeps the summaries of one function's earlier calls, and decides whether a new call is a repeat.
 import ./fingerprints { Fingerprint, Sighting, Table, key_for }
-import ./summary { Fact, Summary, are_in_order, sorted_facts }
+import ./summary { CallFacts, Fact, Summary, are_in_order, sorted_facts }
 
 // A function *leaks* if it lets the address of some scratch memory affect what it does. That
 // address depends on who its callers are, and isn't an input, so a cache would give wrong answers.
 // The commands call this depending on a scratch address.
 pub type Verdict =
-  | first  // No earlier call had these inputs.
+  | new(Sighting)  // No kept call had these inputs. The sighting says where this one is now kept.
+
+  // A kept call had the same fingerprint, so these are almost surely its inputs in another order.
+  // This one is kept too, and only a comparison for near misses can show the leak.
+  | reordered(Sighting)
   | repeat
   | leak  // No input has changed, but what it did with them has, which only a leak can cause.
   | did_io
@@ -17,8 +21,6 @@ pub type History {
   facts: List<Fact> = [],
   by_inputs: Table = Table.new(),
   by_some_inputs: Table = Table.new(),
-  latest_start: u32 = 0,
-  is_latest_new: Bool = false,  // No earlier call had its inputs, even in another order.
   // all those without I/O, in order
   pub readonly calls: ProofOnly<List<SeenCall>> = proof_only([]),
 }
@@ -52,7 +54,7 @@ pub spec fn latest(calls: [SeenCall], key: u64) -> SeenCall? {
 
 spec fn SeenCall.is_stored_at(self, sighting: Sighting, stored: [Fact]) -> Bool {
   are_in_order(@facts, @input_count)
-    and sighting.outcome == @steps
+    and sighting.steps == @steps
     and sighting.start + @facts.size <= stored.size
     and stored[sighting.start..sighting.start + @facts.size] == @facts
 }
@@ -88,7 +90,10 @@ pub fn History.record(edit self, summary: Summary, fingerprint: Fingerprint) -> 
   // No repeat is missed, unless a different call has had its fingerprint since.
   claim (result is :repeat) == (not summary.did_io and latest(old @calls, call.key) == call)
 
-  // A call that does something else with the latest call's inputs is never overlooked.
+  // A call is new just if no kept call had its fingerprint.
+  claim (result is :new(_)) == (not summary.did_io and latest(old @calls, call.key) is none)
+
+  // A call that does something else with the latest call's inputs always shows a leak.
   claim (result is :leak)
     == (not summary.did_io
       and latest(old @calls, call.key) is some(earlier)
@@ -116,21 +121,20 @@ pub fn History.record(edit self, summary: Summary, fingerprint: Fingerprint) -> 
   }
 
   // Comparing the steps stops a call from being the repeat of one that was nested inside it.
-  outcome = u32.wrap(summary.steps)
-  var verdict = Verdict.first
+  own = Sighting { start: u32(@facts.size), steps: u32.wrap(summary.steps) }
+  var verdict = Verdict.new(own)
   if @by_inputs.get(fingerprint) is some(sighting) {
     earlier = @facts[sighting.start..]
-    if sighting.outcome == outcome and earlier.starts_with(summary.facts) {
+    if sighting.steps == own.steps and earlier.starts_with(summary.facts) {
       proof if latest(@calls, call.key) is some(found) { matches_whole(earlier, found, call) }
       @calls = proof_only(@calls + [call])
       return :repeat
     }
 
-    if @inputs_of(sighting) == summary.inputs() { verdict = :leak }
+    verdict = if @inputs_of(sighting) == summary.inputs() { :leak } else { :reordered(own) }
   }
 
-  @latest_start = u32(@facts.size)
-  @is_latest_new = @by_inputs.put(fingerprint, Sighting { start: @latest_start, outcome }) is none
+  @by_inputs.put(fingerprint, own)
   @facts.extend(summary.facts)
   @calls = proof_only(@calls + [call])
   verdict
@@ -142,16 +146,15 @@ fn History.has_kept(self, inputs: [Fact], fingerprint: Fingerprint) -> Bool {
   sorted_facts(@inputs_of(sighting)) == sorted_facts(inputs)
 }
 
-// Also files the summary that was stored last under the fingerprint of just some of its inputs.
-// Returns the one that was filed there before.
-pub fn History.file_latest(edit self, fingerprint: Fingerprint) -> Sighting? {
-  @by_some_inputs.put(fingerprint, Sighting { start: @latest_start, outcome: 0 })
+// Also files a kept call under the fingerprint of just some of its inputs. Returns the one that was
+// filed there before.
+pub fn History.file(edit self, fingerprint: Fingerprint, call: Sighting) -> Sighting? {
+  @by_some_inputs.put(fingerprint, call)
 }
 
-// Takes the summary that was stored last. If it's new, files it under its arguments, and returns
-// the latest new call before it that read just those.
-pub fn History.file_by_arguments(edit self, summary: Summary) -> Sighting? {
-  if not @is_latest_new { return none }
+// Files a new call under its arguments, and returns the latest new call before it that read just
+// those.
+pub fn History.file_by_arguments(edit self, summary: Summary, call: Sighting) -> Sighting? {
   arguments = summary.arguments()
   fingerprint = fingerprints.of_facts(arguments)
 
@@ -161,20 +164,21 @@ pub fn History.file_by_arguments(edit self, summary: Summary) -> Sighting? {
     return none
   }
 
-  @file_latest(fingerprint) else @by_inputs.get(fingerprint)
+  @file(fingerprint, call) else @by_inputs.get(fingerprint)
 }
 
-pub fn History.inputs_of(self, sighting: Sighting) -> [Fact] {
+fn History.inputs_of(self, sighting: Sighting) -> [Fact] {
   facts = @facts[sighting.start..]
   count =
     facts.find_where(fact => fact.kind is :wrote | :returned) else panic("a summary has a result")
   facts[..count]
 }
 
-pub fn History.results_of(self, sighting: Sighting) -> [Fact] {
-  facts = @facts[sighting.start + @inputs_of(sighting).size..]
-  last = facts.find_where(fact => fact.kind is :returned) else panic("a summary has a result")
-  facts[..last + 1]
+pub fn History.facts_of(self, sighting: Sighting) -> CallFacts {
+  inputs = @inputs_of(sighting)
+  rest = @facts[sighting.start + inputs.size..]
+  last = rest.find_where(fact => fact.kind is :returned) else panic("a summary has a result")
+  CallFacts { inputs, results: rest[..last + 1] }
 }
 
 // Two summaries that start at the same place end at the same returned value.

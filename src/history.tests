@@ -24,7 +24,7 @@ test "a call is judged by the latest one with its inputs" (calls: List<DrawnCall
 
     expected: Verdict = match latest {
       _ if call.did_io => if latest is none { :did_io } else { :leak_with_io }
-      none => :first
+      none => :new(Sighting { start: u32(history.facts.size), steps: call.steps })
       some(earlier) => if earlier == call { :repeat } else { :leak }
     }
 
@@ -51,4 +51,16 @@ test "even if every fingerprint collides, I/O with other inputs shows no leak" (
       })
     }
   }
+}
+
+test "a call with a kept call's inputs in another order is neither new nor a repeat" {
+  (a, b) = (Fact { kind: :read, place: 0, value: 7 }, Fact { kind: :read, place: 1, value: 5 })
+  returned = Fact { kind: :returned, value: 0 }
+  first = Summary { function: 0, facts: [a, b, returned], input_count: 2, steps: 3, did_io: false }
+  second = Summary { ..first, facts: [b, a, returned] }
+  var history = History {}
+  expect history.record(first, fingerprints.of_facts(first.inputs()))
+    == :new(Sighting { start: 0, steps: 3 })
+  expect history.record(second, fingerprints.of_facts(second.inputs()))
+    == :reordered(Sighting { start: 3, steps: 3 })
 }

@@ -6,13 +6,13 @@
 // That misses an index or a flag, which changes what else is read. So a call is also compared with
 // the latest one that had its arguments, in just the bytes that both read.
 import splitmix
-import ./comparison { CallFacts, Change, Comparer, Difference }
+import ./comparison { Change, Comparer, Difference }
 import ./fingerprints { Fingerprint, Sighting }
 import ./history { History }
 import ./inputs { Input, input_number, input_numbered }
 import ./layers { Layers }
 import ./program { Variable }
-import ./summary { Summary }
+import ./summary { CallFacts, Summary }
 
 pub data Spoiler {
   function: Size,
@@ -72,9 +72,16 @@ spec fn NearMisses.lists_harmless_since(self, before: NearMisses, function: Size
   }
 }
 
-// Takes the call that the history has just stored as new. Returns whether it parted ways with an
-// earlier call though no input had changed, which shows a leak.
-pub fn NearMisses.check(edit self, summary: Summary, edit history: History) -> Bool {
+// Takes a call that the history has just kept, at `own`, as new or reordered. Only a new one gets
+// the second comparison. Returns whether it parted ways with an earlier call though no input had
+// changed, which shows a leak.
+pub fn NearMisses.check(
+  edit self,
+  summary: Summary,
+  own: Sighting,
+  is_new: Bool,
+  edit history: History,
+) -> Bool {
   claim @lists_harmless_since(old self, summary.function)
 
   @harmless.clear()
@@ -90,11 +97,11 @@ pub fn NearMisses.check(edit self, summary: Summary, edit history: History) -> B
     // With nothing else to match, a different argument is just a different question.
     if summary.input_count == 1 and summary.facts[0].kind is :argument { continue }
     other_inputs = (whole -% entry.value.fingerprint) +% splitmix.mix(u64(entry.key) + 1)
-    sighting = history.file_latest(other_inputs) else continue
+    sighting = history.file(other_inputs, own) else continue
     if @compare(summary, history, sighting) is :nothing { shows_leak = true }
   }
 
-  if history.file_by_arguments(summary) is some(sighting) {
+  if is_new and history.file_by_arguments(summary, own) is some(sighting) {
     match @compare(summary, history, sighting) {
       :nothing => shows_leak = true
       :one_input(_, _) => {}
@@ -114,8 +121,8 @@ pub fn NearMisses.is_joint_change_harmless(
   history: History,
 ) -> Bool {
   sighting = @far_miss else return false
-  earlier = CallFacts { inputs: history.inputs_of(sighting), results: history.results_of(sighting) }
-  later = CallFacts { inputs: summary.inputs(), results: summary.results() }
+  earlier = history.facts_of(sighting)
+  later = summary.split()
   @comparer.differs_only_in(listed, earlier.inputs, later.inputs, @variables)
     and @comparer.has_same_result(earlier, later, max_counters: later.results.size)
 }
@@ -127,7 +134,7 @@ fn NearMisses.compare(
   history: History,
   sighting: Sighting,
 ) -> Difference {
-  earlier = CallFacts { inputs: history.inputs_of(sighting), results: history.results_of(sighting) }
+  earlier = history.facts_of(sighting)
   difference = @comparer.find_difference(earlier.inputs, summary.inputs(), @variables)
   if difference is :one_input(number, example) { @blame(number, example, summary, earlier) }
   difference
@@ -151,8 +158,7 @@ fn NearMisses.blame(
     return
   }
 
-  later = CallFacts { inputs: summary.inputs(), results: summary.results() }
-  has_same_result = @comparer.has_same_result(earlier, later, max_counters: 1)
+  has_same_result = @comparer.has_same_result(earlier, summary.split(), max_counters: 1)
   edit spoiler = @spoilers.get_or_insert_by(key, () => {
     Spoiler { function: summary.function, input: input_numbered(number), example }
   })

@@ -149,7 +149,7 @@ fn Tally.count(edit self, summary: Summary, verdict: Verdict, at_start: Estimate
       @io_calls += 1
       @leaking_calls += 1
     }
-    :first => @cache_bytes += bytes_per_value * summary.facts.size
+    :new(_) | :reordered(_) => @cache_bytes += bytes_per_value * summary.facts.size
     :leak => @leaking_calls += 1
     :repeat => {
       @repeats += 1

@@ -106,10 +106,10 @@ pub Spotter is Listener {
     edit history = @histories[summary.function]
     held_before = history.held_bytes()
     var verdict = history.record(summary, fingerprints.of_facts(summary.inputs()))
-    is_first = verdict is :first
-    if is_first {
+    is_first = verdict is :new(_) | :reordered(_)
+    if verdict is :new(own) | :reordered(own) {
       if @forgotten.has(summary.function) { @called_again.add(summary.function) }
-      shows_leak = @near_misses.check(summary, edit history)
+      shows_leak = @near_misses.check(summary, own, is_new: verdict is :new(_), edit history)
       if shows_leak { verdict = :leak }
     }
 

@@ -17,7 +17,13 @@ pub data Fact { kind: Kind, bytes: ByteSet = whole_word, place: u32 = 0, value: 
 pub data Summary { function: Size, facts: [Fact], input_count: Size, steps: Size, did_io: Bool }
 
 pub fn Summary.inputs(self) -> [Fact] { @facts[..@input_count] }
-pub fn Summary.results(self) -> [Fact] { @facts[@input_count..] }
+
+// A call's facts, in the two parts that are compared.
+pub data CallFacts { inputs: [Fact], results: [Fact] }
+
+pub fn Summary.split(self) -> CallFacts {
+  CallFacts { inputs: @inputs(), results: @facts[@input_count..] }
+}
 
 // The arguments are the first of the inputs.
 pub fn Summary.arguments(self) -> [Fact] {
