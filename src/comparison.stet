@@ -1,5 +1,5 @@
 // Compares a near miss with the earlier call that it almost repeated.
-import ./inputs { input_number, input_numbered }
+import ./inputs { input_number, is_listed }
 import ./machine { whole_word }
 import ./program { Variable, max_parameters }
 import ./summary { CallFacts, Fact, keep_bytes }
@@ -114,23 +114,20 @@ pub fn Comparer.differs_only_in(
 ) -> Bool {
   claim if has_one_fact_per_place(earlier) {
     result == every now in later {
-      if has_changed(earlier, now) { is_listed(now, listed, variables) }
+      if has_changed(earlier, now) { is_listed(input_number(variables, now), listed) }
     }
   }
 
   @note_positions(earlier)
   for now in later {
     was = @find(earlier, like: now) else continue
-    if change_between(was, now) is not none and not is_listed(now, listed, variables) {
+    if change_between(was, now) is not none
+        and not is_listed(input_number(variables, now), listed) {
       return false
     }
   }
 
   true
-}
-
-fn is_listed(fact: Fact, listed: Set<Size>, variables: [Variable]) -> Bool {
-  input_numbered(input_number(variables, fact)) is :variable(index) and listed.has(index)
 }
 
 fn change_between(was: Fact, now: Fact) -> Change? {

@@ -17,3 +17,8 @@ pub fn input_numbered(number: Size) -> Input {
   if number < max_parameters { return :argument(number) }
   if number == max_parameters { :callers_scratch } else { :variable(number - max_parameters - 1) }
 }
+
+// Whether the input with this number is one of the listed variables.
+pub fn is_listed(number: Size, listed: Set<Size>) -> Bool {
+  input_numbered(number) is :variable(index) and listed.has(index)
+}

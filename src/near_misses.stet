@@ -5,11 +5,13 @@
 //
 // That misses an index or a flag, which changes what else is read. So a call is also compared with
 // the latest one that had its arguments, in just the bytes that both read.
+//
+// These comparisons also settle whether --overlook counts a call, and may show a leak.
 import splitmix
 import ./comparison { Change, Comparer, Difference }
 import ./fingerprints { Fingerprint, Sighting }
 import ./history { History }
-import ./inputs { Input, input_number, input_numbered }
+import ./inputs { Input, input_number, input_numbered, is_listed }
 import ./layers { Layers }
 import ./program { Variable }
 import ./summary { CallFacts, Summary }
@@ -35,26 +37,29 @@ data Share {
   is_blamed: Bool = false,
 }
 
+// What comparing one call with earlier ones has found.
+pub data Evidence {
+  shows_leak: Bool = false,     // It parted ways with one of them, though no input had changed.
+  is_overlooked: Bool = false,  // Only listed variables had changed, and that made no difference.
+}
+
 pub type NearMisses {
   variables: List<Variable>,
+  listed: Set<Size>,  // These are the variables that --overlook lists.
   max_spoilers: Size,
   shares: Layers<Share> = Layers.new(Share {}),  // Its one layer is reused for each call.
   spoilers: Map<(Size, Size), Spoiler> = Map(),  // The key is a function and an input's number.
   comparer: Comparer = Comparer.new(),
   pub readonly has_left_out: Bool = false,  // There was no room for some spoiler.
-
-  // These inputs' spoilers counted the call that was checked last as having the same result.
-  pub readonly harmless: List<Input> = [],
-
-  // This is the latest new call with that call's arguments, if several other inputs had changed.
-  far_miss: Sighting? = none,
 }
   claim @spoilers.size <= @max_spoilers
 
 // A spoiler takes about half a KiB by the time it's in the report, so they can add about half to
 // the budget.
-pub fn NearMisses.new(variables: [Variable], budget_bytes: Size) -> NearMisses {
-  NearMisses { variables, max_spoilers: budget_bytes / 1024 }
+pub fn NearMisses.new(variables: [Variable], listed: [Size], budget_bytes: Size) -> NearMisses {
+  claim every index: Size { result.listed.has(index) == listed.has(index) }
+
+  NearMisses { variables, listed: Set.of(listed), max_spoilers: budget_bytes / 1024 }
 }
 
 pub fn NearMisses.list(self) -> List<Spoiler> { @spoilers.values() }
@@ -64,32 +69,42 @@ spec fn NearMisses.same_results(self, function: Size, number: Size) -> Int {
   @spoilers.get((function, number))?.same_results else 0
 }
 
-// An input is harmless just if its row has counted another call under `same result`.
-spec fn NearMisses.lists_harmless_since(self, before: NearMisses, function: Size) -> Bool {
+// Whether no row's count under `same result` has gone down.
+spec fn NearMisses.has_kept_counts(self, before: NearMisses, function: Size) -> Bool {
   every number: Size {
-    added = @same_results(function, number) - before.same_results(function, number)
-    added >= 0 and @harmless.has(input_numbered(number)) == (added > 0)
+    @same_results(function, number) >= before.same_results(function, number)
+  }
+}
+
+// Whether a listed variable's row has counted another call under `same result`.
+spec fn NearMisses.has_counted_listed(self, before: NearMisses, function: Size) -> Bool {
+  any number: Size {
+    input_numbered(number) is :variable(index)
+      and before.listed.has(index)
+      and @same_results(function, number) > before.same_results(function, number)
   }
 }
 
 // Takes a call that the history has just kept, at `own`, as new or reordered. Only a new one gets
-// the second comparison. Returns whether it parted ways with an earlier call though no input had
-// changed, which shows a leak.
+// the second comparison.
 pub fn NearMisses.check(
   edit self,
   summary: Summary,
   own: Sighting,
   is_new: Bool,
   edit history: History,
-) -> Bool {
-  claim @lists_harmless_since(old self, summary.function)
+) -> Evidence {
+  // These are the two ways to be overlooked, and there's no other.
+  claim result.is_overlooked
+    == (@has_counted_listed(old self, summary.function)
+      or NearMisses.is_harmless_joint_change returned true)
+  claim @has_kept_counts(old self, summary.function) and @listed == old @listed
 
-  @harmless.clear()
-  @far_miss = none
-  var shows_leak = false
+  var evidence = Evidence {}
   whole = @divide(summary)
   for at in 0..@shares.top().size {
-    invariant @lists_harmless_since(old self, summary.function)
+    invariant evidence.is_overlooked == @has_counted_listed(old self, summary.function)
+    invariant @has_kept_counts(old self, summary.function)
 
     entry = @shares.top()[at]
     if not entry.value.is_read { continue }
@@ -98,32 +113,25 @@ pub fn NearMisses.check(
     if summary.input_count == 1 and summary.facts[0].kind is :argument { continue }
     other_inputs = (whole -% entry.value.fingerprint) +% splitmix.mix(u64(entry.key) + 1)
     sighting = history.file(other_inputs, own) else continue
-    if @compare(summary, history, sighting) is :nothing { shows_leak = true }
+    @compare(summary, history.facts_of(sighting), edit evidence)
   }
 
   if is_new and history.file_by_arguments(summary, own) is some(sighting) {
-    match @compare(summary, history, sighting) {
-      :nothing => shows_leak = true
-      :one_input(_, _) => {}
-      :several_inputs => @far_miss = sighting
+    earlier = history.facts_of(sighting)
+    if @compare(summary, earlier, edit evidence) is :several_inputs
+        and @is_harmless_joint_change(earlier, summary.split()) {
+      evidence.is_overlooked = true
     }
   }
 
-  shows_leak
+  evidence
 }
 
-// Takes the call that was checked last. Returns whether two or more of the listed variables, and
-// nothing else, had changed since the latest new call with its arguments, and made no difference.
-pub fn NearMisses.is_joint_change_harmless(
-  edit self,
-  listed: Set<Size>,
-  summary: Summary,
-  history: History,
-) -> Bool {
-  sighting = @far_miss else return false
-  earlier = history.facts_of(sighting)
-  later = summary.split()
-  @comparer.differs_only_in(listed, earlier.inputs, later.inputs, @variables)
+// Takes two calls between which several inputs changed. Returns whether those are all listed
+// variables, and made no difference.
+fn NearMisses.is_harmless_joint_change(edit self, earlier: CallFacts, later: CallFacts) -> Bool {
+  not @listed.is_empty()
+    and @comparer.differs_only_in(@listed, earlier.inputs, later.inputs, @variables)
     and @comparer.has_same_result(earlier, later, max_counters: later.results.size)
 }
 
@@ -131,31 +139,39 @@ pub fn NearMisses.is_joint_change_harmless(
 fn NearMisses.compare(
   edit self,
   summary: Summary,
-  history: History,
-  sighting: Sighting,
-) -> Difference {
-  earlier = history.facts_of(sighting)
+  earlier: CallFacts,
+  edit evidence: Evidence,
+) -> ignorable Difference {
   difference = @comparer.find_difference(earlier.inputs, summary.inputs(), @variables)
-  if difference is :one_input(number, example) { @blame(number, example, summary, earlier) }
+  match difference {
+    :nothing => evidence.shows_leak = true
+    :one_input(number, example) => {
+      has_same_result = @blame(number, example, summary, earlier)
+      if has_same_result and is_listed(number, @listed) { evidence.is_overlooked = true }
+    }
+    :several_inputs => {}
+  }
+
   difference
 }
 
-// A call counts once under each input, with the first earlier call that shows it.
+// A call counts once under each input, with the first earlier call that shows it. Returns whether
+// this counted it under `same result`.
 fn NearMisses.blame(
   edit self,
   number: Size,
   example: Change,
   summary: Summary,
   earlier: CallFacts,
-) {
+) -> Bool {
   edit share = @shares.get_or_insert(number, Share {})
-  if share.is_blamed { return }
+  if share.is_blamed { return false }
   share.is_blamed = true
 
   key = (summary.function, number)
   if @spoilers.size == @max_spoilers and not @spoilers.has(key) {
     @has_left_out = true
-    return
+    return false
   }
 
   has_same_result = @comparer.has_same_result(earlier, summary.split(), max_counters: 1)
@@ -164,7 +180,7 @@ fn NearMisses.blame(
   })
 
   spoiler.count(summary.steps, share.is_written, has_same_result)
-  if has_same_result { @harmless.push(input_numbered(number)) }
+  has_same_result
 }
 
 fn Spoiler.count(edit self, steps: Size, is_written: Bool, has_same_result: Bool) {

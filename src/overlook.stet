@@ -1,17 +1,14 @@
 // Works out what remembering results would skip if some variables spoiled nothing.
 //
-// That's the repeats, and the calls to which a change in one or more of those variables made no
-// difference. Such calls can lie inside each other, so a skipped call's steps replace all that was
-// counted in it.
+// That's the repeats, and the calls that NearMisses.check finds to be overlooked. Such calls can
+// lie inside each other, so a skipped call's steps replace all that was counted in it.
 import ./coverage { Span }
-import ./inputs { Input }
 import ./timeline { Timeline }
 
 // `skipped_steps` is what the figure was when the call started.
 data Start { step: Size, skipped_steps: Size }
 
 pub type Overlook {
-  pub readonly variables: Set<Size>,
   starts: List<Start> = [],  // Each call under way has one.
   pub readonly skipped_steps: Size = 0,
   timeline: Timeline = Timeline.new(),  // It skips the repeats and the overlooked calls.
@@ -28,34 +25,29 @@ pub type Overlook {
     every outer in 0..inner { @starts[outer].step <= @starts[inner].step }
   }
 
-pub fn Overlook.new(variables: [Size]) -> Overlook {
+pub fn Overlook.new() -> Overlook {
   claim result.timeline.skipped.is_empty()
-  claim every index: Size { result.variables.has(index) == variables.has(index) }
 
-  Overlook { variables: Set.of(variables) }
+  Overlook {}
 }
 
 pub fn Overlook.start(edit self, step: Size) {
-  claim @timeline.skipped == old @timeline.skipped and @variables == old @variables
+  claim @timeline.skipped == old @timeline.skipped
   claim @starts == old @starts + [Start { step, skipped_steps: @skipped_steps }]
 
   @timeline.advance_to(step)
   @starts.push(Start { step, skipped_steps: @skipped_steps })
 }
 
-// `is_joint` says that several of the variables changed together, and made no difference.
-// `harmless` has the inputs whose rows count this call under `same result`.
 pub fn Overlook.finish(
   edit self,
   function: Size,
   steps: Size,
   is_repeat: Bool,
-  is_joint: Bool,
-  harmless: [Input],
+  is_overlooked: Bool,
 ) {
   spec first_step = (old @starts).last()?.step else 0
   spec call = Span { function, start: first_step, end: first_step + steps }
-  spec is_overlooked = is_joint or any index in old @variables { harmless.has(:variable(index)) }
 
   // It skips the repeats and the overlooked calls, and no others.
   claim @timeline.skipped
@@ -65,13 +57,11 @@ pub fn Overlook.finish(
       old @timeline.skipped
     }
 
-  claim @starts == (old @starts)[..old @starts.size - 1] and @variables == old @variables
+  claim @starts == (old @starts)[..old @starts.size - 1]
 
   start = @starts.pop() else panic("a call starts before it finishes")
   @timeline.advance_to(start.step + steps)
-  if is_repeat
-      or is_joint
-      or harmless.any(input => input is :variable(index) and @variables.has(index)) {
+  if is_repeat or is_overlooked {
     @skipped_steps = start.skipped_steps + steps
     @timeline.skip(function, start.step)
   }

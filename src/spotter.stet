@@ -48,8 +48,8 @@ pub fn Spotter.new(program: Program, budget_bytes: Size, overlooked: [Size] = []
     budget_bytes,
     held_by_each: Tournament.new(count),
     savings: Savings.new(count),
-    near_misses: NearMisses.new(program.variables, budget_bytes),
-    overlook: if overlooked.is_empty() { none } else { Overlook.new(overlooked) },
+    near_misses: NearMisses.new(program.variables, overlooked, budget_bytes),
+    overlook: if overlooked.is_empty() { none } else { Overlook.new() },
   }
 }
 
@@ -106,27 +106,19 @@ pub Spotter is Listener {
     edit history = @histories[summary.function]
     held_before = history.held_bytes()
     var verdict = history.record(summary, fingerprints.of_facts(summary.inputs()))
-    is_first = verdict is :new(_) | :reordered(_)
+    var is_overlooked = false
     if verdict is :new(own) | :reordered(own) {
       if @forgotten.has(summary.function) { @called_again.add(summary.function) }
-      shows_leak = @near_misses.check(summary, own, is_new: verdict is :new(_), edit history)
-      if shows_leak { verdict = :leak }
+      evidence = @near_misses.check(summary, own, is_new: verdict is :new(_), edit history)
+      if evidence.shows_leak { verdict = :leak }
+      is_overlooked = evidence.is_overlooked
     }
 
     @held_bytes += history.held_bytes() - held_before
     @held_by_each.set(summary.function, history.held_bytes())
     @savings.finish(summary, verdict)
     if edit @overlook is some(overlook) {
-      is_joint =
-        is_first and @near_misses.is_joint_change_harmless(overlook.variables, summary, history)
-      harmless = if is_first { @near_misses.harmless[..] } else { [] }
-      overlook.finish(
-        summary.function,
-        summary.steps,
-        is_repeat: verdict is :repeat,
-        is_joint,
-        harmless,
-      )
+      overlook.finish(summary.function, summary.steps, is_repeat: verdict is :repeat, is_overlooked)
     }
 
     while @held_bytes > @budget_bytes { @forget_largest() }
