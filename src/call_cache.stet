@@ -225,8 +225,8 @@ fn Cache.use(edit self, call: Frozen<SortedCall>) {
 
   // All this is done again for each hit that it lies inside, so it only visits what it drops.
   if superseded == @now.oldest {
-    proof superseded_uses_add_nothing(@log.calls, @now.oldest, @log.after(@now.oldest))
-    @now.oldest = @log.after(@now.oldest)
+    proof superseded_uses_add_nothing(@log.calls, @now.oldest, @log.current_after(@now.oldest))
+    @now.oldest = @log.current_after(@now.oldest)
   }
 
   spec all = entries_in(@log.calls, @now.oldest, @now.end)
@@ -243,8 +243,8 @@ fn Cache.use(edit self, call: Frozen<SortedCall>) {
 
     @now.held_bytes -= entry_bytes(@log.call_at(@now.oldest).value)
     @now.figures.dropped += 1
-    proof superseded_uses_add_nothing(@log.calls, @now.oldest + 1, @log.after(@now.oldest))
-    @now.oldest = @log.after(@now.oldest)
+    proof superseded_uses_add_nothing(@log.calls, @now.oldest + 1, @log.current_after(@now.oldest))
+    @now.oldest = @log.current_after(@now.oldest)
   }
 
   @now.figures.peak_bytes = max(@now.figures.peak_bytes, @now.held_bytes)

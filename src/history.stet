@@ -1,6 +1,6 @@
 // Keeps the summaries of one function's earlier calls, and decides whether a new call is a repeat.
 import ./fingerprints { Fingerprint, Sighting, Table, key_for }
-import ./summary { CallFacts, Fact, Summary, are_in_order, sorted_facts }
+import ./summary { CallFacts, Fact, Summary, are_in_order, fact_bytes, sorted_facts }
 
 // A function *leaks* if it lets the address of some scratch memory affect what it does. That
 // address depends on who its callers are, and isn't an input, so a cache would give wrong answers.
@@ -64,8 +64,6 @@ pub fn History.new() -> History {
 
   History {}
 }
-
-const fact_bytes = 12
 
 // Returns about how much memory a new History in its place would free.
 pub fn History.held_bytes(self) -> Int {

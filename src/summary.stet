@@ -13,6 +13,8 @@ pub type Kind = argument | read | wrote | returned
 // `value`, so that facts can be compared whole.
 pub data Fact { kind: Kind, bytes: ByteSet = whole_word, place: u32 = 0, value: u32 }
 
+pub const fact_bytes = 12  // A Fact has two bytes and two u32s, and is padded.
+
 // The facts are the inputs, then the writes, and last the value that was returned.
 pub data Summary { function: Size, facts: [Fact], input_count: Size, steps: Size, did_io: Bool }
 

@@ -4,7 +4,7 @@
 // A use is *current* until a later one has its inputs. The current uses are linked in order, so
 // that finding the next takes no search, however many have been superseded.
 import ./fingerprints
-import ./summary { Fact, Summary, sorted_facts }
+import ./summary { Fact, Summary, fact_bytes, sorted_facts }
 
 // A finished call. Its facts are sorted, since a scratch address can make two like calls read and
 // write in different orders.
@@ -36,15 +36,16 @@ pub spec fn same_inputs(a: SortedCall, b: SortedCall) -> Bool {
   a.fingerprint == b.fingerprint and a.inputs() == b.inputs()
 }
 
+// A use is in three chains, each with its own links.
 data Use {
   call: Frozen<SortedCall>,
-  earlier: u32,  // This is the use before it with the same fingerprint.
-  next: u32,     // This is the use after it with the same inputs.
+  previous_with_fingerprint: u32,  // A search goes back along these.
+  superseded_by: u32,  // This is the next use with the same inputs, so a current use has none.
 
-  // These are the current uses on each side. The last one's `newer` is the log's size. A superseded
-  // use keeps the links that it had, so that it can be put back.
-  older: u32,
-  newer: u32,
+  // The last use's `next_current` is the log's size. A superseded use keeps the two links that it
+  // had, so that it can be put back.
+  previous_current: u32,
+  next_current: u32,
 }
 
 // A link to no use. Optionals would double the room that the links take.
@@ -54,8 +55,18 @@ inline fn follow(link: u32) -> u32? {
   if link == no_use { none } else { link }
 }
 
+// A Use takes 24 bytes, and its entry in `latest` about 16.
+const use_bytes = 40
+
+// A SortedCall takes 48 bytes without its facts. Its count of owners and the allocator's overhead
+// on it and its list add about 32.
+const call_bytes = 80
+
 // Returns about how much memory one use of the call takes, if this many logs share the call itself.
-pub fn SortedCall.footprint(self, sharers: Size) -> Int { 40 + (80 + 12 * @facts.size) / sharers }
+// It decides when a deep recursion faults, so a change to these sizes would move that fault.
+pub fn SortedCall.footprint(self, sharers: Size) -> Int {
+  use_bytes + (call_bytes + fact_bytes * @facts.size) / sharers
+}
 
 pub type UseLog {
   uses: List<Use> = [],
@@ -65,31 +76,35 @@ pub type UseLog {
   claim are_chained(@uses, @calls) and are_linked(@uses) and @uses.size <= no_use
   claim every key: u32 { is_last_with(@latest.get(key), key, @calls, @calls.size) }
   claim every at, use in @uses {
-    if follow(use.next) is some(next) {
+    if follow(use.superseded_by) is some(next) {
       at < next < @calls.size and same_inputs(@calls[next], @calls[at])
     }
   }
   claim every later in 0..@calls.size {
     every at in 0..later {
-      if same_inputs(@calls[later], @calls[at]) { @uses[at].next <= later }
+      if same_inputs(@calls[later], @calls[at]) { @uses[at].superseded_by <= later }
     }
   }
 
 spec fn are_chained(uses: [Use], calls: [SortedCall]) -> Bool {
   uses.size == calls.size and every at, use in uses {
     use.call.value == calls[at]
-      and is_last_with(follow(use.earlier), calls[at].fingerprint, calls, at)
+      and is_last_with(follow(use.previous_with_fingerprint), calls[at].fingerprint, calls, at)
   }
 }
 
 // Each use is linked to the nearest on each side that stayed current for as long as it did.
 spec fn are_linked(uses: [Use]) -> Bool {
   every at, use in uses {
-    first = if use.older == no_use { 0 } else { use.older + 1 }
-    first <= at < use.newer <= uses.size
-      and (use.older == no_use or uses[use.older].next >= use.next)
-      and (use.newer == uses.size or uses[use.newer].next >= use.next)
-      and every between in first..use.newer { between == at or uses[between].next < use.next }
+    first = if use.previous_current == no_use { 0 } else { use.previous_current + 1 }
+    first <= at < use.next_current <= uses.size
+      and (use.previous_current == no_use
+        or uses[use.previous_current].superseded_by >= use.superseded_by)
+      and (use.next_current == uses.size
+        or uses[use.next_current].superseded_by >= use.superseded_by)
+      and every between in first..use.next_current {
+        between == at or uses[between].superseded_by < use.superseded_by
+      }
   }
 }
 
@@ -133,12 +148,12 @@ pub fn UseLog.call_at(self, at: Size) -> read Frozen<SortedCall> {
 pub fn UseLog.is_superseded(self, at: Size, end: Size) -> Bool {
   claim at < @calls.size and result == has_inputs(@calls, at + 1, end, @calls[at])
 
-  follow(@uses[at].next) is some(next) and next < end
+  follow(@uses[at].superseded_by) is some(next) and next < end
 }
 
 // Passes over the superseded uses after this one. If it's current, or was until the last push, the
 // result is the next current use.
-pub fn UseLog.after(self, at: Size) -> Size {
+pub fn UseLog.current_after(self, at: Size) -> Size {
   claim at < result <= @calls.size
   claim every between in at + 1..result {
     has_inputs(@calls, between + 1, @calls.size, @calls[between])
@@ -148,7 +163,7 @@ pub fn UseLog.after(self, at: Size) -> Size {
     not has_inputs(@calls, result + 1, @calls.size, @calls[result])
   }
 
-  @uses[at].newer
+  @uses[at].next_current
 }
 
 // Finds the last use before `end` that has the call's inputs.
@@ -179,7 +194,7 @@ fn search(
     }
 
     if at < end and uses[at].call.inputs() == call.inputs() { return at }
-    candidate = follow(uses[at].earlier)
+    candidate = follow(uses[at].previous_with_fingerprint)
   }
 
   none
@@ -194,26 +209,32 @@ pub fn UseLog.push(edit self, take call: Frozen<SortedCall>) -> ignorable Size? 
   earlier = @latest.put(call.fingerprint, at)
   superseded = search(@uses, earlier, call.value, at, @calls)
   @calls = proof_only(@calls + [call.value])
-  older = if at == 0 { no_use } else { at - 1 }
-  @uses.push(Use { call, earlier: earlier else no_use, next: no_use, older, newer: at + 1 })
+  @uses.push(Use {
+    call,
+    previous_with_fingerprint: earlier else no_use,
+    superseded_by: no_use,
+    previous_current: if at == 0 { no_use } else { at - 1 },
+    next_current: at + 1,
+  })
+
   if superseded is some(found) { unlink(edit @uses, found) }
   superseded
 }
 
-// The last use supersedes this one.
+// Takes a use out of the chain of current ones, now that the last use supersedes it.
 fn unlink(edit uses: [Use], at: Size) {
-  (older, newer) = (uses[at].older, uses[at].newer)
-  uses[at].next = u32(uses.size - 1)
-  uses[newer].older = older
-  if older != no_use { uses[older].newer = newer }
+  (previous, next) = (uses[at].previous_current, uses[at].next_current)
+  uses[at].superseded_by = u32(uses.size - 1)
+  uses[next].previous_current = previous
+  if previous != no_use { uses[previous].next_current = next }
 }
 
 // Undoes the latest `unlink`.
 fn relink(edit uses: [Use], at: Size) {
-  (older, newer) = (uses[at].older, uses[at].newer)
-  uses[at].next = no_use
-  uses[newer].older = u32(at)
-  if older != no_use { uses[older].newer = u32(at) }
+  (previous, next) = (uses[at].previous_current, uses[at].next_current)
+  uses[at].superseded_by = no_use
+  uses[next].previous_current = u32(at)
+  if previous != no_use { uses[previous].next_current = u32(at) }
 }
 
 // Starts again with just these calls, in the memory that it already has.
@@ -239,7 +260,7 @@ fn UseLog.pop(edit self) {
   if @find(@uses[at].call.value, at) is some(found) { relink(edit @uses, found) }
   last = @uses.pop() else panic("only a use that was pushed is popped")
   @calls = proof_only(@calls[..at])
-  if follow(last.earlier) is some(earlier) {
+  if follow(last.previous_with_fingerprint) is some(earlier) {
     @latest[last.call.fingerprint] = earlier
   } else {
     @latest.swap_remove(last.call.fingerprint)

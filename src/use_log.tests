@@ -30,7 +30,7 @@ test "it agrees with a plain list, even if every fingerprint collides" (steps: L
     expect log.latest.size <= plain.size
     current = List.filled_by(plain.size, at => at).filter(at => not plain[at + 1..].has(plain[at]))
     for rank, at in current {
-      expect log.after(at) == (current.get(rank + 1) else plain.size)
+      expect log.current_after(at) == (current.get(rank + 1) else plain.size)
     }
 
     for end in 0..=plain.size {
