@@ -54,11 +54,15 @@ pub type Cache {
 
 // No cache exceeds its size.
 spec fn State.is_sound(self, log: [SortedCall], size: Int) -> Bool {
+  @describes(log) and @held_bytes <= @figures.peak_bytes <= size
+}
+
+// Whether its numbers are right for its stretch of the log.
+spec fn State.describes(self, log: [SortedCall]) -> Bool {
   entries = entries_in(log, @oldest, @end)
   @oldest <= @end <= log.size
     and starts_with_an_entry(log, @oldest, @end)
     and bytes_of(entries) == @held_bytes
-    and @held_bytes <= @figures.peak_bytes <= size
     and every entry in entries { entry.steps <= @most_steps }
 }
 
@@ -214,40 +218,51 @@ fn Cache.use(edit self, call: Frozen<SortedCall>) {
   superseded = @log.push(call)
   proof one_more_use(old @log.calls, @now.oldest, call.value, superseded)
   proof earlier_states_stay(old @log.calls, @log.calls)
-  if superseded is some(replaced) and replaced >= @now.oldest {
-    @now.held_bytes -= entry_bytes(@log.call_at(replaced).value)
-  }
-
   @bytes_until_compaction -= entry_bytes(call.value)
-  @now.end += 1
-  @now.most_steps = max(@now.most_steps, call.steps)
-  @now.held_bytes += entry_bytes(call.value)
+  @now.add_newest(call.value)
 
-  // All this is done again for each hit that it lies inside, so it only visits what it drops.
-  if superseded == @now.oldest {
-    proof superseded_uses_add_nothing(@log.calls, @now.oldest, @log.current_after(@now.oldest))
-    @now.oldest = @log.current_after(@now.oldest)
+  // A superseded use that lies before `oldest` had been dropped already.
+  if superseded is some(replaced) and replaced >= @now.oldest { @now.remove(replaced, @log) }
+  @now.drop_until_it_fits(@size, @log)
+  @now.figures.peak_bytes = max(@now.figures.peak_bytes, @now.held_bytes)
+}
+
+// Takes the call that has just been pushed onto the log.
+inline fn State.add_newest(edit self, call: SortedCall) {
+  @end += 1
+  @held_bytes += entry_bytes(call)
+  @most_steps = max(@most_steps, call.steps)
+}
+
+// Removes the entry at this place in the log, which is either the oldest or has been superseded.
+//
+// `oldest` always has to be an entry, so if that one goes, it moves on to the next. It jumps over
+// the superseded uses between, and doesn't step through them. A hit undoes this move, so the next
+// hit's calls would step through them all again, and an exactly full cache would crawl.
+inline fn State.remove(edit self, at: Size, log: UseLog) {
+  @held_bytes -= entry_bytes(log.call_at(at).value)
+  if at == @oldest {
+    proof superseded_uses_add_nothing(log.calls, at + 1, log.current_after(at))
+    @oldest = log.current_after(at)
   }
+}
 
-  spec all = entries_in(@log.calls, @now.oldest, @now.end)
-  while @now.held_bytes > @size {
-    invariant old @now.oldest <= @now.oldest <= @now.end
-    invariant starts_with_an_entry(@log.calls, @now.oldest, @now.end)
+// Drops the least recently used entries.
+inline fn State.drop_until_it_fits(edit self, size: CacheSize, log: UseLog) {
+  proved require @end == log.calls.size and @describes(log.calls)
+
+  spec all = entries_in(log.calls, @oldest, @end)
+  while @held_bytes > size {
+    invariant old @oldest <= @oldest and @describes(log.calls)
     invariant {
-      left = entries_in(@log.calls, @now.oldest, @now.end)
-      @now.held_bytes == bytes_of(left)
-        and fitted(left, @size) == fitted(all, @size)
-        and @now.figures.dropped == old @now.figures.dropped + all.size - left.size
-        and every entry in left { entry.steps <= @now.most_steps }
+      left = entries_in(log.calls, @oldest, @end)
+      fitted(left, size) == fitted(all, size)
+        and @figures.dropped == old @figures.dropped + all.size - left.size
     }
 
-    @now.held_bytes -= entry_bytes(@log.call_at(@now.oldest).value)
-    @now.figures.dropped += 1
-    proof superseded_uses_add_nothing(@log.calls, @now.oldest + 1, @log.current_after(@now.oldest))
-    @now.oldest = @log.current_after(@now.oldest)
+    @remove(@oldest, log)
+    @figures.dropped += 1
   }
-
-  @now.figures.peak_bytes = max(@now.figures.peak_bytes, @now.held_bytes)
 }
 
 // This saves a tiny cache from being compacted at every call.

@@ -58,8 +58,8 @@ inline fn follow(link: u32) -> u32? {
 // A Use takes 24 bytes, and its entry in `latest` about 16.
 const use_bytes = 40
 
-// A SortedCall takes 48 bytes without its facts. Its count of owners and the allocator's overhead
-// on it and its list add about 32.
+// Apart from its facts, a SortedCall takes about 64 bytes with its count of owners. The rest allows
+// for its two allocations being rounded up.
 const call_bytes = 80
 
 // Returns about how much memory one use of the call takes, if this many logs share the call itself.
