@@ -115,6 +115,10 @@ pub fn History.record(edit self, summary: Summary, fingerprint: Fingerprint) -> 
     == if summary.did_io or result is :repeat { old @facts } else { old @facts + summary.facts }
 
   if summary.did_io {
+    prove if @by_inputs.filed(call.key) is some(kept) and latest(@calls, call.key) is some(found) {
+      @inputs_of(kept) == found.facts[..found.input_count]
+    }
+
     return if @has_kept(summary.inputs(), fingerprint) { :leak_with_io } else { :did_io }
   }
 
