@@ -40,18 +40,33 @@ There are no open questions about the spec. README.md explains the words that ar
   any order.
 - If a scratch address makes a call without I/O read an earlier call's inputs in another order, it's no
   repeat, and only the first comparison for near misses treats it as new.
+- A forgotten call looks new when it's made again, so it counts again in `cache`.
 - Functions with no finished call aren't listed. Ties in the ranking go by name.
 
-### Near misses and `--overlook`
+### Near misses
+- A call is *new* if it did no input or output, and no kept earlier call of its function had the same
+  inputs. There are two comparisons for near misses. Both are only between new calls, even if a repeat
+  that matches came later.
+- In the first, a call is a near miss of the latest kept call that matches it in all but one input.
+- An index or a flag changes what else is read. So in the second, a call is compared with just the latest
+  kept call of its function that read the same arguments, with the same values, or none. It's a near miss
+  if the outside bytes that both read differ in just one variable, or just in the callers' scratch memory.
+- A call that both comparisons blame on one input counts once, with the first one's earlier call. One
+  that's a near miss of two earlier calls, for different inputs, is counted under both.
 - A call whose only input is one argument is never a near miss.
-- A call that's a near miss of two earlier calls, for different inputs, is counted under both.
 - A row's example comes from its first near miss.
-- A call in which just one variable changed is overlooked only if it differs in at most one counter,
-  however many variables are listed.
+
+### `--overlook`
+- A call is overlooked if a listed variable's row counts it under `same result`, even a row that `--top`
+  hides. That allows one counter, however many variables are listed.
+- It's also overlooked if, in the second comparison, the outside bytes that both calls read differ in two
+  or more variables, all of them listed, and nowhere else. Both have to return and write the same, apart
+  from any number of counters. Such a call needn't be a near miss.
 - A row that's left out to stay within `--memory` adds nothing to `--overlook`'s figure. Variables that
   change together need no row.
 
 ### `try`
+- Each call that happens and finishes is a lookup. One with input or output changes no entry.
 - The order in which a call read or wrote memory doesn't matter.
 - An entry that's replaced by a call with its inputs doesn't count as dropped.
 - A miss that's too large to store can still make its function unsafe. One inside a hit can't.
